@@ -1,0 +1,18 @@
+// The reasons that a saved response, or the rest of one, can't be used.
+
+pub table Flaw          | message: Str {
+  not_http              | "it doesn't begin with an HTTP status line"
+  cut_in_head           | "it's cut off before the end of its headers"
+  bad_header            | "a header line is malformed"
+  contradictory_headers | "a header appears twice, with different values"
+  bad_length            | "its Content-Length is invalid"
+  bad_range             | "a Content-Range is missing or invalid"
+  range_in_whole        | "it has status 200, but a Content-Range for only part of the file"
+  length_mismatch       | "its Content-Length isn't the size of its Content-Range"
+  bad_encoding          | "its Content-Encoding is invalid"
+  unknown_transfer      | "it has a Transfer-Encoding other than chunked"
+  no_boundary           | "it's multipart, but names no boundary"
+}
+
+// The response is sound, but is an error or a redirect, whose body isn't the file.
+pub data WrongStatus { status: Int }
