@@ -1,0 +1,89 @@
+// Reads a body from a saved file a block at a time, so that a download needn't fit in memory.
+import io
+import ./spans { Offset, Span }
+
+pub const block_size = 1 << 18
+
+// `stored` is a stretch of the saved file, and `at` is where its first byte comes in the body.
+data Extent { at: Offset, stored: Span }
+
+// Where a body's bytes are in its file. A chunked body has an extent for each chunk.
+pub type Layout { extents: List<Extent> = [], pub readonly size: Offset = 0 }
+
+pub fn Layout.empty() -> Layout { Layout {} }
+
+pub fn Layout.between(start: Offset, end: Offset) -> Layout {
+  var layout = Layout {}
+  layout.add(start, end)
+  layout
+}
+
+// Appends the file's bytes from `start` up to `end`, which come after those added so far.
+pub fn Layout.add(edit self, start: Offset, end: Offset) {
+  require start <= end
+
+  if start == end { return }
+  @extents.push(Extent { at: @size, stored: Span { start, end } })
+  @size += end - start
+}
+
+fn Layout.extent_index(self, at: Offset) -> Int {
+  @extents.partition_point(extent => extent.at <= at) - 1
+}
+
+fn Extent.stored_at(self, at: Offset) -> Int { @stored.start + (at - @at) }
+
+pub data Body { file: read io.File, layout: read Layout }
+
+pub fn Body.size(self) -> Offset { @layout.size }
+
+pub fn Body.read(self, at: Offset, size: Offset) -> List<u8> {
+  require size <= @layout.size - at
+
+  if size == 0 { return [] }
+  last = at + size - 1
+  extents = @layout.extents[@layout.extent_index(at)..@layout.extent_index(last) + 1]
+  start = extents[0].stored_at(at)
+  end = extents[extents.size - 1].stored_at(last) + 1
+
+  // One read takes in the chunk sizes too, since a read for each small chunk would be slow.
+  stored = @file.read_exact(start, end - start) else fail @file.error(:changed)
+  if extents.size == 1 { return stored }
+
+  var bytes = List<u8>()
+  for extent in extents {
+    bytes.extend(
+      stored[max(extent.stored.start, start) - start..min(extent.stored.end, end) - start]
+    )
+  }
+
+  bytes
+}
+
+// Like `read`, but stops at the end of the body.
+pub fn Body.peek(self, at: Offset, size: Offset) -> List<u8> { @read(at, min(size, @size() - at)) }
+
+// Returns the first position, at or after `start`, where `pattern` appears.
+pub fn Body.find(self, pattern: [u8], start: Offset) -> Offset? {
+  // Most searches are for the end of a short line, so the reads begin small.
+  var at = start, step = 128
+  while at < @size() {
+    if @peek(at, step + pattern.size).find_bytes(pattern) is some(found) { return at + found }
+    at += step
+    step = min(step * 2, block_size)
+  }
+
+  none
+}
+
+// `bytes` is without the line's ending, and `next` is where the following line starts.
+pub data Line { bytes: List<u8>, ends_in_crlf: Bool, next: Offset }
+
+// Returns none if the body ends before the line does.
+pub fn Body.line(self, at: Offset) -> Line? {
+  end = try @find("\n", at)
+  var bytes = @read(at, end - at)
+  ends_in_crlf = bytes.ends_with("\r")
+  if ends_in_crlf { _ = bytes.pop() }
+  Line { bytes, ends_in_crlf, next: end + 1 }
+}
