@@ -1,0 +1,113 @@
+// Reads a saved response's status line and headers, and decides what they say about its body.
+import time
+import ./bodies { Body }
+import ./fields { ContentRange, Fields, Tag }
+import ./flaws { Flaw, WrongStatus }
+import ./spans { Offset }
+
+// What marks the end of the body.
+pub type Framing = length(Offset) | chunked | connection_close
+
+// Which bytes of the file the body holds.
+pub type Content = whole | range(ContentRange) | parts(boundary: Text)
+
+pub data Head {
+  tag: Tag,
+  encoding: Text,  // The Content-Encoding, or "identity".
+  date: Moment?,
+  framing: Framing,
+  content: Content,
+  body_start: Offset,
+}
+
+// Reads header lines, and returns them with the position after the blank line that ends them.
+// Returns none if they're cut off.
+pub fn read_fields(body: Body, start: Offset) -> (Fields, Offset)? {
+  var lines = List<Text>(), at = start
+  loop {
+    line = try body.line(at)
+    at = line.next
+    if line.bytes.is_empty() { return (Fields.parse(lines), at) }
+    lines.push(fields.decode(line.bytes))
+  }
+}
+
+// `now` only settles the century of a date with a two-digit year.
+pub fn read(saved: Body, now: Moment) -> Head {
+  if not is_head_at(saved, 0) { fail Flaw.not_http }
+
+  var at = 0
+  loop {
+    line = saved.line(at) else fail Flaw.cut_in_head
+    status = parse_status(line.bytes) else fail Flaw.not_http
+    (headers, end) = read_fields(saved, line.next) else fail Flaw.cut_in_head
+    if not (status.may_precede_another() and is_head_at(saved, end)) {
+      return interpret(status.code, headers, end, now)
+    }
+
+    at = end
+  }
+}
+
+fn is_head_at(saved: Body, at: Offset) -> Bool { saved.peek(at, 5).starts_with("HTTP/") }
+
+data Status { code: Int, reason: Text }
+
+fn parse_status(line: [u8]) -> Status? {
+  (_, some(rest)) = line.cut(' ') else return none
+  (digits, reason) = rest.cut(' ')
+  if digits.size != 3 { return none }
+  Status { code: try digits.parse_digits(10), reason: (reason else []).trim().utf8_lossy() }
+}
+
+// curl also saves the heads of interim responses, redirects, challenges and a proxy's reply to
+// CONNECT, with no bodies. After any other head, "HTTP/" may be how the file itself begins.
+fn Status.may_precede_another(self) -> Bool {
+  @code is 100..=199 | 300..=399 | 401 | 407
+    or (@code == 200 and @reason.equals_no_case_ascii("connection established"))
+}
+
+fn interpret(status: Int, headers: Fields, body_start: Offset, now: Moment) -> Head {
+  if status is not 200 | 206 { fail WrongStatus { status } }
+
+  framing = framing_of(headers)
+  content = content_of(status, headers)
+  if content is :range(range) and framing is :length(size) and size != range.span.size() {
+    fail Flaw.length_mismatch
+  }
+
+  Head {
+    tag: headers.single("etag").map(value => fields.parse_tag(value)) else :absent,
+    encoding: encoding_of(headers),
+    date: headers.values("date").filter_map(value => time.parse_http(value, now)).first(),
+    framing,
+    content,
+    body_start,
+  }
+}
+
+fn framing_of(headers: Fields) -> Framing {
+  codings = headers.codings("transfer-encoding")
+  if codings == ["chunked"] { return :chunked }
+  if not codings.is_empty() { fail Flaw.unknown_transfer }
+  length = headers.single("content-length") else return :connection_close
+  :length(fields.parse_offset(length) else fail Flaw.bad_length)
+}
+
+fn content_of(status: Int, headers: Fields) -> Content {
+  if headers.single("content-range") is some(value) {
+    range = fields.parse_content_range(value) else fail Flaw.bad_range
+    if status == 200 and range.length != range.span.size() { fail Flaw.range_in_whole }
+    return :range(range)
+  }
+
+  if status == 200 { return :whole }
+  content_type = headers.single("content-type") else fail Flaw.bad_range
+  :parts(fields.parse_boundary(content_type) else fail Flaw.bad_range)
+}
+
+fn encoding_of(headers: Fields) -> Text {
+  codings = headers.codings("content-encoding")
+  if not codings.all(coding => fields.is_token(coding)) { fail Flaw.bad_encoding }
+  if codings.is_empty() { "identity" } else { codings.join(", ") }
+}

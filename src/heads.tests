@@ -1,0 +1,66 @@
+import io
+import system { FakeDisk }
+import time
+import ./bodies { Layout }
+import ./spans { Span }
+
+with Fs, Disk, FileInfo, FileControl = FakeDisk.new()
+
+fn head_of(saved: Str) -> Head {
+  Fs.files["saved"] = saved.bytes
+  file = io.open("saved")
+  layout = Layout.between(0, saved.size)
+  read(Body { file, layout }, Moment.epoch())
+}
+
+test "a partial response's head, as HTTP/2 is saved" {
+  saved = "HTTP/2 206 \r\netag: \"a\"\r\ncontent-range: bytes 2-4/9\r\ncontent-length: 3\r\n"
+    + "content-encoding: GZIP\r\ndate: Thu, 01 Jan 1970 00:00:05 GMT\r\n\r\n"
+  expect head_of(saved + "abc") == Head {
+    tag: :strong(`"a"`),
+    encoding: "gzip",
+    date: Moment.from_seconds(5),
+    framing: :length(3),
+    content: :range(ContentRange { span: Span { start: 2, end: 5 }, length: 9 }),
+    body_start: saved.size,
+  }
+}
+
+test "chunking overrides Content-Length" {
+  head = head_of("HTTP/1.1 200 OK\nContent-Length: 3\nTransfer-Encoding: Chunked\n\n")
+  expect head.framing == :chunked and head.content == :whole and head.tag == :absent
+}
+
+test "the heads before the final one are passed over, with their tags" {
+  first = each("100 Continue", "302 Found", "401 Unauthorized", "200 Connection established")
+  head =
+    head_of("HTTP/1.1 {first}\r\nETag: \"a\"\r\n\r\nHTTP/1.1 200 OK\r\nContent-Length: 7\r\n\r\n")
+  expect head.framing == :length(7) and head.tag == :absent
+}
+
+test "a file may itself begin with HTTP/" {
+  expect head_of("HTTP/1.1 200 OK\n\nHTTP/1.1 404 Not Found\n\n").body_start == 17
+}
+
+test "a head that's cut off anywhere isn't used" {
+  saved = "HTTP/1.1 200 OK\r\nContent-Length: 12\r\n\r\n"
+  for size in 5..saved.size {
+    expect head_of(saved.first_bytes(size)) fails Flaw.cut_in_head
+  }
+}
+
+test "heads that don't say where their bytes belong" {
+  expect head_of(each("", "hello\n\n", "HTTP/1.1 2000\n\n")) fails Flaw.not_http
+  expect head_of("HTTP/1.1 416 No\nContent-Range: bytes */5\n\n") fails WrongStatus { status: 416 }
+  expect head_of("HTTP/1.1 206 OK\nContent-Type: text/plain\n\n") fails Flaw.bad_range
+  expect head_of("HTTP/1.1 200 OK\nContent-Range: bytes 0-3/5\n\n") fails Flaw.range_in_whole
+  expect head_of("HTTP/1.1 200 OK\nContent-Length: -1\n\n") fails Flaw.bad_length
+  expect head_of("HTTP/1.1 200 OK\nContent-Encoding: a\rb\n\n") fails Flaw.bad_encoding
+  expect head_of(
+    "HTTP/1.1 200 OK\nTransfer-Encoding: gzip, chunked\n\n"
+  ) fails Flaw.unknown_transfer
+  expect head_of("HTTP/1.1 200 OK\nETag: \"a\"\nETag: \"b\"\n\n") fails Flaw.contradictory_headers
+  expect head_of(
+    "HTTP/1.1 206 OK\nContent-Range: bytes 0-3/5\nContent-Length: 5\n\n"
+  ) fails Flaw.length_mismatch
+}
