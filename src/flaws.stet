@@ -12,6 +12,8 @@ pub table Flaw          | message: Str {
   bad_encoding          | "its Content-Encoding is invalid"
   unknown_transfer      | "it has a Transfer-Encoding other than chunked"
   no_boundary           | "it's multipart, but names no boundary"
+  too_long              | "its body is longer than its headers say"
+  unsupported           | "chunked and multipart bodies can't be read yet"
 }
 
 // The response is sound, but is an error or a redirect, whose body isn't the file.

@@ -1,0 +1,85 @@
+// Finds the pieces of the download that one saved response holds.
+import io
+import ./bodies { Body, Layout }
+import ./fields { Tag }
+import ./flaws { Flaw }
+import ./heads
+import ./spans { Offset, Span }
+
+// The bytes `span` of the download, which are in a response's body from `body_at` on.
+pub data Piece { span: Span, body_at: Offset }
+
+// `unsure` is for a body that has no stated size, so that nothing shows whether it was cut off.
+pub type Condition = intact | cut_off | unsure
+
+// `length` is the length that the response states for the whole download.
+pub data Contents { pieces: List<Piece>, length: Offset?, condition: Condition }
+
+pub data Response {
+  name: Text,
+  tag: Tag,
+  encoding: Text,
+  date: Moment?,
+  contents: Contents,
+  layout: Layout,
+  stat: io.Stat,  // As it was when the response was parsed.
+}
+
+pub fn load(folder: Path, name: Str, now: Moment) -> Response {
+  file = io.open("{folder}/{name}")
+  stat = file.stat()
+  everything = Layout.between(0, stat.size)
+  head = heads.read(Body { file, layout: everything }, now)
+  layout = Layout.between(head.body_start, stat.size)
+  full_size: Offset? = match head.framing {
+    :length(size) => size
+    :connection_close => none
+    :chunked => fail Flaw.unsupported
+  }
+
+  contents = match head.content {
+    :whole => salvage(0, full_size, layout.size, full_size)
+    :range(range) => salvage(range.span.start, range.span.size(), layout.size, range.length)
+    :parts(_) => fail Flaw.unsupported
+  }
+
+  Response { name, tag: head.tag, encoding: head.encoding, date: head.date, contents, layout, stat }
+}
+
+// Keeps the `saved` bytes of a body that was to hold `promised` bytes of the download from `start`.
+// A body that's too long has been altered somewhere, so none of it can be trusted.
+fn salvage(start: Offset, promised: Offset?, saved: Offset, length: Offset?) -> Contents {
+  claim fails == (promised is some(size) and saved > size)
+  claim if succeeds {
+    every at: Int { result.has(at) == (start <= at < start + saved) }
+  }
+
+  condition: Condition = match promised {
+    none => :unsure
+    some(size) if saved > size => fail Flaw.too_long
+    some(size) => if saved < size { :cut_off } else { :intact }
+  }
+
+  var pieces = List<Piece>()
+  if saved > 0 {
+    pieces.push(Piece { span: Span { start, end: start + saved }, body_at: 0 })
+  }
+
+  Contents { pieces, length, condition }
+}
+
+pub spec fn Contents.has(self, at: Int) -> Bool {
+  any piece in @pieces { piece.span.has(at) }
+}
+
+// Returns the bytes `span` of the download, from one of this response's pieces. Fails if the file
+// has changed, since it may then hold another version, or bytes that were never compared.
+pub fn Response.read(self, folder: Path, piece: Piece, span: Span) -> List<u8> {
+  require piece.span.start <= span.start, span.end <= piece.span.end
+
+  file = io.open("{folder}/{@name}")
+  body = Body { file, layout: @layout }
+  bytes = body.read(piece.body_at + (span.start - piece.span.start), span.size())
+  if file.stat() != @stat { fail file.error(:changed) }
+  bytes
+}

@@ -1,0 +1,17 @@
+// Saved responses for the tests.
+
+pub const alphabet = "abcdefghijklmnopqrstuvwxyz"
+
+// A 206 response with `body` at `start`. `headers` are whole lines.
+pub fn partial(headers: Str, start: Int, body: Str, length: Str = "26") -> Text {
+  "HTTP/1.1 206 Partial Content\r\n{headers}Content-Length: {body.size}\r\n"
+    + "Content-Range: bytes {start}-{start + body.size - 1}/{length}\r\n\r\n{body}"
+}
+
+pub fn whole(headers: Str, body: Str) -> Text {
+  "HTTP/1.1 200 OK\r\n{headers}Content-Length: {body.size}\r\n\r\n{body}"
+}
+
+pub fn without_last(count: Int, text: Str) -> Text { text.first_bytes(text.size - count) }
+
+pub const v1 = "ETag: \"v1\"\r\n"
