@@ -63,12 +63,17 @@ pub fn Body.read(self, at: Offset, size: Offset) -> List<u8> {
 // Like `read`, but stops at the end of the body.
 pub fn Body.peek(self, at: Offset, size: Offset) -> List<u8> { @read(at, min(size, @size() - at)) }
 
-// Returns the first position, at or after `start`, where `pattern` appears.
-pub fn Body.find(self, pattern: [u8], start: Offset) -> Offset? {
+// Returns the first position, at or after `start` and below `before`, where `pattern` begins.
+pub fn Body.find(self, pattern: [u8], start: Offset, before: Offset? = none) -> Offset? {
+  end = before else @size()
+
   // Most searches are for the end of a short line, so the reads begin small.
   var at = start, step = 128
-  while at < @size() {
-    if @peek(at, step + pattern.size).find_bytes(pattern) is some(found) { return at + found }
+  while at < end {
+    if @peek(at, step + pattern.size).find_bytes(pattern) is some(found) {
+      return if at + found < end { at + found } else { none }
+    }
+
     at += step
     step = min(step * 2, block_size)
   }

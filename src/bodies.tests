@@ -29,6 +29,7 @@ test "a pattern is found even where it straddles two reads" {
   with_body(contents, Layout.between(0, contents.size), body => {
     expect body.find("--end", 0) == before
     expect body.find("--end", before + 1) is none
+    expect body.find("--end", 0, before: before) is none
   })
 }
 

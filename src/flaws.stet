@@ -13,7 +13,10 @@ pub table Flaw          | message: Str {
   unknown_transfer      | "it has a Transfer-Encoding other than chunked"
   no_boundary           | "it's multipart, but names no boundary"
   too_long              | "its body is longer than its headers say"
-  unsupported           | "chunked and multipart bodies can't be read yet"
+  bad_boundary          | "a boundary is missing or malformed"
+  wrong_part_size       | "a part isn't the size of its Content-Range"
+  contradictory_parts   | "its parts state different lengths for the file"
+  unsupported           | "chunked bodies can't be read yet"
 }
 
 // The response is sound, but is an error or a redirect, whose body isn't the file.

@@ -4,13 +4,15 @@ import ./bodies { Body, Layout }
 import ./fields { Tag }
 import ./flaws { Flaw }
 import ./heads
+import ./multipart
 import ./spans { Offset, Span }
 
 // The bytes `span` of the download, which are in a response's body from `body_at` on.
 pub data Piece { span: Span, body_at: Offset }
 
 // `unsure` is for a body that has no stated size, so that nothing shows whether it was cut off.
-pub type Condition = intact | cut_off | unsure
+// A `damaged` body still has the pieces that came before the damage.
+pub type Condition = intact | cut_off | unsure | damaged(Flaw)
 
 // `length` is the length that the response states for the whole download.
 pub data Contents { pieces: List<Piece>, length: Offset?, condition: Condition }
@@ -40,7 +42,10 @@ pub fn load(folder: Path, name: Str, now: Moment) -> Response {
   contents = match head.content {
     :whole => salvage(0, full_size, layout.size, full_size)
     :range(range) => salvage(range.span.start, range.span.size(), layout.size, range.length)
-    :parts(_) => fail Flaw.unsupported
+    :parts(boundary) => {
+      if full_size is some(size) and layout.size > size { fail Flaw.too_long }
+      multipart.read(Body { file, layout }, boundary, full_size == layout.size)
+    }
   }
 
   Response { name, tag: head.tag, encoding: head.encoding, date: head.date, contents, layout, stat }

@@ -12,6 +12,14 @@ pub fn whole(headers: Str, body: Str) -> Text {
   "HTTP/1.1 200 OK\r\n{headers}Content-Length: {body.size}\r\n\r\n{body}"
 }
 
+pub fn multipart_head(headers: Str) -> Text {
+  "HTTP/1.1 206 Partial Content\r\n{headers}Content-Type: multipart/byteranges; boundary=B\r\n\r\n"
+}
+
+pub fn part_of(start: Int, body: Str) -> Text {
+  "--B\r\nContent-Range: bytes {start}-{start + body.size - 1}/26\r\n\r\n{body}\r\n"
+}
+
 pub fn without_last(count: Int, text: Str) -> Text { text.first_bytes(text.size - count) }
 
 pub const v1 = "ETag: \"v1\"\r\n"
