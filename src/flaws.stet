@@ -16,7 +16,9 @@ pub table Flaw          | message: Str {
   bad_boundary          | "a boundary is missing or malformed"
   wrong_part_size       | "a part isn't the size of its Content-Range"
   contradictory_parts   | "its parts state different lengths for the file"
-  unsupported           | "chunked bodies can't be read yet"
+  bad_chunk             | "its chunks are malformed"
+  too_short             | "its chunks end before its Content-Range does"
+  unsure_chunks         | "its body may or may not still have its chunk sizes; say which with --chunked"
 }
 
 // The response is sound, but is an error or a redirect, whose body isn't the file.

@@ -1,9 +1,10 @@
 // Finds the pieces of the download that one saved response holds.
 import io
 import ./bodies { Body, Layout }
+import ./chunks
 import ./fields { Tag }
 import ./flaws { Flaw }
-import ./heads
+import ./heads { Head }
 import ./multipart
 import ./spans { Offset, Span }
 
@@ -27,28 +28,44 @@ pub data Response {
   stat: io.Stat,  // As it was when the response was parsed.
 }
 
-pub fn load(folder: Path, name: Str, now: Moment) -> Response {
+pub fn load(folder: Path, name: Str, saving: chunks.Saving, now: Moment) -> Response {
   file = io.open("{folder}/{name}")
   stat = file.stat()
   everything = Layout.between(0, stat.size)
-  head = heads.read(Body { file, layout: everything }, now)
-  layout = Layout.between(head.body_start, stat.size)
-  full_size: Offset? = match head.framing {
-    :length(size) => size
-    :connection_close => none
-    :chunked => fail Flaw.unsupported
-  }
-
-  contents = match head.content {
-    :whole => salvage(0, full_size, layout.size, full_size)
-    :range(range) => salvage(range.span.start, range.span.size(), layout.size, range.length)
-    :parts(boundary) => {
-      if full_size is some(size) and layout.size > size { fail Flaw.too_long }
-      multipart.read(Body { file, layout }, boundary, full_size == layout.size)
-    }
-  }
-
+  saved = Body { file, layout: everything }
+  head = heads.read(saved, now)
+  (layout, is_whole) = locate_body(saved, head, saving)
+  contents = read_contents(Body { file, layout }, head, is_whole)
   Response { name, tag: head.tag, encoding: head.encoding, date: head.date, contents, layout, stat }
+}
+
+// Also returns whether the body is known to have arrived in full.
+fn locate_body(saved: Body, head: Head, saving: chunks.Saving) -> (Layout, Bool) {
+  rest = Layout.between(head.body_start, saved.size())
+  match head.framing {
+    :length(size) if rest.size > size => fail Flaw.too_long
+    :length(size) => (rest, rest.size == size)
+    :connection_close => (rest, false)
+    :chunked => chunks.unchunk(saved, head.body_start, saving)
+  }
+}
+
+fn read_contents(body: Body, head: Head, is_whole: Bool) -> Contents {
+  match head.content {
+    :whole => {
+      length: Offset? = match head.framing {
+        :length(size) => size
+        :chunked | :connection_close => if is_whole { body.size() } else { none }
+      }
+
+      salvage(0, length, body.size(), length)
+    }
+    :range(range) => {
+      if is_whole and body.size() < range.span.size() { fail Flaw.too_short }
+      salvage(range.span.start, range.span.size(), body.size(), range.length)
+    }
+    :parts(boundary) => multipart.read(body, boundary, is_whole)
+  }
 }
 
 // Keeps the `saved` bytes of a body that was to hold `promised` bytes of the download from `start`.

@@ -1,12 +1,14 @@
 import io
 import system { FakeDisk }
-import ./samples { alphabet, multipart_head, part_of, partial, v1, whole, without_last }
+import ./samples {
+  alphabet, chunked, in_chunks, multipart_head, part_of, partial, v1, whole, without_last,
+}
 
 with Fs, Disk, FileInfo, FileControl = FakeDisk.new()
 
-fn response_of(saved: Str) -> Response {
+fn response_of(saved: Str, saving: chunks.Saving = :auto) -> Response {
   Fs.files["in/saved"] = saved.bytes
-  load("in", "saved", Moment.epoch())
+  load("in", "saved", saving, Moment.epoch())
 }
 
 // Each piece, as its offset and its bytes.
@@ -107,4 +109,56 @@ test "the parts before a damaged header are kept" {
 test "parts that disagree about the length are all distrusted" {
   body = part_of(0, "ab") + part_of(2, "cd").replace("/26", "/27") + "--B--"
   expect parts_response(body) fails Flaw.contradictory_parts
+}
+
+const chunked_whole = "HTTP/1.1 200 OK\r\n" + chunked + "\r\n"
+const chunked_range = "HTTP/1.1 206 OK\r\n" + chunked + "Content-Range: bytes 2-6/26\r\n\r\n"
+
+test "the last chunk states the length of a whole file" {
+  response = response_of(chunked_whole + "2;x=y\r\nab\r\nA \r\ncdefghijkl\r\n0\r\nX: y\r\n\r\n")
+  expect response.texts() == ["0:abcdefghijkl"] and response.contents.length == 12
+  expect response_of(chunked_whole + "0\r\n\r\n").contents.length == 0
+}
+
+test "chunks that are cut off anywhere keep exactly the data that arrived" {
+  body = in_chunks("VWXYZ", 2)
+  for size in 0..body.size {
+    saved = body.first_bytes(size)
+    data = saved.bytes.filter(byte => byte is 'V'..='Z').utf8_lossy()
+    expected: List<Text> = if data.is_empty() { [] } else { ["0:{data}"] }
+    response = response_of(chunked_whole + saved, :raw)
+    expect response.texts() == expected and response.contents.length is none
+    if size >= 7 {
+      expect response_of(chunked_whole + saved).texts() == expected
+    }
+  }
+}
+
+test "chunks may split a multipart body anywhere" {
+  body = in_chunks(part_of(0, "ab") + part_of(5, "fgh") + "--B--", each(1, 7, 200))
+  expect response_of(multipart_head(chunked) + body).texts() == ["0:ab", "5:fgh"]
+}
+
+test "a body whose chunk sizes were removed is taken as it is" {
+  expect response_of(chunked_range + "cdefg").texts() == ["2:cdefg"]
+  expect response_of(chunked_whole + "hello").contents.length is none
+}
+
+test "a body that might be read either way isn't guessed at" {
+  saved = chunked_range + "12\r\nx"
+  expect response_of(saved) fails Flaw.unsure_chunks
+  expect response_of(saved, :raw).texts() == ["2:x"]
+  expect response_of(saved, :decoded).texts() == ["2:12\r\nx"]
+  expect response_of(
+    chunked_whole + each("0\r\n1\r\n\r\n", "1\r\n2\r\n3\r\n4\r\n5\r\n")
+  ) fails Flaw.unsure_chunks
+}
+
+test "damaged chunks aren't trusted" {
+  expect response_of(
+    chunked_range + each("2\r\nabc\r\n", "x", "0\r\n\r\nmore"),
+    :raw,
+  ) fails Flaw.bad_chunk
+  expect response_of(chunked_range + in_chunks("cdef", 2)) fails Flaw.too_short
+  expect response_of(chunked_range + in_chunks("cdefgh", 2)) fails Flaw.too_long
 }

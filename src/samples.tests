@@ -20,6 +20,17 @@ pub fn part_of(start: Int, body: Str) -> Text {
   "--B\r\nContent-Range: bytes {start}-{start + body.size - 1}/26\r\n\r\n{body}\r\n"
 }
 
+pub const chunked = "Transfer-Encoding: chunked\r\n"
+
+pub fn in_chunks(body: Str, chunk_size: Int) -> Text {
+  var encoded = ""
+  for chunk in body.bytes.chunks(chunk_size) {
+    encoded.add("{chunk.size.hex(1)}\r\n{chunk.utf8_lossy()}\r\n")
+  }
+
+  encoded + "0\r\n\r\n"
+}
+
 pub fn without_last(count: Int, text: Str) -> Text { text.first_bytes(text.size - count) }
 
 pub const v1 = "ETag: \"v1\"\r\n"
