@@ -1,6 +1,5 @@
 import io
 import system { FakeDisk }
-import time
 import ./bodies { Layout }
 import ./spans { Span }
 

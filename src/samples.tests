@@ -1,4 +1,6 @@
 // Saved responses for the tests.
+import io
+import ./responses { Response }
 
 pub const alphabet = "abcdefghijklmnopqrstuvwxyz"
 
@@ -34,3 +36,17 @@ pub fn in_chunks(body: Str, chunk_size: Int) -> Text {
 pub fn without_last(count: Int, text: Str) -> Text { text.first_bytes(text.size - count) }
 
 pub const v1 = "ETag: \"v1\"\r\n"
+pub const v2 = "ETag: \"v2\"\r\n"
+pub const weak = "ETag: W/\"v1\"\r\n"
+
+// Saves the responses in the folder "in", with their indexes as names, and reads them back.
+pub fn load_all(saved: [Text]) -> List<Response> {
+  io.make_folders("in")
+  var loaded = List<Response>()
+  for index, text in saved {
+    io.save("in/{index}", text)
+    loaded.push(responses.load("in", "{index}", :auto, Moment.epoch()))
+  }
+
+  loaded
+}

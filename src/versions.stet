@@ -1,0 +1,85 @@
+// Decides which responses hold the same version of the file.
+import ./responses { Response }
+import ./spans { Offset }
+
+// Responses whose pieces may be combined.
+pub type Version { pub readonly responses: List<Response> }
+  claim @responses.size > 0
+
+  // Responses with different tags, or with weak ones or none, are never combined.
+  claim every i in 1..@responses.size {
+    @responses[i].tag is :strong(_)
+      and @responses[i].tag == @responses[0].tag
+      and @responses[i].encoding == @responses[0].encoding
+  }
+
+// All of a version's responses have this one's tag and encoding.
+pub fn Version.first(self) -> read Response { @responses[0] }
+
+// Without a strong tag, no later response can ever be added to this version.
+pub fn Version.is_resumable(self) -> Bool { @first().tag is :strong(_) }
+
+// Some servers give a file and its compressed form the same tag, so the encoding counts too.
+fn Version.accepts(self, response: Response) -> Bool {
+  @is_resumable() and @first().tag == response.tag and @first().encoding == response.encoding
+}
+
+// Keeps the order in which the versions first appear.
+pub fn group(responses: [Response]) -> List<Version> {
+  claim result.sum(version => version.responses.size) == responses.size
+
+  // Responses that could be combined are never kept apart.
+  claim every j in 0..result.size {
+    every i in 0..j {
+      result[i].first().tag is not :strong(_)
+        or result[i].first().tag != result[j].first().tag
+        or result[i].first().encoding != result[j].first().encoding
+    }
+  }
+
+  var versions = List<Version>()
+  for response in responses {
+    if versions.find_where(version => version.accepts(response)) is some(index) {
+      versions[index].responses.push(response)
+    } else {
+      versions.push(Version { responses: [response] })
+    }
+  }
+
+  versions
+}
+
+// The latest time at which the server is known to have had this version.
+pub fn Version.date(self) -> Moment? { @responses.filter_map(response => response.date).max() }
+
+// `stating` and `contradicting` are indexes of responses, and may be the same one.
+pub type Length = unknown | stated(Offset) | disputed(stating: Size, contradicting: Size)
+
+spec fn fits(response: Response, length: Int) -> Bool {
+  (response.contents.length is none or response.contents.length == length)
+    and every piece in response.contents.pieces { piece.span.end <= length }
+}
+
+// Some response states this length, none states another, and none has bytes beyond it.
+pub spec fn Version.has_length(self, length: Int) -> Bool {
+  (any response in @responses { response.contents.length == length })
+    and every response in @responses { fits(response, length) }
+}
+
+pub fn Version.length(self) -> Length {
+  claim every length: Offset { (result == :stated(length)) == @has_length(length) }
+
+  for stating, response in @responses {
+    length = response.contents.length else continue
+    contradicting =
+      @responses.find_where(other => contradicts(other, length)) else return :stated(length)
+    return :disputed(stating, contradicting)
+  }
+
+  :unknown
+}
+
+fn contradicts(response: Response, length: Offset) -> Bool {
+  (response.contents.length is some(other) and other != length)
+    or response.contents.pieces.any(piece => piece.span.end > length)
+}
