@@ -1,0 +1,85 @@
+// Lays a version's pieces out along the file, to find each byte's source and what's missing.
+import ./responses { Piece, Response }
+import ./spans { Segment, Span }
+import ./versions { Length, Version }
+
+// A piece, with the index of its response in the version.
+pub data Source { response: Size, piece: Piece }
+
+pub spec fn received(responses: [Response], at: Int) -> Bool {
+  any response in responses { response.contents.has(at) }
+}
+
+// `sources` are in the order of their starts, and each segment has an index into them.
+pub type Plan {
+  pub readonly version: Version,
+  pub readonly sources: List<Source>,
+  pub readonly segments: List<Segment>,
+}
+  claim spans.is_in_order(@segments)
+  claim every at: Int {
+    spans.supplies(@segments, at) == received(@version.responses, at)
+  }
+
+pub fn Plan.new(take version: Version) -> Plan {
+  claim identical(result.version, old version)
+
+  sources = sources_of(version.responses)
+    .sorted_by(source => (source.piece.span.start, -source.piece.span.end))
+  segments = spans.cover(sources.map(source => source.piece.span))
+  Plan { version, sources, segments }
+}
+
+fn sources_of(responses: [Response]) -> List<Source> {
+  claim every at: Int {
+    (any source in result { source.piece.span.has(at) }) == received(responses, at)
+  }
+
+  var sources = List<Source>()
+  for index, response in responses {
+    sources.append(response.contents.pieces.map(piece => Source { response: index, piece }))
+  }
+
+  sources
+}
+
+pub fn Plan.response_of(self, source: Size) -> read Response {
+  @version.responses[@sources[source].response]
+}
+
+// Returns the bytes `span` of the download, as the source with this index has them.
+pub fn Plan.read(self, folder: Path, source: Size, span: Span) -> List<u8> {
+  @response_of(source).read(folder, @sources[source].piece, span)
+}
+
+pub fn Plan.held_size(self) -> Int { @segments.sum(segment => segment.span.size()) }
+
+// The position after the last byte that's held.
+pub fn Plan.held_end(self) -> spans.Offset { @segments.last()?.span.end else 0 }
+
+// Returns the bytes that are known to be missing. Without a length, more may follow the last piece.
+pub fn Plan.gaps(self) -> List<Span> {
+  claim every length: spans.Offset {
+    if @version.has_length(length) {
+      every at: Int {
+        spans.holds(result, at) == (0 <= at < length and not received(@version.responses, at))
+      }
+    }
+  }
+
+  spans.gaps(@segments, if @version.length() is :stated(length) { length } else { @held_end() })
+}
+
+pub spec fn Plan.is_full(self, length: Int) -> Bool {
+  @version.has_length(length) and every at in 0..length { received(@version.responses, at) }
+}
+
+// True just if the version has one stated length, and every byte below it was received.
+pub fn Plan.has_every_byte(self) -> Bool {
+  claim result == any length: spans.Offset { @is_full(length) }
+
+  :stated(stated) = @version.length() else return false
+  missing = @gaps()
+  prove if missing.first() is some(gap) { spans.holds(missing, gap.start) and not @is_full(stated) }
+  missing.is_empty()
+}
