@@ -1,6 +1,6 @@
 // Lays a version's pieces out along the file, to find each byte's source and what's missing.
 import ./responses { Piece, Response }
-import ./spans { Segment, Span }
+import ./spans { Overlap, Segment, Span }
 import ./versions { Length, Version }
 
 // A piece, with the index of its response in the version.
@@ -10,12 +10,14 @@ pub spec fn received(responses: [Response], at: Int) -> Bool {
   any response in responses { response.contents.has(at) }
 }
 
-// `sources` are in the order of their starts, and each segment has an index into them.
+// `sources` are in the order of their starts, and segments and overlaps have indexes into them.
 pub type Plan {
   pub readonly version: Version,
   pub readonly sources: List<Source>,
   pub readonly segments: List<Segment>,
+  pub readonly overlaps: List<Overlap>,
 }
+  claim spans.compares_all(@sources.map(source => source.piece.span), @overlaps)
   claim spans.is_in_order(@segments)
   claim every at: Int {
     spans.supplies(@segments, at) == received(@version.responses, at)
@@ -26,8 +28,8 @@ pub fn Plan.new(take version: Version) -> Plan {
 
   sources = sources_of(version.responses)
     .sorted_by(source => (source.piece.span.start, -source.piece.span.end))
-  segments = spans.cover(sources.map(source => source.piece.span))
-  Plan { version, sources, segments }
+  pieces = sources.map(source => source.piece.span)
+  Plan { version, sources, segments: spans.cover(pieces), overlaps: spans.overlaps(pieces) }
 }
 
 fn sources_of(responses: [Response]) -> List<Source> {

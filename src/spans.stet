@@ -39,12 +39,15 @@ pub spec fn is_in_order(segments: [Segment]) -> Bool {
   }
 }
 
-// Chooses one piece to supply each byte that any of them has.
-pub fn cover(pieces: [Span]) -> List<Segment> {
-  proved require every j in 0..pieces.size {
+pub spec fn starts_in_order(pieces: [Span]) -> Bool {
+  every j in 0..pieces.size {
     every i in 0..j { pieces[i].start <= pieces[j].start }
   }
+}
 
+// Chooses one piece to supply each byte that any of them has.
+pub fn cover(pieces: [Span]) -> List<Segment> {
+  proved require starts_in_order(pieces)
   claim is_in_order(result)
   claim every segment in result {
     segment.piece < pieces.size
@@ -88,4 +91,86 @@ pub fn gaps(segments: [Segment], length: Offset) -> List<Span> {
 
   if reached < length { missing.push(Span { start: reached, end: length }) }
   missing
+}
+
+// Bytes to compare between two pieces, given by their indexes.
+pub data Overlap { earlier: Size, later: Size, span: Span }
+
+// Piece `later` is compared at this offset with an earlier piece that has it.
+spec fn is_compared(pieces: [Span], checks: [Overlap], later: Int, at: Int) -> Bool {
+  any check in checks {
+    check.later == later
+      and check.span.has(at)
+      and check.earlier < later
+      and check.earlier < pieces.size
+      and pieces[check.earlier].has(at)
+  }
+}
+
+pub spec fn compares_all(pieces: [Span], checks: [Overlap]) -> Bool {
+  every later in 0..pieces.size {
+    every at: Int {
+      if pieces[later].has(at) and holds(pieces[..later], at) {
+        is_compared(pieces, checks, later, at)
+      }
+    }
+  }
+}
+
+// Pairs each piece with the earlier one that reaches furthest, which has all that it shares with
+// any earlier piece. That finds every disagreement without comparing every pair.
+pub fn overlaps(pieces: [Span]) -> List<Overlap> {
+  proved require starts_in_order(pieces)
+  claim compares_all(pieces, result)
+
+  var checks = List<Overlap>(), furthest = 0
+  for later, piece in pieces {
+    invariant furthest < later or furthest == 0
+    invariant every i in 0..later { pieces[i].end <= pieces[furthest].end }
+    invariant every j in 0..later {
+      every at: Int {
+        if pieces[j].has(at) and holds(pieces[..j], at) { is_compared(pieces, checks, j, at) }
+      }
+    }
+
+    if later > 0 and piece.overlap(pieces[furthest]) is some(span) {
+      checks.push(Overlap { earlier: furthest, later, span })
+    }
+
+    if piece.end > pieces[furthest].end { furthest = later }
+  }
+
+  checks
+}
+
+// `bytes` is what each piece has at the offset `at`. If the comparisons there find no difference,
+// then any two pieces that have that offset agree.
+pub proof fn no_disagreement_is_missed(
+  pieces: [Span],
+  checks: [Overlap],
+  bytes: [u8],
+  at: Int,
+  i: Int,
+  j: Int,
+) {
+  require compares_all(pieces, checks), bytes.size == pieces.size
+  require every check in checks {
+    if check.span.has(at) { bytes.get(check.earlier) == bytes.get(check.later) }
+  }
+
+  require 0 <= i <= j < pieces.size, pieces[i].has(at), pieces[j].has(at)
+  claim bytes[i] == bytes[j]
+  decreases j
+
+  if i < j {
+    prove holds(pieces[..j], at)
+    prove is_compared(pieces, checks, j, at)
+    prove every k in 0..j {
+      if pieces[k].has(at) { bytes[k] == bytes[i] }
+    } by {
+      if pieces[k].has(at) {
+        no_disagreement_is_missed(pieces, checks, bytes, at, min(i, k), max(i, k))
+      }
+    }
+  }
 }

@@ -14,6 +14,14 @@ test "gaps are found at the start, in the middle and at the end" {
   expect gaps([], 0).is_empty()
 }
 
+test "each piece is compared with the earlier one that reaches furthest" {
+  expect overlaps([span(0, 5), span(1, 3), span(2, 8), span(4, 6), span(8, 9)]) == [
+    Overlap { earlier: 0, later: 1, span: span(1, 3) },
+    Overlap { earlier: 0, later: 2, span: span(2, 5) },
+    Overlap { earlier: 2, later: 3, span: span(4, 6) },
+  ]
+}
+
 type Small = Int where 0 <= it <= 12
 
 test "the gaps are the bytes that are left after marking each piece" (
