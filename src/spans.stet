@@ -174,3 +174,15 @@ pub proof fn no_disagreement_is_missed(
     }
   }
 }
+
+// Passes on the span in order, in parts of at most `max_size` bytes.
+pub fn Span.each_block<E>(self, max_size: Int, handle: fn(Span) fails E) {
+  require max_size > 0
+
+  var start = @start
+  while start < @end {
+    end = start + min(max_size, @end - start)
+    handle(Span { start, end })
+    start = end
+  }
+}
