@@ -1,0 +1,49 @@
+// Reads a folder of saved responses, and checks each version that it holds.
+import io
+import ./chunks
+import ./choice { Choice, Standing }
+import ./conflicts { Checked }
+import ./flaws { Flaw, WrongStatus }
+import ./plans { Plan }
+import ./responses { Response }
+import ./versions
+
+pub type SkipReason = flaw(Flaw) | status(Int) | not_a_file
+pub data Skipped { name: Text, reason: SkipReason }
+pub data Survey { versions: List<Checked>, skipped: List<Skipped> }
+
+// A file that can't be read fails the survey, since it may hold a conflict or a newer version.
+pub fn read(folder: Path, saving: chunks.Saving, max_runs: Int?, now: Moment) -> Survey {
+  var loaded = List<Response>(), skipped = List<Skipped>()
+  for name in io.list_names(folder) {
+    if io.stat("{folder}/{name}")?.kind != :file {
+      skipped.push(Skipped { name, reason: :not_a_file })
+      continue
+    }
+
+    response = responses.load(folder, name, saving, now) catch e {
+      reason: SkipReason = match e {
+        Flaw(flaw) => :flaw(flaw)
+        WrongStatus(wrong) => :status(wrong.status)
+        io.Error(error) => fail error
+      }
+
+      skipped.push(Skipped { name, reason })
+      continue
+    }
+
+    loaded.push(response)
+  }
+
+  checked = versions.group(loaded).map(version => conflicts.check(folder, Plan(version), max_runs))
+  Survey { versions: checked, skipped }
+}
+
+pub fn Survey.choose(self) -> Choice {
+  choice.choose(@versions.map(checked => Standing {
+    is_complete: checked.is_complete(),
+    is_resumable: checked.plan.version.is_resumable(),
+    date: checked.plan.version.date(),
+    held_size: checked.plan.held_size(),
+  }))
+}
