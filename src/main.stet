@@ -1,10 +1,12 @@
 // assemble FOLDER -o FILE
 import cli
 import io
+import printf
 import system
 import ./chunks
 import ./conflicts { Checked }
 import ./output
+import ./report
 import ./requests { RangeLimit, Request }
 import ./survey
 
@@ -17,6 +19,7 @@ data Options {
   out: cli.File,                   // where to write the finished file
   max_ranges: RangeLimit = 50,     // the most ranges to ask for in one request
   chunked: chunks.Saving = :auto,  // whether chunked bodies were saved raw or decoded
+  all_conflicts: Bool,             // list every run of differing bytes, not just the first ten
 }
 
 Options is cli.Cli {
@@ -40,29 +43,46 @@ fn run(options: Options) -> Outcome {
     fail Refusal { message: "--out can't be inside the folder of responses" }
   }
 
-  found = survey.read(folder, options.chunked, none, Clock.now())
+  max_runs: Int? = if options.all_conflicts { none } else { 10 }
+  found = survey.read(folder, options.chunked, max_runs, Clock.now())
+  for line in report.lines(found) { tell(line) }
   match found.choose() {
     :version(index) => finish(options, found.versions[index])
-    :start_over => ask([:whole])
-    :tie => :tie
+    :start_over => ask([:whole], "no response can be resumed")
+    :tie => {
+      tell("undecided: several versions are complete, and no date tells them apart")
+      :tie
+    }
   }
 }
 
 fn finish(options: Options, checked: Checked) -> Outcome {
-  if checked.has_conflict() { return :conflict }
+  name = report.name_of(checked.plan.version)
+  if checked.has_conflict() {
+    tell("conflict: nothing was written from {name}; remove the faulty response, and run again")
+    return :conflict
+  }
+
   if not checked.is_complete() {
-    return ask(requests.for_plan(checked.plan, options.max_ranges))
+    return ask(requests.for_plan(checked.plan, options.max_ranges), name)
   }
 
   output.save(options.folder.path(), checked, options.out.path())
+  size = report.byte_count(checked.plan.held_size())
+  tell("complete: wrote {size} to {options.out.text()}, from {name}")
   :written
 }
 
-fn ask(follow_ups: [Request]) -> Outcome {
+fn ask(follow_ups: [Request], subject: Str) -> Outcome {
   text = follow_ups.map(request => request.headers().join("\n") + "\n").join("\n")
   io.with_stdout(add => add(system.raw_name_bytes(text)))
+  goal = if follow_ups == [Request.whole] { "the whole file" } else { "the rest" }
+  tell("incomplete: {subject}; {follow_ups.size.with_noun("request", "requests")} for {goal}")
   :incomplete
 }
+
+// Names and tags come from outside, so they mustn't be able to add a line or drive the terminal.
+fn tell(line: Str) { io.print_error(printf.replace_control_chars(line)) }
 
 fn main() -> u8 {
   options = cli.read<Options>("assemble") catch e { return cli.report(e) }

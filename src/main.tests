@@ -23,7 +23,17 @@ fn pieces_of_alphabet() -> List<Text> {
 
 test "pieces of every kind make the file" with scenarios {
   with_saved(pieces_of_alphabet(), () => {
-    expect run_command("in -o out") == CommandResult {}
+    expect run_command("in -o out") == CommandResult {
+      stderr: """
+        version "v1": 26 of 26 bytes
+          a: 0-5 (cut off)
+          b: 4-9, 20-25
+          c: 10-19
+        complete: wrote 26 bytes to out, from version "v1"
+
+        """,
+    }
+
     expect read_file("out") == alphabet
   })
 }
@@ -55,6 +65,50 @@ test "a conflict makes no file and no requests" with scenarios {
   with_saved([whole(v1, alphabet), each(partial(v1, 3, "D"), partial(v1, 3, "d", "27"))], () => {
     result = run_command("in -o out")
     expect result.exit_code == 3 and result.stdout == "" and read_file("out") is none
+  })
+}
+
+test "a conflict is reported with its offsets and its responses" with scenarios {
+  saved: List<Text> = [
+    whole(v1, alphabet),
+    partial(v1, 0, "AbCdEfGhIjKlMnOpQrStUvWX"),
+    partial(v1, 25, "Z"),
+    partial(v1, 30, "!", "*"),
+  ]
+  with_saved(saved, () => {
+    first_ten = "13 bytes differ: 0-0, 2-2, 4-4, 6-6, 8-8, 10-10, 12-12, 14-14, 16-16, 18-18"
+    expect run_command("in -o out").stderr.lines()[6..9] == [
+      "  conflict in length: a states 26, d has a byte at offset 30",
+      "  conflict at offset 0: a has 0x61, b has 0x41; {first_ten} and more, up to offset 23"
+        + " (--all-conflicts lists them)",
+      "  conflict at offset 25: a has 0x7a, c has 0x5a",
+    ]
+    expect run_command("in -o out --all-conflicts").stderr.contains("{first_ten}, 20-20, 22-23\n")
+  })
+}
+
+test "every version is reported, and every file that's skipped" with scenarios {
+  saved: List<Text> = [
+    partial(v1 + "Date: Wed, 06 Jan 2027 10:00:00 GMT\r\n", 0, "abc"),
+    partial(weak, 3, "d", "*"),
+    "HTTP/1.1 503 Busy\r\n\r\n",
+  ]
+  with_saved(saved, () => {
+    write_file("in/new\nline", "notes")
+    write_file("in/sub/x", "")
+    expect run_command("in -o out").stderr == """
+      version "v1": 3 of 26 bytes, dated Wed, 06 Jan 2027 10:00:00 GMT
+        a: 0-2
+        missing: 3-25
+      b alone (weak tag W/"v1"): 1 byte, length unknown
+        b: 3-3
+        missing: 0-2
+      skipped c: its status is 503, not 200 or 206
+      skipped new\u{fffd}line: it doesn't begin with an HTTP status line
+      skipped sub: it isn't a regular file
+      incomplete: version "v1"; 1 request for the rest
+
+      """
   })
 }
 
