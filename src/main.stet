@@ -17,6 +17,7 @@ claim never uses files except [files.read, output.save]
 data Options {
   folder: cli.File,
   out: cli.File,                   // where to write the finished file
+  pick: Text?,                     // use the version of the response with this name in FOLDER
   max_ranges: RangeLimit = 50,     // the most ranges to ask for in one request
   chunked: chunks.Saving = :auto,  // whether chunked bodies were saved raw or decoded
   all_conflicts: Bool,             // list every run of differing bytes, not just the first ten
@@ -46,11 +47,17 @@ fn run(options: Options) -> Outcome {
   max_runs: Int? = if options.all_conflicts { none } else { 10 }
   found = survey.read(folder, options.chunked, max_runs, Clock.now())
   for line in report.lines(found) { tell(line) }
+  if options.pick is some(name) {
+    index = found.find_version(name)
+      else fail Refusal { message: "--pick: the folder has no usable response named {name}" }
+    return finish(options, found.versions[index])
+  }
+
   match found.choose() {
     :version(index) => finish(options, found.versions[index])
     :start_over => ask([:whole], "no response can be resumed")
     :tie => {
-      tell("undecided: several versions are complete, and no date tells them apart")
+      tell("undecided: several versions are complete, and no date tells them apart; use --pick")
       :tie
     }
   }

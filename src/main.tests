@@ -112,6 +112,27 @@ test "every version is reported, and every file that's skipped" with scenarios {
   })
 }
 
+test "a stale version is written only if it's picked" with scenarios {
+  saved: List<Text> = [
+    whole(v1 + "Date: Tue, 05 Jan 2027 10:00:00 GMT\r\n", "stale"),
+    partial(v2 + "Date: Wed, 06 Jan 2027 10:00:00 GMT\r\n", 0, "abc"),
+  ]
+  with_saved(saved, () => {
+    result = run_command("in -o out")
+    expect result.exit_code == 1 and result.stdout.contains(`If-Range: "v2"`)
+    expect read_file("out") is none
+    expect run_command("in -o out --pick a").exit_code == 0 and read_file("out") == "stale"
+  })
+}
+
+test "a tie between complete versions is left to the user" with scenarios {
+  with_saved([whole(v1, "one"), whole(v2, "two"), "junk"], () => {
+    expect run_command("in -o out").exit_code == 4
+    expect run_command("in -o out --pick c").exit_code == 2 and read_file("out") is none
+    expect run_command("in -o out --pick b").exit_code == 0 and read_file("out") == "two"
+  })
+}
+
 test "the output can't replace a response" with scenarios {
   with_saved([whole(v1, alphabet)], () => {
     expect run_command(each("in -o in/a", "in -o in/new", "in -o ./in/../in/a")) == CommandResult {

@@ -47,3 +47,10 @@ pub fn Survey.choose(self) -> Choice {
     held_size: checked.plan.held_size(),
   }))
 }
+
+// Returns the index of the version that has the response with this name.
+pub fn Survey.find_version(self, name: Str) -> Int? {
+  @versions.find_where(checked => {
+    checked.plan.version.responses.any(response => response.name == name)
+  })
+}
