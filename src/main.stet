@@ -7,6 +7,7 @@ import ./chunks
 import ./conflicts { Checked }
 import ./output
 import ./report
+import ./request_text { Address, Destination }
 import ./requests { RangeLimit, Request }
 import ./survey
 
@@ -16,11 +17,13 @@ claim never uses files except [files.read, output.save]
 // Rebuilds a file from a folder of saved HTTP responses, or prints requests for what's missing.
 data Options {
   folder: cli.File,
-  out: cli.File,                   // where to write the finished file
-  pick: Text?,                     // use the version of the response with this name in FOLDER
-  max_ranges: RangeLimit = 50,     // the most ranges to ask for in one request
+  out: cli.File,  // where to write the finished file
+  url: Text?,  // the file's URL, to print whole requests and not just their headers
+  curl: Bool,  // print the requests as curl commands that save into FOLDER
+  pick: Text?,  // use the version of the response with this name in FOLDER
+  max_ranges: RangeLimit = 50,  // the most ranges to ask for in one request
   chunked: chunks.Saving = :auto,  // whether chunked bodies were saved raw or decoded
-  all_conflicts: Bool,             // list every run of differing bytes, not just the first ten
+  all_conflicts: Bool,  // list every run of differing bytes, not just the first ten
 }
 
 Options is cli.Cli {
@@ -38,7 +41,20 @@ table Outcome | exit_code: u8 {
 // The command line can't be carried out.
 data Refusal { message: Text }
 
+type Style = headers | http(Address) | curl(Address)
+
+fn style_of(options: Options) -> Style {
+  if options.url is some(url) {
+    address = Address.parse(url) else fail Refusal { message: "--url isn't an http or https URL" }
+    return if options.curl { :curl(address) } else { :http(address) }
+  }
+
+  if options.curl { fail Refusal { message: "--curl needs --url" } }
+  :headers
+}
+
 fn run(options: Options) -> Outcome {
+  style = style_of(options)
   folder = options.folder.path()
   if io.is_within(options.out.path(), folder) {
     fail Refusal { message: "--out can't be inside the folder of responses" }
@@ -50,12 +66,12 @@ fn run(options: Options) -> Outcome {
   if options.pick is some(name) {
     index = found.find_version(name)
       else fail Refusal { message: "--pick: the folder has no usable response named {name}" }
-    return finish(options, found.versions[index])
+    return finish(options, style, found.versions[index])
   }
 
   match found.choose() {
-    :version(index) => finish(options, found.versions[index])
-    :start_over => ask([:whole], "no response can be resumed")
+    :version(index) => finish(options, style, found.versions[index])
+    :start_over => ask(options, style, [:whole], "no response can be resumed")
     :tie => {
       tell("undecided: several versions are complete, and no date tells them apart; use --pick")
       :tie
@@ -63,7 +79,7 @@ fn run(options: Options) -> Outcome {
   }
 }
 
-fn finish(options: Options, checked: Checked) -> Outcome {
+fn finish(options: Options, style: Style, checked: Checked) -> Outcome {
   name = report.name_of(checked.plan.version)
   if checked.has_conflict() {
     tell("conflict: nothing was written from {name}; remove the faulty response, and run again")
@@ -71,7 +87,7 @@ fn finish(options: Options, checked: Checked) -> Outcome {
   }
 
   if not checked.is_complete() {
-    return ask(requests.for_plan(checked.plan, options.max_ranges), name)
+    return ask(options, style, requests.for_plan(checked.plan, options.max_ranges), name)
   }
 
   output.save(options.folder.path(), checked, options.out.path())
@@ -80,8 +96,17 @@ fn finish(options: Options, checked: Checked) -> Outcome {
   :written
 }
 
-fn ask(follow_ups: [Request], subject: Str) -> Outcome {
-  text = follow_ups.map(request => request.headers().join("\n") + "\n").join("\n")
+fn ask(options: Options, style: Style, follow_ups: [Request], subject: Str) -> Outcome {
+  text = match style {
+    :headers => request_text.headers(follow_ups)
+    :http(address) => request_text.http(follow_ups, address)
+    :curl(address) => request_text.curl(follow_ups, address, Destination {
+      folder: options.folder.text(),
+      taken_names: Set.of(io.list_names(options.folder.path())),
+      keeps_chunks: options.chunked != :decoded,
+    })
+  }
+
   io.with_stdout(add => add(system.raw_name_bytes(text)))
   goal = if follow_ups == [Request.whole] { "the whole file" } else { "the rest" }
   tell("incomplete: {subject}; {follow_ups.size.with_noun("request", "requests")} for {goal}")

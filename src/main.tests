@@ -133,6 +133,18 @@ test "a tie between complete versions is left to the user" with scenarios {
   })
 }
 
+test "a URL makes whole requests, or curl commands" with scenarios {
+  with_saved(["junk"], () => {
+    write_file("in/follow-up-001.http", "")
+    expect run_command("in -o out --url http://example.com/f").stdout
+      == "GET /f HTTP/1.1\r\nHost: example.com\r\nAccept-Encoding: identity\r\n\r\n"
+    expect run_command("in -o out --url http://example.com/f --curl").stdout
+      == "curl -gisSL --raw -H 'Accept-Encoding: identity' -o in/follow-up-002.http"
+        + " http://example.com/f\n"
+    expect run_command("in -o out " + each("--curl", "--url f", "--max-ranges 0")).exit_code == 2
+  })
+}
+
 test "the output can't replace a response" with scenarios {
   with_saved([whole(v1, alphabet)], () => {
     expect run_command(each("in -o in/a", "in -o in/new", "in -o ./in/../in/a")) == CommandResult {

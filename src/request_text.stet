@@ -1,0 +1,51 @@
+// Writes follow-up requests as text. A saved response doesn't record its URL, so without one from
+// the user, only the headers can be written.
+import shlex
+import url
+import ./requests { Request }
+
+pub type Address { whole: Text, host: Text, target: Text }
+
+// Returns none unless it's an http or https URL with a host.
+pub fn Address.parse(text: Str) -> Address? {
+  parts = try url.parse(text)
+  name = try parts.raw_host
+  if name.is_empty() or (try parts.normalized_scheme()) is not "http" | "https" { return none }
+  host: Text = if parts.port is some(port) { "{name}:{port}" } else { name }
+  var target: Text = if parts.path.is_empty() { "/" } else { parts.path }
+  if parts.query is some(query) { target.add("?{query}") }
+  Address { whole: text, host, target }
+}
+
+// A block of lines for each request, with a blank line between them.
+pub fn headers(follow_ups: [Request]) -> Text {
+  follow_ups.map(request => request.headers().join("\n") + "\n").join("\n")
+}
+
+pub fn http(follow_ups: [Request], address: Address) -> Text {
+  start = "GET {address.target} HTTP/1.1\r\nHost: {address.host}\r\n"
+  follow_ups.map(request => start + request.headers().join("\r\n") + "\r\n\r\n").join("")
+}
+
+// Where curl is to save the responses. `keeps_chunks` should match how they will be read.
+pub data Destination { folder: Text, taken_names: Set<Text>, keeps_chunks: Bool }
+
+// A shell command for each request, which saves its response under a name that's free.
+pub fn curl(follow_ups: [Request], address: Address, destination: Destination) -> Text {
+  var script = "", number = 0
+  for request in follow_ups {
+    number += 1
+    while destination.taken_names.has(file_name(number)) { number += 1 }
+    var words: List<Text> = ["curl", "-gisSL"]
+    if destination.keeps_chunks { words.push("--raw") }
+    for header in request.headers() { words.append(["-H", header]) }
+    words.append(["-o", "{destination.folder.trim_suffix("/")}/{file_name(number)}", address.whole])
+
+    // The tag comes from the server, and may hold anything that a shell would act on.
+    script.add(words.map(word => shlex.quote(word)).join(" ") + "\n")
+  }
+
+  script
+}
+
+fn file_name(number: Int) -> Text { "follow-up-{number.zero_pad(3)}.http" }
