@@ -2,7 +2,9 @@
 import server/scenarios {
   CommandResult, check_all_or_nothing, check_concurrent, read_file, run_command, write_file,
 }
-import ./samples { alphabet, multipart_head, part_of, partial, v1, v2, weak, whole, without_last }
+import ./samples {
+  alphabet, chunked, in_chunks, multipart_head, part_of, partial, v1, v2, weak, whole, without_last,
+}
 
 // Runs the scene with these responses in the folder "in", named a, b, c and so on.
 fn with_saved(saved: [Text], scene: fn()) {
@@ -172,4 +174,122 @@ test "whatever fails, the output is the old file or the whole new one" with scen
 
 test "two runs at once act as if one ran after the other" with scenarios {
   with_saved(pieces_of_alphabet(), () => check_concurrent("in -o out", "in -o out"))
+}
+
+type Position = Int where 0 <= it <= 25
+type Form = restart | one_range | two_ranges | chunked_range
+type Label = first | second | weak
+
+// One attempt at the download, of which the last `lost` bytes of data never arrived.
+data Attempt { label: Label, form: Form, from: Position, to: Position, lost: Position }
+type Attempts = List<Attempt> where 1 <= it.size <= 8
+
+// Each version has its own contents, so that any mixing shows.
+table Label.contents(self) -> Str {
+  :first  => "abcdefghijklmnopqrstuvwxyz"
+  :second => "ABCDEFGHIJKLMNOPQRSTUVWXYZ"
+  :weak   => "01234567890123456789012345"
+}
+
+// Returns the saved response, and the offsets that it holds.
+fn Attempt.saved(self) -> (Text, Set<Int>) {
+  tag = match @label {
+    :first => v1
+    :second => v2
+    :weak => weak
+  }
+
+  contents = @label.contents()
+  start = if @form is :restart { 0 } else { min(@from, @to) }
+  end = if @form is :restart { 26 } else { max(@from, @to) + 1 }
+  body = contents[start..end]
+  lost = @lost % body.size
+  var held = Set<Int>()
+  for at in start..end - lost { held.add(at) }
+  text = match @form {
+    :restart => without_last(lost, whole(tag, body))
+    :one_range => without_last(lost, partial(tag, start, body))
+    :two_ranges => {
+      held.extend([24, 25])
+      multipart_head(tag)
+        + part_of(24, contents[24..])
+        + without_last(lost + 2, part_of(start, body))
+    }
+    :chunked_range => {
+      head = "HTTP/1.1 206 OK\r\n{tag}{chunked}Content-Range: bytes {start}-{end - 1}/26\r\n\r\n"
+      head + without_last(5, in_chunks(body[..body.size - lost], 3))
+    }
+  }
+
+  (text, held)
+}
+
+// The model marks each offset that a version has received. The requests are then answered, as a
+// server would, which has to finish the file.
+test "matches a simple model, and its requests finish the download" (attempts: Attempts)
+    with scenarios {
+  picked = attempts[0]
+  var held = picked.saved().1
+  for attempt in attempts {
+    if attempt.label == picked.label and picked.label != :weak { held.add_all(attempt.saved().1) }
+  }
+
+  contents = picked.label.contents()
+  with_saved(attempts.map(attempt => attempt.saved().0), () => {
+    result = run_command("in -o out --pick a --max-ranges 2")
+    if held.size == 26 {
+      expect result.exit_code == 0 and result.stdout == "" and read_file("out") == contents
+      return
+    }
+
+    expect result.exit_code == 1 and read_file("out") is none
+    if picked.label is :weak {
+      expect result.stdout == "Accept-Encoding: identity\n"
+      return
+    }
+
+    tag = if picked.label is :first { v1 } else { v2 }
+    expect result.stdout.contains(tag.replace("ETag", "If-Range").trim())
+    for ranges in result.stdout.lines().filter_map(line => line.strip_prefix("Range: bytes=")) {
+      for range in ranges.split(',') {
+        [first, last] =
+          range.split('-').filter_map(digits => digits.to_int()) else panic("a range has two ends")
+        for at in first..=last {
+          expect not held.has(at)
+          held.add(at)
+        }
+
+        write_file("in/reply-{first}", partial(tag, first, contents[first..last + 1]))
+      }
+    }
+
+    expect run_command("in -o out --pick a").exit_code == 0 and read_file("out") == contents
+  })
+}
+
+// The sound response shares its tag with the damaged one, so damage to the data has to be noticed.
+test "one damaged byte never panics, and never makes a wrong file" (
+  is_chunked: Bool,
+  position: u8,
+  new_byte: u8?,
+) with scenarios {
+  parts = part_of(4, "efghij") + part_of(20, "uvwxyz") + "--B--\r\n"
+  text = if is_chunked {
+    multipart_head(v1 + chunked) + in_chunks(parts, 40)
+  } else {
+    multipart_head(v1) + parts
+  }
+
+  var damaged = copy text.bytes
+  index = Int(position) % damaged.size
+  if new_byte is some(byte) { damaged[index] = byte } else { damaged.truncate(index) }
+  with_saved([whole(v1, alphabet)], () => {
+    write_file("in/damaged", damaged)
+    result = run_command("in -o out")
+    if result.stderr.contains("conflict") and result.exit_code == 3 {
+      expect read_file("out") is none
+    } else {
+      expect result.exit_code == 0 and read_file("out") == alphabet
+    }
+  })
 }
