@@ -1,0 +1,90 @@
+#!/usr/bin/env python3
+# Finishes a download from a server that keeps hanging up, by running the tool's own curl commands.
+import http.server
+import os
+import pathlib
+import random
+import shutil
+import subprocess
+import sys
+import threading
+
+if not shutil.which("curl"):
+    pathlib.Path(os.environ["SKIP_FILE"]).write_text("curl isn't installed")
+    sys.exit(0)
+
+SIZE = 300_000
+rng = random.Random(1)
+# The tags hold a quote, shell syntax and a byte that isn't UTF-8, which all have to come back.
+versions = [(f'"\'$(false)\xe9{n}"', rng.randbytes(SIZE)) for n in (1, 2)]
+state = {"version": 0, "multiparts": 0}
+
+
+class Handler(http.server.BaseHTTPRequestHandler):
+    protocol_version = "HTTP/1.1"
+
+    def log_message(self, *_):
+        pass
+
+    def date_time_string(self, _=None):
+        return super().date_time_string(1_000_000 + state["version"])
+
+    def do_GET(self):
+        self.close_connection = True
+        if self.path == "/moved":
+            return self.reply(302, {"Location": "/file"}, b"moved", may_cut=False)
+        tag, data = versions[state["version"]]
+        headers = {"ETag": tag}
+        if "Range" not in self.headers or self.headers.get("If-Range", tag) != tag:
+            return self.reply(200, headers, data)
+        parts = []
+        for text in self.headers["Range"].removeprefix("bytes=").split(","):
+            first, last = text.split("-")
+            first, last = int(first), int(last or SIZE - 1)
+            parts.append((f"bytes {first}-{last}/{SIZE}", data[first : last + 1]))
+        if len(parts) == 1:
+            return self.reply(206, headers | {"Content-Range": parts[0][0]}, parts[0][1])
+        state["multiparts"] += 1
+        body = b"".join(b"\r\n--SEP\r\nContent-Range: %s\r\n\r\n%s" % (r.encode(), d) for r, d in parts)
+        headers["Content-Type"] = "multipart/byteranges; boundary=SEP"
+        self.reply(206, headers, body + b"\r\n--SEP--\r\n")
+
+    def reply(self, status, headers, body, may_cut=True):
+        self.send_response(status)
+        for name, value in headers.items():
+            self.send_header(name, value)
+        if rng.random() < 0.5:
+            self.send_header("Content-Length", len(body))
+        else:
+            self.send_header("Transfer-Encoding", "chunked")
+            chunks = [body[at : at + 4000] for at in range(0, len(body), 4000)] + [b""]
+            body = b"".join(b"%x\r\n%s\r\n" % (len(chunk), chunk) for chunk in chunks)
+        self.end_headers()
+        self.wfile.write(body[: rng.randrange(60_000)] if may_cut else body)
+
+
+server = http.server.HTTPServer(("127.0.0.1", int(os.environ["PORT"])), Handler)
+threading.Thread(target=server.serve_forever, daemon=True).start()
+os.environ["no_proxy"] = "127.0.0.1"
+url = f"http://127.0.0.1:{server.server_port}/moved"
+os.mkdir("the parts")
+
+for attempt in range(60):
+    if attempt == 3:
+        # The file changes, and some scattered ranges of the new one are saved by hand.
+        state["version"] = 1
+        for start in range(70_000, SIZE, 40_000):
+            by_hand = ["curl", "-isL", "-r", f"{start}-{start + 999}", "-o", f"the parts/{start}"]
+            subprocess.run(by_hand + [url], timeout=30)
+    command = [os.environ["PROGRAM"], "the parts", "-o", "file", "--url", url, "--curl"]
+    result = subprocess.run(command, capture_output=True, timeout=30)
+    if result.returncode != 1:
+        break
+    assert not os.path.exists("file")
+    subprocess.run(["sh"], input=result.stdout, capture_output=True, timeout=30)
+
+server.shutdown()
+print(result.stderr.decode())
+assert result.returncode == 0
+assert pathlib.Path("file").read_bytes() == versions[1][1]
+assert state["multiparts"] > 0
