@@ -1,5 +1,6 @@
 // Finds the pieces of the download that one saved response holds.
 import io
+import system
 import ./bodies { Body, Layout }
 import ./chunks
 import ./fields { Tag }
@@ -36,6 +37,7 @@ pub fn load(folder: Path, name: Str, saving: chunks.Saving, now: Moment) -> Resp
   head = heads.read(saved, now)
   (layout, is_whole) = locate_body(saved, head, saving)
   contents = read_contents(Body { file, layout }, head, is_whole)
+  if contents.condition is not :intact and repeats_tag(saved, head) { fail Flaw.appended }
   Response { name, tag: head.tag, encoding: head.encoding, date: head.date, contents, layout, stat }
 }
 
@@ -48,6 +50,20 @@ fn locate_body(saved: Body, head: Head, saving: chunks.Saving) -> (Layout, Bool)
     :connection_close => (rest, false)
     :chunked => chunks.unchunk(saved, head.body_start, saving)
   }
+}
+
+// A retry that was appended to a cut-off response would pass for more of its body. A status line
+// doesn't show that, since a file may contain one, but a file hardly contains its own ETag header.
+fn repeats_tag(saved: Body, head: Head) -> Bool {
+  :strong(tag) = head.tag else return false
+  pattern = system.raw_name_bytes(": {tag}")
+  var at = head.body_start
+  while saved.find(pattern, at) is some(found) {
+    if saved.read(found - 5, 5).equals_no_case_ascii("\netag") { return true }
+    at = found + 1
+  }
+
+  false
 }
 
 fn read_contents(body: Body, head: Head, is_whole: Bool) -> Contents {

@@ -42,6 +42,12 @@ test "a body that's too long isn't trusted" {
   expect response_of(each(whole(v1, "abc"), partial(v1, 2, "cde")) + "\n") fails Flaw.too_long
 }
 
+test "a retry that was appended to a cut-off response doesn't pass for its data" {
+  first = without_last(990, whole(v1, "a".repeat(1000)))
+  expect response_of(first + partial(v1, 10, "aaa", "1000")) fails Flaw.appended
+  expect response_of(first + `{"version": "v1"}`).contents.condition == :cut_off
+}
+
 test "a response that's replaced after it was parsed isn't read" {
   response = response_of(partial(v1, 2, "cde"))
   io.save("in/saved", partial("ETag: \"v2\"\r\n", 2, "CDE"))
