@@ -27,7 +27,12 @@ data Options {
 }
 
 Options is cli.Cli {
-  folder as "FOLDER", out as "-o --out FILE", max_ranges as "--max-ranges N", chunked as "--chunked"
+  folder as "FOLDER",
+  out as "-o --out FILE",
+  url as "--url URL",
+  pick as "--pick NAME",
+  max_ranges as "--max-ranges N",
+  chunked as "--chunked HOW"
 }
 
 table Outcome | exit_code: u8 {
