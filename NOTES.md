@@ -16,3 +16,28 @@
    size or filler.
 5. The follow-up requests ask for every byte that is missing, and not for what I already have.
 6. My saved responses are never changed, and I never find a half-written file.
+
+## Other rules
+- A missing or malformed (such as unquoted) `ETag` counts as weak, and `Last-Modified` is never used
+  in its place. Such a response is written only if it has the whole file by itself.
+- The same tag with another `Content-Encoding` is another version. The file is written still encoded.
+- The version chosen is the newest that's complete or has a strong tag. Where dates are missing or
+  equal, a complete one comes first, and then the one with the most bytes.
+- If no version can be finished, or the folder is empty, the request is for the whole file.
+- Conflicts are reported in every version, but only those in the chosen one stop the run. A piece
+  is compared with one earlier piece, so each disputed offset is reported, but not for every pair.
+- Two lengths under one tag, or a byte past the stated length, are a conflict.
+- A length is stated by a `Content-Range`, or for a 200 by its `Content-Length` or its last chunk.
+  If none is, the last range requested is open-ended, and repeats the last byte that's held.
+- A file is skipped, with its reason, if it isn't a 200 or 206 response, its head is cut off or
+  contradicts itself, its body is longer than stated, or its chunks are malformed. Skips don't
+  change the exit code.
+- A cut-off response is skipped if its own `ETag` header appears again in its body, as when a retry
+  was appended. Anything else that was appended to a cut-off body can't be told from data.
+- A multipart body is used up to its first damaged part. A part's data may contain the boundary,
+  unless a `Content-Range` line follows that inside the part.
+- By default, a chunked body is decoded if it doesn't begin with a chunk size, and raw if it's valid
+  chunks to its end, with at least one whole. Any other is skipped until `--chunked` says which.
+- Heads of interim responses, redirects, sign-in challenges and proxy tunnels are passed over.
+- Subfolders aren't read. A file that can't be read, a link that leaves the folder, or a response
+  that changes while its bytes are needed stops the run with 2.
