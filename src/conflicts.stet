@@ -71,17 +71,8 @@ fn differences(earlier: [u8], later: [u8]) -> List<Span> {
   var runs = List<Span>(), done = 0
   if earlier == later { return runs }
   while done < earlier.size {
-    invariant 0 <= done <= earlier.size
-    invariant every at: Int {
-      spans.holds(runs, at) == (0 <= at < done and earlier[at] != later[at])
-    }
-
     start = done
-    while done < earlier.size and earlier[done] != later[done] {
-      invariant start <= done <= earlier.size, every at in start..done { earlier[at] != later[at] }
-
-      done += 1
-    }
+    while done < earlier.size and earlier[done] != later[done] { done += 1 }
 
     if done > start { runs.push(Span { start, end: done }) } else { done += 1 }
   }

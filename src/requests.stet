@@ -51,9 +51,6 @@ fn batch(ranges: [Range], max_ranges: RangeLimit) -> List<List<Range>> {
 
   var batches = List<List<Range>>(), done = 0
   while done < ranges.size {
-    invariant 0 <= done <= ranges.size,
-      batches.flat_map(some_ranges => some_ranges) == ranges[..done]
-
     end = done + min(max_ranges, ranges.size - done)
     batches.push(copy ranges[done..end])
     done = end

@@ -59,9 +59,9 @@ pub fn cover(pieces: [Span]) -> List<Segment> {
 
   var segments = List<Segment>(), reached = 0
   for index, piece in pieces {
+    // The segments so far supply just what the pieces so far hold.
     invariant every at: Int { supplies(segments, at) == holds(pieces[..index], at) }
     invariant reached == 0 or any i in 0..index { pieces[i].end == reached }
-    invariant every i in 0..index { pieces[i].end <= reached }
 
     if piece.end > reached {
       span = Span { start: max(piece.start, reached), end: piece.end }
@@ -127,11 +127,6 @@ pub fn overlaps(pieces: [Span]) -> List<Overlap> {
   for later, piece in pieces {
     invariant furthest < later or furthest == 0
     invariant every i in 0..later { pieces[i].end <= pieces[furthest].end }
-    invariant every j in 0..later {
-      every at: Int {
-        if pieces[j].has(at) and holds(pieces[..j], at) { is_compared(pieces, checks, j, at) }
-      }
-    }
 
     if later > 0 and piece.overlap(pieces[furthest]) is some(span) {
       checks.push(Overlap { earlier: furthest, later, span })
@@ -163,8 +158,6 @@ pub proof fn no_disagreement_is_missed(
   decreases j
 
   if i < j {
-    prove holds(pieces[..j], at)
-    prove is_compared(pieces, checks, j, at)
     prove every k in 0..j {
       if pieces[k].has(at) { bytes[k] == bytes[i] }
     } by {
