@@ -65,8 +65,8 @@ These are proved of the tags, ranges and lengths that were read from the respons
   file is only called on such a version.
 - The overlaps that are chosen for comparison are enough to show any disagreement between two
   pieces, and comparing two blocks finds exactly the positions that differ.
-- If the length is known, the ranges to ask for are exactly the missing bytes. Splitting them among
-  requests loses none, and uses as few requests as `--max-ranges` allows.
+- When a version of known length is resumed, the ranges worked out for it are exactly the missing
+  bytes. Splitting them among requests loses none, and uses as few as `--max-ranges` allows.
 
 The rest is only tested: parsing and salvaging responses, reading the blocks to compare and to
 write, the offsets in the report, choosing among versions, the requests' text, and that a crash
