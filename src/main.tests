@@ -135,6 +135,74 @@ test "a tie between complete versions is left to the user" with scenarios {
   })
 }
 
+fn dated(second: Int) -> Text { "Date: Wed, 06 Jan 2027 10:00:{second.zero_pad(2)} GMT\r\n" }
+
+const sign_in = "<html>Please sign in</html>"
+const forty_bytes = "abcdefghijklmnopqrstuvwxyz0123456789ABCD"
+
+fn first_five_of_forty(tag: Str) -> Text { without_last(35, whole(tag + dated(1), forty_bytes)) }
+
+test "a sign-in page isn't written as the finished download" with scenarios {
+  redirect = each("", "HTTP/1.1 302 Found\r\nLocation: /sign-in\r\n\r\n")
+  with_saved([first_five_of_forty(v1), redirect + whole(dated(9), sign_in)], () => {
+    write_file("out", "old")
+    expect run_command("in -o out" + each("", " --url http://example.com/f --curl"))
+      == CommandResult {
+        exit_code: 4,
+        stderr: """
+          version "v1": 5 of 40 bytes, dated Wed, 06 Jan 2027 10:00:01 GMT
+            a: 0-4 (cut off)
+            missing: 5-39
+          b alone (no tag): 27 of 27 bytes, dated Wed, 06 Jan 2027 10:00:09 GMT
+            b: 0-26
+          undecided: b has no strong tag and states a length of 27, but a states 40; use --pick or remove the wrong one
+
+          """,
+      }
+
+    expect read_file("out") == "old"
+  })
+}
+
+test "a whole download contradicts a page, and so does a byte past its end" with scenarios {
+  (download, page_tag, objection) = each(
+    (whole(v1 + dated(1), forty_bytes), "ETag: W/\"p\"\r\n", "states 40"),
+    ("HTTP/1.1 200 OK\r\n{weak}{dated(1)}\r\n{forty_bytes[..28]}", "", "has a byte at offset 27"),
+  )
+  with_saved([download, whole(page_tag + dated(9), sign_in)], () => {
+    result = run_command("in -o out")
+    expect result.exit_code == 4 and result.stdout == "" and read_file("out") is none
+    expect result.stderr.lines().last()
+      == "undecided: b has no strong tag and states a length of 27, but a {objection};"
+        + " use --pick or remove the wrong one"
+  })
+}
+
+test "the user can pick the download or the page" with scenarios {
+  with_saved([first_five_of_forty(v1), whole(dated(9), sign_in)], () => {
+    result = run_command("in -o out --pick a")
+    expect result.exit_code == 1 and read_file("out") is none
+    expect result.stdout == "Range: bytes=5-39\nIf-Range: \"v1\"\nAccept-Encoding: identity\n"
+    expect run_command("in -o out --pick b").exit_code == 0 and read_file("out") == sign_in
+  })
+}
+
+test "a page that's older than the download doesn't stop it from being resumed" with scenarios {
+  with_saved([first_five_of_forty(v1), whole(dated(0), sign_in)], () => {
+    result = run_command("in -o out")
+    expect result.exit_code == 1 and read_file("out") is none
+    expect result.stdout == "Range: bytes=5-39\nIf-Range: \"v1\"\nAccept-Encoding: identity\n"
+  })
+}
+
+test "the newest response is written if its size fits, or it has a strong tag" with scenarios {
+  (old_tag, new_tag, contents) = each((weak, weak, forty_bytes), (v1, v2, "new"))
+  with_saved([first_five_of_forty(old_tag), whole(new_tag + dated(9), contents)], () => {
+    result = run_command("in -o out")
+    expect result.exit_code == 0 and result.stdout == "" and read_file("out") == contents
+  })
+}
+
 test "a URL makes whole requests, or curl commands" with scenarios {
   with_saved(["junk"], () => {
     write_file("in/follow-up-001.http", "")
