@@ -14,6 +14,16 @@ import ./survey
 // The only file that's ever written is a version with no conflict and every byte of its length.
 claim never uses files except [files.read, output.save]
 
+// Unless the user picks it, a response without a strong tag never becomes the file while another
+// response contradicts its size.
+claim before output.save(_, checked, _) {
+  checked.plan.version.first().tag is :strong(_)
+    or (any cli.read<Options>(_, _, _, _, _) returned options {
+      any response in checked.plan.version.responses { options.pick == response.name }
+    })
+    or any survey.read(_, _, _, _) returned found { found.agrees_on_size(checked.plan.version) }
+}
+
 // Rebuilds a file from a folder of saved HTTP responses, or prints requests for what's missing.
 data Options {
   folder: cli.File,
@@ -59,6 +69,9 @@ fn style_of(options: Options) -> Style {
 }
 
 fn run(options: Options) -> Outcome {
+  // A refusal leaves an existing file untouched.
+  claim if succeeds and result is not :written { output.save never called }
+
   style = style_of(options)
   folder = options.folder.path()
   if io.is_within(options.out.path(), folder) {

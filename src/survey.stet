@@ -6,7 +6,8 @@ import ./conflicts { Checked }
 import ./flaws { Flaw, WrongStatus }
 import ./plans { Plan }
 import ./responses { Response }
-import ./versions
+import ./spans { Offset }
+import ./versions { Version }
 
 pub type SkipReason = flaw(Flaw) | status(Int) | not_a_file
 pub data Skipped { name: Text, reason: SkipReason }
@@ -37,6 +38,17 @@ pub fn read(folder: Path, saving: chunks.Saving, max_runs: Int?, now: Moment) ->
 
   checked = versions.group(loaded).map(version => conflicts.check(folder, Plan(version), max_runs))
   Survey { versions: checked, skipped }
+}
+
+// Every response that was found fits this version's length, whichever version it's in.
+pub spec fn Survey.agrees_on_size(self, version: Version) -> Bool {
+  every length: Offset {
+    if version.has_length(length) {
+      every checked in @versions {
+        every response in checked.plan.version.responses { versions.fits(response, length) }
+      }
+    }
+  }
 }
 
 pub fn Survey.choose(self) -> Choice {

@@ -55,7 +55,7 @@ pub fn Version.date(self) -> Moment? { @responses.filter_map(response => respons
 // `stating` and `contradicting` are indexes of responses, and may be the same one.
 pub type Length = unknown | stated(Offset) | disputed(stating: Size, contradicting: Size)
 
-spec fn fits(response: Response, length: Int) -> Bool {
+pub spec fn fits(response: Response, length: Int) -> Bool {
   (response.contents.length is none or response.contents.length == length)
     and every piece in response.contents.pieces { piece.span.end <= length }
 }
