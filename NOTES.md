@@ -1,12 +1,7 @@
 # Notes
 
 ## Open questions
-- **Are the parts of one multipart response "combined"?** The spec says that pieces with only weak
-  tags never are. The parts of one response come from one version whatever its tag is, so they are
-  used together here. They are never joined to another response's.
-- **Which version is wanted, if the folder holds several?** The spec doesn't say. The newest by its
-  `Date` is taken, even if an older one is complete, so that a stale file isn't passed off as the
-  finished download. `--pick` overrides that.
+None.
 
 ## Rules that must always hold
 1. My file is never a mix of versions: responses are only combined if they carry the same strong tag.
@@ -16,13 +11,20 @@
    size or filler.
 5. The follow-up requests ask for every byte that is missing, and not for what I already have.
 6. My saved responses are never changed, and I never find a half-written file.
+7. Unless I pick it, a response without a strong tag never becomes my file while another response
+   contradicts its size.
+8. A refusal leaves my existing file untouched.
 
 ## Other rules
 - A missing or malformed (such as unquoted) `ETag` counts as weak, and `Last-Modified` is never used
   in its place. Such a response is written only if it has the whole file by itself.
+- The parts of one multipart response are used together whatever its tag is.
 - The same tag with another `Content-Encoding` is another version. The file is written still encoded.
-- The version chosen is the newest that's complete or has a strong tag. Where dates are missing or
-  equal, a complete one comes first, and then the one with the most bytes.
+- The version chosen is the newest by its `Date` that's complete or has a strong tag, even if an
+  older one is complete. Where dates are missing or equal, a complete one comes first, and then the
+  one with the most bytes.
+- If the chosen version is refused as a possible stray page, no other is tried in its place. Of
+  several responses that contradict its size, the first in the report is named.
 - If no version can be finished, or the folder is empty, the request is for the whole file.
 - Conflicts are reported in every version, but only those in the chosen one stop the run. A piece
   is compared with one earlier piece, so each disputed offset is reported, but not for every pair.

@@ -26,7 +26,7 @@ Build it with `stet release -o out/assemble`, and put `out` on your PATH.
     complete: wrote 11 bytes to greeting, from version "v1"
 
 The requests go to standard output, and the report to standard error. Offsets count from 0, and a
-range includes its last byte, as in HTTP. To fetch the rest, repeat this until it says `complete`:
+range includes its last byte, as in HTTP. To fetch the rest, repeat this while it says `incomplete`:
 
     assemble parts -o file --url "$URL" --curl | sh
 
@@ -50,7 +50,17 @@ be a whole file (200), one range or `multipart/byteranges` (206), and may be cut
 | 1 | It's incomplete, and requests were printed |
 | 2 | A wrong option, or a file that can't be read or written |
 | 3 | The version's pieces disagree, about a byte or the length |
-| 4 | Several versions are complete, and `--pick` has to choose |
+| 4 | It's undecided: several versions are complete, or the one to write may be a stray page |
+
+A server may answer with a stray page, such as a sign-in form, in place of the file. So a response
+without a strong tag isn't written if any other response states a different length, or holds a byte
+at or past its length. The other's tag, date and encoding don't matter, and skipped files don't count.
+Nothing is then written or requested, the exit code is 4, and the report's last line names both:
+
+    undecided: b has no strong tag and states a length of 27, but a states 2000000; use --pick or remove the wrong one
+
+`--pick` can choose either. A stray page is still taken for the file if it has a strong tag of its
+own, or if nothing contradicts its size.
 
 [NOTES.md](NOTES.md) has the finer rules, such as how a version is chosen.
 
@@ -63,15 +73,19 @@ These are proved of the tags, ranges and lengths that were read from the respons
 - A version counts as complete exactly when it has a stated length that nothing contradicts, every
   byte below that length was received, and no conflict was found. The one function that writes a
   file is only called on such a version.
+- Unless `--pick` names it, a response without a strong tag is never written while another response
+  that was found contradicts its size. A run that ends undecided, incomplete or in a conflict writes
+  no file.
 - The overlaps that are chosen for comparison are enough to show any disagreement between two
   pieces, and comparing two blocks finds exactly the positions that differ.
 - When a version of known length is resumed, the ranges worked out for it are exactly the missing
   bytes. Splitting them among requests loses none, and uses as few as `--max-ranges` allows.
 
-The rest is only tested: parsing and salvaging responses, reading the blocks to compare and to
-write, the offsets in the report, choosing among versions, the requests' text, and that a crash
-leaves no half-written file. The tests include a model, damaged input, and real curl against a server
-that keeps hanging up. That a response hasn't changed since it was parsed is checked on every read.
+The rest is only tested: finding, parsing and salvaging responses, reading the blocks to compare and
+to write, the offsets in the report, the rest of choosing among versions, the requests' text, and
+that a crash leaves no half-written file. The tests include a model, damaged input, and real curl
+against a server that keeps hanging up. That a response hasn't changed since it was parsed is checked
+on every read.
 
 A wrong byte that only one response holds can't be noticed, so check a published checksum if there
 is one.

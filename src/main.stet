@@ -50,7 +50,7 @@ table Outcome | exit_code: u8 {
   incomplete  | 1
   failed      | 2
   conflict    | 3
-  tie         | 4
+  undecided   | 4
 }
 
 // The command line can't be carried out.
@@ -88,16 +88,28 @@ fn run(options: Options) -> Outcome {
   }
 
   match found.choose() {
-    :version(index) => finish(options, style, found.versions[index])
+    :version(index) => {
+      checked = found.versions[index]
+      if found.objection_to(checked.plan.version) is some(objector) {
+        doubt = report.doubt(checked.plan.version.first(), objector)
+        tell("undecided: {doubt}; use --pick or remove the wrong one")
+        return :undecided
+      }
+
+      finish(options, style, checked)
+    }
     :start_over => ask(options, style, [:whole], "no response can be resumed")
     :tie => {
       tell("undecided: several versions are complete, and no date tells them apart; use --pick")
-      :tie
+      :undecided
     }
   }
 }
 
 fn finish(options: Options, style: Style, checked: Checked) -> Outcome {
+  claim before output.save(_, saved, _) { identical(saved, checked) }
+  claim if succeeds and result is not :written { output.save never called }
+
   name = report.name_of(checked.plan.version)
   if checked.has_conflict() {
     tell("conflict: nothing was written from {name}; remove the faulty response, and run again")

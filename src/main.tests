@@ -57,9 +57,15 @@ test "halves that don't share a strong tag make no file" with scenarios {
 }
 
 test "a single response that has everything needs no strong tag" with scenarios {
-  contents = each(alphabet, "")
-  with_saved([whole(each(weak, ""), contents), partial(weak, 0, "X")], () => {
+  (contents, other) = each((alphabet, partial(weak, 0, "X")), ("", "HTTP/1.1 200 OK\r\n{weak}\r\n"))
+  with_saved([whole(each(weak, ""), contents), other], () => {
     expect run_command("in -o out").exit_code == 0 and read_file("out") == contents
+  })
+}
+
+test "an empty response isn't written while another has part of a file" with scenarios {
+  with_saved([whole(each(weak, ""), ""), partial(weak, 0, "X")], () => {
+    expect run_command("in -o out").exit_code == 4 and read_file("out") is none
   })
 }
 

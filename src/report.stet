@@ -68,15 +68,24 @@ fn response_line(response: Response) -> Text {
 
 fn dispute_line(stating: Response, contradicting: Response) -> Text {
   length = stating.contents.length else panic("a length is disputed only once it's stated")
-  objection = if contradicting.contents.length is some(other) and other != length {
-    "states {other}"
-  } else {
-    past_end = contradicting.contents.pieces.first_where(piece => piece.span.end > length)
-      else panic("a response that states no other length has a byte past the end")
-    "has a byte at offset {max(past_end.span.start, length)}"
+  "conflict in length: {stating.name} states {length}, {objection(contradicting, length)}"
+}
+
+// Says why a response that has a whole file by itself may not be the download.
+pub fn doubt(doubted: Response, contradicting: Response) -> Text {
+  length = doubted.contents.length else panic("a length is contradicted only once it's stated")
+  "{doubted.name} has no strong tag and states a length of {length}, "
+    + "but {objection(contradicting, length)}"
+}
+
+fn objection(contradicting: Response, length: Int) -> Text {
+  if contradicting.contents.length is some(other) and other != length {
+    return "{contradicting.name} states {other}"
   }
 
-  "conflict in length: {stating.name} states {length}, {contradicting.name} {objection}"
+  past_end = contradicting.contents.pieces.first_where(piece => piece.span.end > length)
+    else panic("a response that states no other length has a byte past the end")
+  "{contradicting.name} has a byte at offset {max(past_end.span.start, length)}"
 }
 
 fn conflict_line(plan: Plan, conflict: Conflict) -> Text {

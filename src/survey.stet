@@ -60,6 +60,21 @@ pub fn Survey.choose(self) -> Choice {
   }))
 }
 
+// A response without a strong tag may be a stray page, such as a sign-in form, and not the file.
+// For such a version, returns a response that contradicts its size, if there is one.
+pub fn Survey.objection_to(self, version: Version) -> read Response? {
+  claim (result is none) == (version.first().tag is :strong(_) or @agrees_on_size(version))
+
+  if version.is_resumable() { return none }
+  :stated(length) = version.length() else return none
+  for checked in @versions {
+    other = checked.plan.version
+    if other.find_contradicting(length) is some(index) { return other.responses[index] }
+  }
+
+  none
+}
+
 // Returns the index of the version that has the response with this name.
 pub fn Survey.find_version(self, name: Str) -> Int? {
   @versions.find_where(checked => {

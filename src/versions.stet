@@ -71,12 +71,16 @@ pub fn Version.length(self) -> Length {
 
   for stating, response in @responses {
     length = response.contents.length else continue
-    contradicting =
-      @responses.find_where(other => contradicts(other, length)) else return :stated(length)
+    contradicting = @find_contradicting(length) else return :stated(length)
     return :disputed(stating, contradicting)
   }
 
   :unknown
+}
+
+// Returns the index of the first response that states another length, or has a byte beyond it.
+pub fn Version.find_contradicting(self, length: Offset) -> Size? {
+  @responses.find_where(response => contradicts(response, length))
 }
 
 fn contradicts(response: Response, length: Offset) -> Bool {
