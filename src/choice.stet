@@ -8,9 +8,74 @@ pub type Choice = version(Size) | start_over | tie
 
 fn Standing.can_be_finished(self) -> Bool { @is_complete or @is_resumable }
 
+// It can be finished, and no other that can is known to be newer.
+spec fn Standing.is_contender(self, standings: [Standing]) -> Bool {
+  (@is_complete or @is_resumable) and every other in standings {
+    if (other.is_complete or other.is_resumable) and other.date is some(later) {
+      if @date is some(date) { later <= date }
+    }
+  }
+}
+
+// The rule for choosing. A contender wins if no other is complete, and it's either complete itself
+// or has the most bytes.
+pub spec fn follows_rule(standings: [Standing], choice: Choice) -> Bool {
+  match choice {
+    :version(index) => index < standings.size
+      and standings[index].is_contender(standings)
+      and every i, other in standings {
+        if i != index and other.is_contender(standings) {
+          not other.is_complete
+            and (standings[index].is_complete or other.held_size <= standings[index].held_size)
+        }
+      }
+    :start_over => every standing in standings {
+      not (standing.is_complete or standing.is_resumable)
+    }
+    :tie => any i, first in standings {
+      any j, second in standings {
+        i != j
+          and first.is_complete
+          and first.is_contender(standings)
+          and second.is_complete
+          and second.is_contender(standings)
+      }
+    }
+  }
+}
+
 // Prefers the newest version that can be finished. Where dates don't settle it, prefers one that's
 // complete, and then the one with the most bytes.
 pub fn choose(standings: [Standing]) -> Choice {
+  claim follows_rule(standings, result)
+
+  current = contenders(standings)
+  complete = current.filter(index => standings[index].is_complete)
+  prove if complete.size >= 2 { complete[0] != complete[1] }
+  match complete {
+    [] => :version(current.max_by(index => standings[index].held_size) else return :start_over)
+    [only] => :version(only)
+    else => :tie
+  }
+}
+
+fn contenders(standings: [Standing]) -> List<Size> {
+  claim every index in result {
+    index < standings.size and standings[index].is_contender(standings)
+  }
+
+  claim every index, standing in standings {
+    if standing.is_contender(standings) { result.has(index) }
+  }
+
+  claim every j in 0..result.size {
+    every i in 0..j { result[i] < result[j] }
+  }
+
+  claim if result.is_empty() {
+    every standing in standings { not standing.can_be_finished() }
+  }
+
   newest = standings.filter(each => each.can_be_finished()).filter_map(each => each.date).max()
   var current = List<Size>()
   for index, standing in standings {
@@ -18,9 +83,16 @@ pub fn choose(standings: [Standing]) -> Choice {
     if standing.can_be_finished() and not is_stale { current.push(index) }
   }
 
-  match current.filter(index => standings[index].is_complete) {
-    [] => :version(current.max_by(index => standings[index].held_size) else return :start_over)
-    [only] => :version(only)
-    else => :tie
+  // The newest is a contender. If none that can be finished has a date, they all are.
+  prove if newest is some(latest) {
+    any standing in standings { standing.date == latest and standing.is_contender(standings) }
   }
+
+  prove if newest is none {
+    every standing in standings {
+      standing.can_be_finished() == standing.is_contender(standings)
+    }
+  }
+
+  current
 }

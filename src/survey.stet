@@ -51,13 +51,35 @@ pub spec fn Survey.agrees_on_size(self, version: Version) -> Bool {
   }
 }
 
+// No version that's complete, or that could be resumed, is known to be newer than this one.
+pub spec fn Survey.has_none_newer(self, version: Version) -> Bool {
+  every other in @versions {
+    if other.is_complete() or other.plan.version.first().tag is :strong(_) {
+      not version.is_older_than(other.plan.version)
+    }
+  }
+}
+
 pub fn Survey.choose(self) -> Choice {
-  choice.choose(@versions.map(checked => Standing {
+  claim choice.follows_rule(@versions.map(checked => standing_of(checked)), result)
+  claim if result is :version(index) {
+    index < @versions.size and @has_none_newer(@versions[index].plan.version)
+  }
+
+  choice.choose(@versions.map(checked => standing_of(checked)))
+}
+
+fn standing_of(checked: Checked) -> Standing {
+  claim result.is_complete == checked.is_complete()
+  claim result.is_resumable == (checked.plan.version.first().tag is :strong(_))
+  claim result.date == checked.plan.version.date()
+
+  Standing {
     is_complete: checked.is_complete(),
     is_resumable: checked.plan.version.is_resumable(),
     date: checked.plan.version.date(),
     held_size: checked.plan.held_size(),
-  }))
+  }
 }
 
 // A response without a strong tag may be a stray page, such as a sign-in form, and not the file.

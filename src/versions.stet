@@ -50,7 +50,26 @@ pub fn group(responses: [Response]) -> List<Version> {
 }
 
 // The latest time at which the server is known to have had this version.
-pub fn Version.date(self) -> Moment? { @responses.filter_map(response => response.date).max() }
+pub fn Version.date(self) -> Moment? {
+  claim if result is some(latest) {
+    any response in @responses { response.date == latest }
+  }
+
+  claim every response in @responses {
+    if response.date is some(date) { result is some(latest) and date <= latest }
+  }
+
+  @responses.filter_map(response => response.date).max()
+}
+
+// This version has a date, and the server had the other one after every date that it has.
+pub spec fn Version.is_older_than(self, other: Version) -> Bool {
+  (any response in @responses { response.date is not none }) and any newer in other.responses {
+    newer.date is some(later) and every response in @responses {
+      if response.date is some(date) { date < later }
+    }
+  }
+}
 
 // `stating` and `contradicting` are indexes of responses, and may be the same one.
 pub type Length = unknown | stated(Offset) | disputed(stating: Size, contradicting: Size)
