@@ -265,15 +265,16 @@ table Label.contents(self) -> Str {
   :weak   => "01234567890123456789012345"
 }
 
-// Returns the saved response, and the offsets that it holds.
-fn Attempt.saved(self) -> (Text, Set<Int>) {
-  tag = match @label {
-    :first => v1
-    :second => v2
-    :weak => weak
-  }
+table Label.header(self) -> Str {
+  :first  => v1
+  :second => v2
+  :weak   => weak
+}
 
-  contents = @label.contents()
+fn Attempt.saved(self) -> (Text, Set<Int>) { @saved_with(@label.header(), @label.contents()) }
+
+// Returns the saved response, and the offsets of `contents` that it holds.
+fn Attempt.saved_with(self, headers: Str, contents: Str) -> (Text, Set<Int>) {
   start = if @form is :restart { 0 } else { min(@from, @to) }
   end = if @form is :restart { 26 } else { max(@from, @to) + 1 }
   body = contents[start..end]
@@ -281,16 +282,17 @@ fn Attempt.saved(self) -> (Text, Set<Int>) {
   var held = Set<Int>()
   for at in start..end - lost { held.add(at) }
   text = match @form {
-    :restart => without_last(lost, whole(tag, body))
-    :one_range => without_last(lost, partial(tag, start, body))
+    :restart => without_last(lost, whole(headers, body))
+    :one_range => without_last(lost, partial(headers, start, body))
     :two_ranges => {
       held.extend([24, 25])
-      multipart_head(tag)
+      multipart_head(headers)
         + part_of(24, contents[24..])
         + without_last(lost + 2, part_of(start, body))
     }
     :chunked_range => {
-      head = "HTTP/1.1 206 OK\r\n{tag}{chunked}Content-Range: bytes {start}-{end - 1}/26\r\n\r\n"
+      head =
+        "HTTP/1.1 206 OK\r\n{headers}{chunked}Content-Range: bytes {start}-{end - 1}/26\r\n\r\n"
       head + without_last(5, in_chunks(body[..body.size - lost], 3))
     }
   }
@@ -322,7 +324,7 @@ test "matches a simple model, and its requests finish the download" (attempts: A
       return
     }
 
-    tag = if picked.label is :first { v1 } else { v2 }
+    tag = picked.label.header()
     expect result.stdout.contains(tag.replace("ETag", "If-Range").trim())
     for ranges in result.stdout.lines().filter_map(line => line.strip_prefix("Range: bytes=")) {
       for range in ranges.split(',') {
@@ -338,6 +340,119 @@ test "matches a simple model, and its requests finish the download" (attempts: A
     }
 
     expect run_command("in -o out --pick a").exit_code == 0 and read_file("out") == contents
+  })
+}
+
+// In the order of time, which isn't the order of their text.
+table Day   | header: Str {
+  yesterday | "Date: Tue, 05 Jan 2027 23:59:59 GMT\r\n"
+  today     | "Date: Wed, 06 Jan 2027 00:00:00 GMT\r\n"
+  far_ahead | "Date: Fri, 31 Dec 9999 23:59:59 GMT\r\n"
+}
+
+// `full` stands for an attempt that got the whole file, which chance would seldom make.
+// A `garbled` attempt has the wrong byte at every offset.
+type Luck = as_drawn | full | garbled
+data Visit { attempt: Attempt, day: Day?, luck: Luck }
+type Visits = List<Visit> where it.size <= 5
+
+fn Visit.contents(self) -> Text {
+  if @luck is :garbled { "#".repeat(26) } else { @attempt.label.contents() }
+}
+
+fn Visit.saved(self) -> (Text, Set<Int>) {
+  attempt = if @luck is :full { Attempt { ..@attempt, form: :restart, lost: 0 } } else { @attempt }
+  attempt.saved_with(@attempt.label.header() + (@day?.header else ""), @contents())
+}
+
+// What the model knows of one version.
+data Candidate {
+  label: Label,
+  bytes: Map<Int, u8> = Map(),
+  days: List<Int> = [],
+  has_conflict: Bool = false,
+}
+
+fn Candidate.is_complete(self) -> Bool { @bytes.size == 26 and not @has_conflict }
+
+fn Candidate.is_older_than(self, other: Candidate) -> Bool {
+  not @days.is_empty() and other.days.any(later => @days.all(day => day < later))
+}
+
+fn candidates_of(visits: [Visit]) -> List<Candidate> {
+  var candidates = List<Candidate>()
+  for visit in visits {
+    label = visit.attempt.label
+    index =
+      candidates.find_where(known => known.label == label and label != :weak) else candidates.size
+    if index == candidates.size { candidates.push(Candidate { label }) }
+    edit candidate = candidates[index]
+    if visit.day is some(day) { candidate.days.push(Int(day)) }
+    for at in visit.saved().1 {
+      byte = visit.contents()[at]
+      if candidate.bytes.get(at) is some(other) and other != byte { candidate.has_conflict = true }
+      candidate.bytes[at] = byte
+    }
+  }
+
+  candidates
+}
+
+// Each run of missing bytes, as its first and last offsets.
+fn Candidate.missing(self) -> List<(Int, Int)> {
+  var runs = List<(Int, Int)>()
+  for at in 0..26 {
+    if @bytes.has(at) { continue }
+    if at == 0 or @bytes.has(at - 1) { runs.push((at, at)) } else { runs[runs.size - 1].1 = at }
+  }
+
+  runs
+}
+
+// The file, once a server has filled in what's missing.
+fn Candidate.finished(self) -> Text {
+  var file = copy @label.contents().bytes
+  for at, byte in @bytes { file[at] = byte }
+  file.utf8_lossy()
+}
+
+test "without --pick, it chooses as a simple model does, and then finishes that version" (
+  visits: Visits,
+) with scenarios {
+  usable = candidates_of(visits).filter(each => each.label != :weak or each.is_complete())
+  newest = usable.filter(each => not usable.any(other => each.is_older_than(other)))
+  complete = newest.filter(each => each.is_complete())
+  with_saved(visits.map(visit => visit.saved().0), () => {
+    write_file("in/notes", "not a response")
+    write_file("out", "old")
+    result = run_command("in -o out")
+    seen = (result.exit_code, copy result.stdout, read_file("out") else "")
+    if complete.size > 1 {
+      expect seen == (4, "", "old")
+      return
+    }
+
+    chosen = complete.first() else newest.max_by(each => each.bytes.size) else {
+      expect seen == (1, "Accept-Encoding: identity\n", "old")
+      return
+    }
+
+    if chosen.has_conflict {
+      expect seen == (3, "", "old")
+    } else if chosen.is_complete() {
+      expect seen == (0, "", chosen.finished())
+    } else {
+      tag = chosen.label.header()
+      ranges = chosen.missing().map(((first, last)) => "{first}-{last}").join(",")
+      condition = tag.replace("ETag", "If-Range").trim()
+      expect seen == (1, "Range: bytes={ranges}\n{condition}\nAccept-Encoding: identity\n", "old")
+      for (first, last) in chosen.missing() {
+        reply = partial(tag, first, chosen.label.contents()[first..last + 1])
+        write_file("in/reply-{first}", reply)
+      }
+
+      expect run_command("in -o out").exit_code == 0 and read_file("out") == chosen.finished()
+    }
   })
 }
 
