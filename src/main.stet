@@ -108,6 +108,7 @@ fn run(options: Options) -> Outcome {
 
 fn finish(options: Options, style: Style, checked: Checked) -> Outcome {
   claim before output.save(_, saved, _) { identical(saved, checked) }
+  claim before ask(_, _, follow_ups, _) { requests.would_finish(follow_ups, checked.plan.version) }
   claim if succeeds and result is not :written { output.save never called }
 
   name = report.name_of(checked.plan.version)

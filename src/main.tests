@@ -343,6 +343,41 @@ test "matches a simple model, and its requests finish the download" (attempts: A
   })
 }
 
+// Saves what a server would reply to the printed requests, if it had `contents` under the tag "v1".
+fn serve(printed: Str, contents: Str) {
+  ranges = printed.lines().filter_map(line => line.strip_prefix("Range: bytes=")).first()
+  if ranges is none or not printed.contains(`If-Range: "v1"`) {
+    write_file("in/reply", whole(v1, contents))
+    return
+  }
+
+  for range in (ranges else "").split(',') {
+    ends = range.split('-').filter_map(digits => digits.to_int())
+    body = contents[ends[0]..(ends.get(1) else contents.size - 1) + 1]
+    write_file("in/reply-{ends[0]}", partial(v1, ends[0], body, "{contents.size}"))
+  }
+}
+
+type Stretches = List<(Position, Position)> where 1 <= it.size <= 4
+
+test "with no stated length, nothing is written until one round of requests has been answered" (
+  stretches: Stretches,
+  has_everything: Bool,
+) with scenarios {
+  var saved = stretches.map(((from, to)) => {
+    partial(v1, min(from, to), alphabet[min(from, to)..max(from, to) + 1], "*")
+  })
+
+  if has_everything { saved.push("HTTP/1.1 200 OK\r\n{v1}\r\n{alphabet}") }
+  with_saved(saved, () => {
+    result = run_command("in -o out")
+    expect result.exit_code == 1 and read_file("out") is none
+    expect result.stdout.starts_with("Range: ")
+    serve(result.stdout, alphabet)
+    expect run_command("in -o out").exit_code == 0 and read_file("out") == alphabet
+  })
+}
+
 // In the order of time, which isn't the order of their text.
 table Day   | header: Str {
   yesterday | "Date: Tue, 05 Jan 2027 23:59:59 GMT\r\n"

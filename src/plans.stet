@@ -10,6 +10,12 @@ pub spec fn received(responses: [Response], at: Int) -> Bool {
   any response in responses { response.contents.has(at) }
 }
 
+pub spec fn is_last_received(responses: [Response], at: Int) -> Bool {
+  received(responses, at) and every later: Int {
+    if later > at { not received(responses, later) }
+  }
+}
+
 // `sources` are in the order of their starts, and segments and overlaps have indexes into them.
 pub type Plan {
   pub readonly version: Version,
@@ -57,7 +63,14 @@ pub fn Plan.read(self, folder: Path, source: Size, span: Span) -> List<u8> {
 pub fn Plan.held_size(self) -> Int { @segments.sum(segment => segment.span.size()) }
 
 // The position after the last byte that's held.
-pub fn Plan.held_end(self) -> spans.Offset { @segments.last()?.span.end else 0 }
+pub fn Plan.held_end(self) -> spans.Offset {
+  claim result == 0 or received(@version.responses, result - 1)
+  claim every at: Int {
+    if received(@version.responses, at) { at < result }
+  }
+
+  @segments.last()?.span.end else 0
+}
 
 // Returns the bytes that are known to be missing. Without a length, more may follow the last piece.
 pub fn Plan.gaps(self) -> List<Span> {
@@ -66,6 +79,12 @@ pub fn Plan.gaps(self) -> List<Span> {
       every at: Int {
         spans.holds(result, at) == (0 <= at < length and not received(@version.responses, at))
       }
+    }
+  }
+
+  claim if @version.states_no_length() {
+    every at: Int {
+      spans.holds(result, at) == (0 <= at < @held_end() and not received(@version.responses, at))
     }
   }
 

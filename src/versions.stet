@@ -85,7 +85,12 @@ pub spec fn Version.has_length(self, length: Int) -> Bool {
     and every response in @responses { fits(response, length) }
 }
 
+pub spec fn Version.states_no_length(self) -> Bool {
+  every response in @responses { response.contents.length is none }
+}
+
 pub fn Version.length(self) -> Length {
+  claim (result is :unknown) == @states_no_length()
   claim every length: Offset { (result == :stated(length)) == @has_length(length) }
 
   for stating, response in @responses {
