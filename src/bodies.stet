@@ -7,12 +7,37 @@ pub const block_size = 1 << 18
 // `stored` is a stretch of the saved file, and `at` is where its first byte comes in the body.
 data Extent { at: Offset, stored: Span }
 
+// The position in the body that follows its last byte.
+spec fn Extent.end(self) -> Int { @at + (@stored.end - @stored.start) }
+
 // Where a body's bytes are in its file. A chunked body has an extent for each chunk.
 pub type Layout { extents: List<Extent> = [], pub readonly size: Offset = 0 }
+  // In the body, the extents follow one another from 0 to `size`. In the file, they may be apart.
+  claim every i, extent in @extents {
+    extent.at == if i == 0 { 0 } else { @extents[i - 1].end() }
+  }
+  claim @size == if @extents.is_empty() { 0 } else { @extents[@extents.size - 1].end() }
+  claim every j in 0..@extents.size {
+    every i in 0..j {
+      @extents[i].end() <= @extents[j].at and @extents[i].stored.end <= @extents[j].stored.start
+    }
+  }
+
+// Where the body's byte `at` is in the file.
+pub spec fn Layout.position_of(self, at: Int) -> Int? {
+  extent = try @extents.first_where(extent => extent.at <= at < extent.end())
+  extent.stored.start + (at - extent.at)
+}
+
+// The body's byte `at`, if the file holds `saved`.
+pub spec fn Layout.byte_at(self, saved: [u8], at: Int) -> u8? { saved.get(try @position_of(at)) }
 
 pub fn Layout.empty() -> Layout { Layout {} }
 
 pub fn Layout.between(start: Offset, end: Offset) -> Layout {
+  claim result.size == end - start
+  claim every at in 0..result.size { result.position_of(at) == start + at }
+
   var layout = Layout {}
   layout.add(start, end)
   layout
@@ -20,7 +45,10 @@ pub fn Layout.between(start: Offset, end: Offset) -> Layout {
 
 // Appends the file's bytes from `start` up to `end`, which come after those added so far.
 pub fn Layout.add(edit self, start: Offset, end: Offset) {
-  require start <= end
+  require (@extents.last()?.stored.end else 0) <= start <= end
+  claim @size == old @size + (end - start)
+  claim every at in 0..old @size { @position_of(at) == (old self).position_of(at) }
+  claim every at in old @size..@size { @position_of(at) == start + (at - old @size) }
 
   if start == end { return }
   @extents.push(Extent { at: @size, stored: Span { start, end } })
@@ -28,6 +56,10 @@ pub fn Layout.add(edit self, start: Offset, end: Offset) {
 }
 
 fn Layout.extent_index(self, at: Offset) -> Int {
+  claim if at < @size {
+    0 <= result < @extents.size and @extents[result].at <= at < @extents[result].end()
+  }
+
   @extents.partition_point(extent => extent.at <= at) - 1
 }
 
@@ -39,6 +71,13 @@ pub fn Body.size(self) -> Offset { @layout.size }
 
 pub fn Body.read(self, at: Offset, size: Offset) -> List<u8> {
   require size <= @layout.size - at
+  claim never uses files except [files.read]
+  claim if succeeds { result.size == size }
+  claim every saved: List<u8> {
+    if succeeds and io.holds(@file.name, saved) {
+      every i, byte in result { @layout.byte_at(saved, at + i) == byte }
+    }
+  }
 
   if size == 0 { return [] }
   last = at + size - 1
@@ -51,7 +90,17 @@ pub fn Body.read(self, at: Offset, size: Offset) -> List<u8> {
   if extents.size == 1 { return stored }
 
   var bytes = List<u8>()
-  for extent in extents {
+  for index, extent in extents {
+    invariant at + bytes.size
+      == if index == 0 { at } else { min(extents[index - 1].end(), at + size) }
+    invariant every i, byte in bytes {
+      @layout.position_of(at + i) is some(position) and stored.get(position - start) == byte
+    }
+
+    prove every k in extent.at..extent.end() {
+      @layout.position_of(k) == extent.stored.start + (k - extent.at)
+    }
+
     bytes.extend(
       stored[max(extent.stored.start, start) - start..min(extent.stored.end, end) - start]
     )
