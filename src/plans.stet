@@ -16,6 +16,19 @@ pub spec fn is_last_received(responses: [Response], at: Int) -> Bool {
   }
 }
 
+// Each source is a piece of the response that it names, and no piece is left out.
+spec fn lists_pieces(sources: [Source], responses: [Response]) -> Bool {
+  (every source in sources {
+    source.response < responses.size
+      and responses[source.response].contents.pieces.has(source.piece)
+  })
+    and every index, response in responses {
+      every piece in response.contents.pieces {
+        any source in sources { source.response == index and source.piece == piece }
+      }
+    }
+}
+
 // `sources` are in the order of their starts, and segments and overlaps have indexes into them.
 pub type Plan {
   pub readonly version: Version,
@@ -23,6 +36,17 @@ pub type Plan {
   pub readonly segments: List<Segment>,
   pub readonly overlaps: List<Overlap>,
 }
+  claim lists_pieces(@sources, @version.responses)
+  claim every segment in @segments {
+    segment.piece < @sources.size and segment.span.is_within(@sources[segment.piece].piece.span)
+  }
+
+  claim every overlap in @overlaps {
+    overlap.earlier < overlap.later < @sources.size
+      and overlap.span.is_within(@sources[overlap.earlier].piece.span)
+      and overlap.span.is_within(@sources[overlap.later].piece.span)
+  }
+
   claim spans.compares_all(@sources.map(source => source.piece.span), @overlaps)
   claim spans.is_in_order(@segments)
   claim every at: Int {
@@ -39,6 +63,7 @@ pub fn Plan.new(take version: Version) -> Plan {
 }
 
 fn sources_of(responses: [Response]) -> List<Source> {
+  claim lists_pieces(result, responses)
   claim every at: Int {
     (any source in result { source.piece.span.has(at) }) == received(responses, at)
   }
@@ -55,8 +80,24 @@ pub fn Plan.response_of(self, source: Size) -> read Response {
   @version.responses[@sources[source].response]
 }
 
+// The byte that the source with this index has for the download's offset `at`.
+pub spec fn Plan.byte_at(self, saved: [List<u8>], index: Int, at: Int) -> u8? {
+  source = try @sources.get(index)
+  @version.responses[source.response].byte_at(try saved.get(source.response), source.piece, at)
+}
+
 // Returns the bytes `span` of the download, as the source with this index has them.
 pub fn Plan.read(self, folder: Path, source: Size, span: Span) -> List<u8> {
+  claim if succeeds { result.size == span.size() }
+  claim every saved: List<List<u8>> {
+    if succeeds and @version.is_saved_as(folder, saved) {
+      every i, byte in result {
+        @byte_at(saved, source, span.start + i) == byte
+          and @version.offers(saved, span.start + i, byte)
+      }
+    }
+  }
+
   @response_of(source).read(folder, @sources[source].piece, span)
 }
 

@@ -90,6 +90,7 @@ fn salvage(start: Offset, promised: Offset?, saved: Offset, length: Offset?) -> 
   claim fails == (promised is some(size) and saved > size)
   claim if succeeds {
     every at: Int { result.has(at) == (start <= at < start + saved) }
+      and every piece in result.pieces { piece.span.start == start and piece.body_at == 0 }
   }
 
   condition: Condition = match promised {
@@ -110,12 +111,25 @@ pub spec fn Contents.has(self, at: Int) -> Bool {
   any piece in @pieces { piece.span.has(at) }
 }
 
+pub fn Response.path(self, folder: Path) -> Path { "{folder}/{@name}" }
+
+// The byte that one of its pieces has for the download's offset `at`, if its file holds `saved`.
+pub spec fn Response.byte_at(self, saved: [u8], piece: Piece, at: Int) -> u8? {
+  @layout.byte_at(saved, piece.body_at + (at - piece.span.start))
+}
+
 // Returns the bytes `span` of the download, from one of this response's pieces. Fails if the file
 // has changed, since it may then hold another version, or bytes that were never compared.
 pub fn Response.read(self, folder: Path, piece: Piece, span: Span) -> List<u8> {
   require piece.span.start <= span.start, span.end <= piece.span.end
+  claim if succeeds { result.size == span.size() }
+  claim every saved: List<u8> {
+    if succeeds and io.holds(@path(folder).display(), saved) {
+      every i, byte in result { @byte_at(saved, piece, span.start + i) == byte }
+    }
+  }
 
-  file = io.open("{folder}/{@name}")
+  file = io.open(@path(folder))
   body = Body { file, layout: @layout }
   bytes = body.read(piece.body_at + (span.start - piece.span.start), span.size())
   if file.stat() != @stat { fail file.error(:changed) }

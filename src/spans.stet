@@ -22,6 +22,10 @@ pub fn Span.overlap(self, other: Span) -> Span? {
 
 pub spec fn Span.has(self, at: Int) -> Bool { @start <= at < @end }
 
+pub spec fn Span.is_within(self, outer: Span) -> Bool {
+  outer.start <= @start and @end <= outer.end
+}
+
 pub spec fn holds(spans: [Span], at: Int) -> Bool {
   any span in spans { span.has(at) }
 }
@@ -122,6 +126,11 @@ pub spec fn compares_all(pieces: [Span], checks: [Overlap]) -> Bool {
 pub fn overlaps(pieces: [Span]) -> List<Overlap> {
   proved require starts_in_order(pieces)
   claim compares_all(pieces, result)
+  claim every check in result {
+    check.earlier < check.later < pieces.size
+      and check.span.is_within(pieces[check.earlier])
+      and check.span.is_within(pieces[check.later])
+  }
 
   var checks = List<Overlap>(), furthest = 0
   for later, piece in pieces {

@@ -1,4 +1,5 @@
 // Decides which responses hold the same version of the file.
+import io
 import ./responses { Response }
 import ./spans { Offset }
 
@@ -67,6 +68,21 @@ pub spec fn Version.is_older_than(self, other: Version) -> Bool {
   (any response in @responses { response.date is not none }) and any newer in other.responses {
     newer.date is some(later) and every response in @responses {
       if response.date is some(date) { date < later }
+    }
+  }
+}
+
+// `saved` is what each response's file held whenever it was read.
+pub spec fn Version.is_saved_as(self, folder: Path, saved: [List<u8>]) -> Bool {
+  saved.size == @responses.size
+    and every i, response in @responses { io.holds(response.path(folder).display(), saved[i]) }
+}
+
+// A piece of one of its responses has this byte for the download's offset `at`.
+pub spec fn Version.offers(self, saved: [List<u8>], at: Int, byte: u8) -> Bool {
+  any i, response in @responses {
+    i < saved.size and any piece in response.contents.pieces {
+      piece.span.has(at) and response.byte_at(saved[i], piece, at) == byte
     }
   }
 }
