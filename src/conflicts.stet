@@ -34,7 +34,7 @@ pub fn Checked.is_complete(self) -> Bool {
 
 fn compare(folder: Path, plan: Plan, overlap: Overlap, max_runs: Int?) -> Conflict? {
   var found: Conflict? = none
-  overlap.span.each_block(block_size, block => {
+  for block in overlap.span.blocks(block_size) {
     earlier = plan.read(folder, overlap.earlier, block)
     later = plan.read(folder, overlap.later, block)
     for run in differences(earlier, later) {
@@ -46,7 +46,7 @@ fn compare(folder: Path, plan: Plan, overlap: Overlap, max_runs: Int?) -> Confli
         conflict.add(Span { start: block.start + run.start, end: block.start + run.end }, max_runs)
       }
     }
-  })
+  }
 
   found
 }

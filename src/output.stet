@@ -2,14 +2,62 @@
 import io
 import ./bodies { block_size }
 import ./conflicts { Checked }
+import ./plans { Plan }
+import ./spans { Offset }
+import ./versions { Version }
 
 pub fn save(folder: Path, checked: Checked, out: Path) {
-  proved require checked.is_complete()
+  proved require checked.conflicts.is_empty()
+    and any length: Offset { checked.plan.is_full(length) }
 
-  plan = checked.plan
-  io.save_with(out, add => {
-    for segment in plan.segments {
-      segment.span.each_block(block_size, block => add(plan.read(folder, segment.piece, block)))
+  // One file is written, all at once or not at all, and by one call of `pour`.
+  claim never uses files except [files.read, io.save_with]
+  claim before io.save_with(path, _, _) { path == out }
+  claim before pour(from, plan, _) { from == folder and identical(plan, checked.plan) }
+  claim io.save_with.calls.size <= 1 and pour.calls.size <= 1
+  claim if succeeds { io.save_with returned _ and pour returned _ }
+
+  io.save_with(out, add => _ = pour(folder, checked.plan, add))
+}
+
+// Each of the bytes is one that a saved response of this version has for that very offset.
+spec fn is_faithful(bytes: [u8], version: Version, folder: Path) -> Bool {
+  every saved: List<List<u8>> {
+    if version.is_saved_as(folder, saved) {
+      every at, byte in bytes { version.offers(saved, at, byte) }
     }
-  })
+  }
+}
+
+// Passes the file's bytes to `add`. The result, which only the claims see, is all that it passed.
+fn pour(folder: Path, plan: Plan, add: fn([u8]) fails io.Error) -> ProofOnly<List<u8>> {
+  spec is_full = any length: Offset { plan.is_full(length) }
+  claim if succeeds and is_full {
+    plan.version.has_length(result.size) and is_faithful(result, plan.version, folder)
+  }
+
+  proof if is_full { plans.leaves_no_gap(plan) }
+  var written: ProofOnly<List<u8>> = proof_only([])
+  for i, segment in plan.segments {
+    invariant if is_full {
+      written.size == if i == 0 { 0 } else { plan.segments[i - 1].span.end }
+    }
+
+    invariant if is_full { is_faithful(written, plan.version, folder) }
+
+    blocks = segment.span.blocks(block_size)
+    for j, block in blocks {
+      invariant if is_full {
+        written.size == if j == 0 { segment.span.start } else { blocks[j - 1].end }
+      }
+
+      invariant if is_full { is_faithful(written, plan.version, folder) }
+
+      bytes = plan.read(folder, segment.piece, block)
+      add(bytes)
+      written = proof_only(written + bytes)
+    }
+  }
+
+  written
 }

@@ -145,3 +145,23 @@ pub fn Plan.has_every_byte(self) -> Bool {
   prove if missing.first() is some(gap) { spans.holds(missing, gap.start) and not @is_full(stated) }
   missing.is_empty()
 }
+
+// A full plan's segments follow one another from 0 to the stated length.
+pub proof fn leaves_no_gap(plan: Plan) {
+  require any length: spans.Offset { plan.is_full(length) }
+  claim every i, segment in plan.segments {
+    segment.span.start == if i == 0 { 0 } else { plan.segments[i - 1].span.end }
+  }
+
+  claim plan.version.has_length(plan.segments.last()?.span.end else 0)
+
+  prove every i, segment in plan.segments {
+    reached = if i == 0 { 0 } else { plan.segments[i - 1].span.end }
+    spans.supplies(plan.segments, segment.span.start)
+      and (reached == segment.span.start or not spans.supplies(plan.segments, reached))
+  }
+
+  end = plan.segments.last()?.span.end else 0
+  prove not spans.supplies(plan.segments, end)
+  prove end == 0 or spans.supplies(plan.segments, end - 1)
+}

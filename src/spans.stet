@@ -177,14 +177,19 @@ pub proof fn no_disagreement_is_missed(
   }
 }
 
-// Passes on the span in order, in parts of at most `max_size` bytes.
-pub fn Span.each_block<E>(self, max_size: Int, handle: fn(Span) fails E) {
+// Splits the span, in order, into parts of at most `max_size` bytes.
+pub fn Span.blocks(self, max_size: Int) -> List<Span> {
   require max_size > 0
+  claim result.size > 0 and result[0].start == @start and result[result.size - 1].end == @end
+  claim every i in 1..result.size { result[i].start == result[i - 1].end }
+  claim every block in result { block.is_within(self) and block.size() <= max_size }
 
-  var start = @start
+  var blocks = List<Span>(), start = @start
   while start < @end {
     end = start + min(max_size, @end - start)
-    handle(Span { start, end })
+    blocks.push(Span { start, end })
     start = end
   }
+
+  blocks
 }
