@@ -8,10 +8,10 @@ import ./spans { Offset, Overlap, Span }
 pub data Conflict {
   overlap: Overlap,
   first_bytes: (u8, u8),  // What the earlier and the later piece have where they first differ.
-  runs: List<Span> = [],
-  count: Int = 0,
-  last: Offset = 0,
-}
+  runs: List<Span>,
+  count: Int,
+  last: Offset,
+} where runs.size > 0
 
 // A plan whose overlaps have all been compared. Only `check` can make one.
 pub type Checked { pub readonly plan: Plan, pub readonly conflicts: List<Conflict> }
@@ -32,18 +32,95 @@ pub fn Checked.is_complete(self) -> Bool {
   @conflicts.is_empty() and @plan.has_every_byte()
 }
 
+// The two pieces of the overlap have different bytes for this offset.
+spec fn differs(plan: Plan, saved: [List<u8>], overlap: Overlap, at: Int) -> Bool {
+  overlap.span.has(at)
+    and plan.byte_at(saved, overlap.earlier, at) != plan.byte_at(saved, overlap.later, at)
+}
+
+// It's true to the bytes below `end`: its first and last offsets are the first and last that
+// differ, and its runs hold only such offsets, and with `keeps_all`, every one.
+spec fn Conflict.is_exact(self, plan: Plan, saved: [List<u8>], end: Int, keeps_all: Bool) -> Bool {
+  first = @runs[0].start
+  plan.byte_at(saved, @overlap.earlier, first) == @first_bytes.0
+    and plan.byte_at(saved, @overlap.later, first) == @first_bytes.1
+    and differs(plan, saved, @overlap, first)
+    and differs(plan, saved, @overlap, @last)
+    and @last < end
+    and every at: Int {
+      if at < end and differs(plan, saved, @overlap, at) {
+        first <= at <= @last and (spans.holds(@runs, at) or not keeps_all)
+      } else {
+        not spans.holds(@runs, at)
+      }
+    }
+}
+
+// `found` is what there is to say about the overlap's bytes below `end`.
+spec fn sums_up(
+  found: Conflict?,
+  plan: Plan,
+  saved: [List<u8>],
+  overlap: Overlap,
+  end: Int,
+  keeps_all: Bool,
+) -> Bool {
+  match found {
+    some(conflict) => conflict.overlap == overlap and conflict.is_exact(plan, saved, end, keeps_all)
+    none => every at: Int { not (at < end and differs(plan, saved, overlap, at)) }
+  }
+}
+
 fn compare(folder: Path, plan: Plan, overlap: Overlap, max_runs: Int?) -> Conflict? {
+  claim every saved: List<List<u8>> {
+    if succeeds and plan.version.is_saved_as(folder, saved) {
+      sums_up(result, plan, saved, overlap, overlap.span.end, max_runs is none)
+    }
+  }
+
   var found: Conflict? = none
-  for block in overlap.span.blocks(block_size) {
+  blocks = overlap.span.blocks(block_size)
+  for i, block in blocks {
+    invariant every saved: List<List<u8>> {
+      if plan.version.is_saved_as(folder, saved) {
+        done = if i == 0 { overlap.span.start } else { blocks[i - 1].end }
+        sums_up(found, plan, saved, overlap, done, max_runs is none)
+      }
+    }
+
     earlier = plan.read(folder, overlap.earlier, block)
     later = plan.read(folder, overlap.later, block)
-    for run in differences(earlier, later) {
-      if found is none {
-        found = Conflict { overlap, first_bytes: (earlier[run.start], later[run.start]) }
+    runs = differences(earlier, later)
+    prove every saved: List<List<u8>> {
+      if plan.version.is_saved_as(folder, saved) {
+        every at in block.start..block.end {
+          plan.byte_at(saved, overlap.earlier, at) == earlier[at - block.start]
+            and plan.byte_at(saved, overlap.later, at) == later[at - block.start]
+            and differs(plan, saved, overlap, at) == spans.holds(runs, at - block.start)
+        }
+      }
+    }
+
+    for j, run in runs {
+      invariant every saved: List<List<u8>> {
+        if plan.version.is_saved_as(folder, saved) {
+          done = block.start + if j == 0 { 0 } else { runs[j - 1].end }
+          sums_up(found, plan, saved, overlap, done, max_runs is none)
+        }
       }
 
+      span = Span { start: block.start + run.start, end: block.start + run.end }
       if edit found is some(conflict) {
-        conflict.add(Span { start: block.start + run.start, end: block.start + run.end }, max_runs)
+        conflict.add(span, max_runs)
+      } else {
+        first_bytes = (earlier[run.start], later[run.start])
+        found = Conflict {
+          overlap,
+          first_bytes,
+          runs: [span],
+          count: span.size(),
+          last: span.end - 1,
+        }
       }
     }
   }
@@ -52,6 +129,16 @@ fn compare(folder: Path, plan: Plan, overlap: Overlap, max_runs: Int?) -> Confli
 }
 
 fn Conflict.add(edit self, run: Span, max_runs: Int?) {
+  claim @overlap == old @overlap and @first_bytes == old @first_bytes
+  claim @runs[0].start == (old @runs)[0].start and @last == run.end - 1
+  claim every at: Int {
+    if spans.holds(old @runs, at) or (run.has(at) and max_runs is none) {
+      spans.holds(@runs, at)
+    } else if not run.has(at) {
+      not spans.holds(@runs, at)
+    }
+  }
+
   @count += run.size()
   @last = run.end - 1
   if edit @runs.last() is some(previous) and previous.end == run.start {
@@ -66,6 +153,10 @@ fn differences(earlier: [u8], later: [u8]) -> List<Span> {
   require earlier.size == later.size
   claim every at: Int {
     spans.holds(result, at) == (0 <= at < earlier.size and earlier[at] != later[at])
+  }
+
+  claim every j, run in result {
+    run.end <= earlier.size and every i in 0..j { result[i].end <= run.start }
   }
 
   var runs = List<Span>(), done = 0
