@@ -3,6 +3,8 @@ import ./bodies { block_size }
 import ./plans { Plan }
 import ./spans { Offset, Overlap, Span }
 
+part proofs/conflicts
+
 // The bytes on which two pieces disagree. Unrelated data differs in millions of runs, so `runs`
 // may hold only the first few, while `count` and `last` cover them all.
 pub data Conflict {
@@ -18,7 +20,28 @@ pub type Checked { pub readonly plan: Plan, pub readonly conflicts: List<Conflic
 
 // `max_runs` is how many runs to keep for each conflict, or none for all.
 pub fn check(folder: Path, take plan: Plan, max_runs: Int?) -> Checked {
-  conflicts = plan.overlaps.filter_map(overlap => compare(folder, plan, overlap, max_runs))
+  claim if succeeds { identical(result.plan, old plan) }
+  claim if succeeds { result.is_true_to(folder, max_runs is none) }
+
+  var conflicts = List<Conflict>()
+  for i, overlap in plan.overlaps {
+    invariant every saved: List<List<u8>> {
+      if plan.version.is_saved_as(folder, saved) {
+        accounts_for(conflicts, plan, saved, plan.overlaps[..i], max_runs is none)
+      }
+    }
+
+    if compare(folder, plan, overlap, max_runs) is some(conflict) { conflicts.push(conflict) }
+  }
+
+  prove every saved: List<List<u8>> {
+    if plan.version.is_saved_as(folder, saved) {
+      lists_disagreements(conflicts, plan, saved, max_runs is none)
+    }
+  } by {
+    overlaps_suffice(conflicts, plan, saved, max_runs is none)
+  }
+
   Checked { plan, conflicts }
 }
 
@@ -30,6 +53,33 @@ pub fn Checked.is_complete(self) -> Bool {
   claim result == (@conflicts.is_empty() and any length: Offset { @plan.is_full(length) })
 
   @conflicts.is_empty() and @plan.has_every_byte()
+}
+
+// Each conflict is at an offset where two pieces disagree, and every such offset is within a
+// conflict. So there's no conflict just if all the pieces agree.
+pub spec fn Checked.is_true_to(self, folder: Path, keeps_all: Bool) -> Bool {
+  every saved: List<List<u8>> {
+    if @plan.version.is_saved_as(folder, saved) {
+      lists_disagreements(@conflicts, @plan, saved, keeps_all)
+    }
+  }
+}
+
+spec fn lists_disagreements(
+  conflicts: [Conflict],
+  plan: Plan,
+  saved: [List<u8>],
+  keeps_all: Bool,
+) -> Bool {
+  (every conflict in conflicts {
+    conflict.is_exact(plan, saved, conflict.overlap.span.end, keeps_all)
+      and plan.version.disagrees_at(saved, conflict.runs[0].start)
+  })
+    and every at: Int {
+      if plan.version.disagrees_at(saved, at) {
+        any conflict in conflicts { differs(plan, saved, conflict.overlap, at) }
+      }
+    }
 }
 
 // The two pieces of the overlap have different bytes for this offset.

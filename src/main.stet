@@ -14,6 +14,15 @@ import ./survey
 // The only file that's ever written is a version with no conflict and every byte of its length.
 claim never uses files except [files.read, output.save]
 
+// No two pieces of the version that's written have different bytes for any offset.
+claim before output.save(folder, checked, _) {
+  every saved: List<List<u8>> {
+    if checked.plan.version.is_saved_as(folder, saved) {
+      every at: Int { not checked.plan.version.disagrees_at(saved, at) }
+    }
+  }
+}
+
 // Unless the user picks it, a response without a strong tag never becomes the file while another
 // response contradicts its size.
 claim before output.save(_, checked, _) {

@@ -152,7 +152,7 @@ pub fn overlaps(pieces: [Span]) -> List<Overlap> {
 pub proof fn no_disagreement_is_missed(
   pieces: [Span],
   checks: [Overlap],
-  bytes: [u8],
+  bytes: [u8?],
   at: Int,
   i: Int,
   j: Int,

@@ -15,6 +15,10 @@ pub data Survey { versions: List<Checked>, skipped: List<Skipped> }
 
 // A file that can't be read fails the survey, since it may hold a conflict or a newer version.
 pub fn read(folder: Path, saving: chunks.Saving, max_runs: Int?, now: Moment) -> Survey {
+  claim if succeeds {
+    every checked in result.versions { checked.is_true_to(folder, max_runs is none) }
+  }
+
   var loaded = List<Response>(), skipped = List<Skipped>()
   for name in io.list_names(folder) {
     if io.stat("{folder}/{name}")?.kind != :file {

@@ -87,6 +87,15 @@ pub spec fn Version.offers(self, saved: [List<u8>], at: Int, byte: u8) -> Bool {
   }
 }
 
+// Two of its pieces have different bytes for this offset.
+pub spec fn Version.disagrees_at(self, saved: [List<u8>], at: Int) -> Bool {
+  any one: u8 {
+    any other: u8 {
+      one != other and @offers(saved, at, one) and @offers(saved, at, other)
+    }
+  }
+}
+
 // `stating` and `contradicting` are indexes of responses, and may be the same one.
 pub type Length = unknown | stated(Offset) | disputed(stating: Size, contradicting: Size)
 
