@@ -56,10 +56,15 @@ fn locate_body(saved: Body, head: Head, saving: chunks.Saving) -> (Layout, Bool)
 // doesn't show that, since a file may contain one, but a file hardly contains its own ETag header.
 fn repeats_tag(saved: Body, head: Head) -> Bool {
   :strong(tag) = head.tag else return false
-  pattern = system.raw_name_bytes(": {tag}")
+  pattern = system.raw_name_bytes(tag)
   var at = head.body_start
   while saved.find(pattern, at) is some(found) {
-    if saved.read(found - 5, 5).equals_no_case_ascii("\netag") { return true }
+    // Any white space may come between a header's name and its value, or none.
+    start = max(found - 256, 0)
+    if saved.read(start, found - start).trim_end().ends_with_no_case_ascii("\netag:") {
+      return true
+    }
+
     at = found + 1
   }
 

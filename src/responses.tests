@@ -48,6 +48,13 @@ test "a retry that was appended to a cut-off response doesn't pass for its data"
   expect response_of(first + `{"version": "v1"}`).contents.condition == :cut_off
 }
 
+test "an appended retry is noticed however its ETag header is spaced" {
+  header = each("ETag:", "etag:\t", "ETAG:  ", "ETag:\r\n ") + "\"v1\"\r\n"
+  first = without_last(990, whole(header, "a".repeat(1000)))
+  expect response_of(first + partial(header, 10, "aaa", "1000")) fails Flaw.appended
+  expect response_of(first + "\nX-ETag: \"v1\"").contents.condition == :cut_off
+}
+
 test "a response that's replaced after it was parsed isn't read" {
   response = response_of(partial(v1, 2, "cde"))
   io.save("in/saved", partial("ETag: \"v2\"\r\n", 2, "CDE"))
