@@ -34,6 +34,8 @@ None.
 - A file is skipped, with its reason, if it isn't a 200 or 206 response, its head is cut off or
   contradicts itself, its body is longer than stated, or its chunks are malformed. Skips don't
   change the exit code.
+- A 200 that says it has only part of the file, by a `Content-Range` or by the type
+  `multipart/byteranges`, contradicts itself.
 - A cut-off response is skipped if its own `ETag` header appears again in its body, as when a retry
   was appended. Anything else that was appended to a cut-off body can't be told from data.
 - A multipart body is used up to its first damaged part. A part's data may contain the boundary,

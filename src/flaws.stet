@@ -8,6 +8,7 @@ pub table Flaw          | message: Str {
   bad_length            | "its Content-Length is invalid"
   bad_range             | "a Content-Range is missing or invalid"
   range_in_whole        | "it has status 200, but a Content-Range for only part of the file"
+  parts_in_whole        | "it has status 200, but a multipart/byteranges body"
   length_mismatch       | "its Content-Length isn't the size of its Content-Range"
   bad_encoding          | "its Content-Encoding is invalid"
   unknown_transfer      | "it has a Transfer-Encoding other than chunked"

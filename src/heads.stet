@@ -101,7 +101,15 @@ fn content_of(status: Int, headers: Fields) -> Content {
     return :range(range)
   }
 
-  if status == 200 { return :whole }
+  if status == 200 {
+    // Its boundaries would pass for bytes of the file.
+    if headers.values("content-type").any(value => fields.parse_boundary(value) is not none) {
+      fail Flaw.parts_in_whole
+    }
+
+    return :whole
+  }
+
   content_type = headers.single("content-type") else fail Flaw.bad_range
   :parts(fields.parse_boundary(content_type) else fail Flaw.bad_range)
 }

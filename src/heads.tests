@@ -48,6 +48,13 @@ test "a head that's cut off anywhere isn't used" {
   }
 }
 
+test "a 200 whose body is ranges between boundaries doesn't pass for the whole file" {
+  status = "HTTP/1.1 200 OK\nContent-Type: "
+  expect head_of("{status}multipart/byteranges; boundary=B\n\n") fails Flaw.parts_in_whole
+  expect head_of("{status}multipart/mixed; boundary=B\n\n").content == :whole
+  expect head_of("{status}text/plain\nContent-Type: text/html\n\n").content == :whole
+}
+
 test "heads that don't say where their bytes belong" {
   expect head_of(each("", "hello\n\n", "HTTP/1.1 2000\n\n")) fails Flaw.not_http
   expect head_of("HTTP/1.1 416 No\nContent-Range: bytes */5\n\n") fails WrongStatus { status: 416 }
