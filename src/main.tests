@@ -2,6 +2,7 @@
 import server/scenarios {
   CommandResult, check_all_or_nothing, check_concurrent, read_file, run_command, write_file,
 }
+import ./damage { Damage, Shape }
 import ./samples {
   alphabet, chunked, in_chunks, multipart_head, part_of, partial, v1, v2, weak, whole, without_last,
 }
@@ -353,7 +354,8 @@ fn serve(printed: Str, contents: Str) {
 
   for range in (ranges else "").split(',') {
     ends = range.split('-').filter_map(digits => digits.to_int())
-    body = contents[ends[0]..(ends.get(1) else contents.size - 1) + 1]
+    if ends[0] >= contents.size { continue }
+    body = contents[ends[0]..min(ends.get(1) else contents.size, contents.size - 1) + 1]
     write_file("in/reply-{ends[0]}", partial(v1, ends[0], body, "{contents.size}"))
   }
 }
@@ -596,6 +598,31 @@ test "one damaged byte never panics, and never makes a wrong file" (
       expect read_file("out") is none
     } else {
       expect result.exit_code == 0 and read_file("out") == alphabet
+    }
+  })
+}
+
+test "damage to bytes that only one response holds makes a wrong file only if it can't be seen" (
+  shape: Shape,
+  damage: Damage,
+  position: u8,
+) with scenarios {
+  sound = shape.saved(alphabet)
+
+  // Drawn numbers lean small, so this counts from the end, where the body is.
+  damaged = damage.apply(sound, sound.size - 1 - Int(position) % sound.size)
+  with_saved([copy damaged], () => {
+    var result = run_command("in -o out")
+    if result.exit_code == 1 {
+      serve(result.stdout, alphabet)
+      result = run_command("in -o out")
+    }
+
+    if read_file("out") is some(file) {
+      expect result.exit_code == 0 and (file == alphabet or shape.could_send(file, damaged))
+    } else {
+      // The damage altered the length or the bytes, so that the server's replies don't fit.
+      expect damage is not :cut and result.exit_code is 1 | 3
     }
   })
 }
