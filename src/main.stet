@@ -33,6 +33,9 @@ claim before output.save(_, checked, _) {
     or any survey.read(_, _, _, _) returned found { found.agrees_on_size(checked.plan.version) }
 }
 
+// It's never written among the responses.
+claim before output.save(folder, _, out) { io.is_within(out, folder) returned false }
+
 // Rebuilds a file from a folder of saved HTTP responses, or prints requests for what's missing.
 data Options {
   folder: cli.File,
@@ -80,6 +83,36 @@ fn style_of(options: Options) -> Style {
 fn run(options: Options) -> Outcome {
   // A refusal leaves an existing file untouched.
   claim if succeeds and result is not :written { output.save never called }
+  claim if fails Refusal(_) { output.save never called }
+
+  // It's never called complete without being written.
+  claim if succeeds and result is :written { output.save returned _ }
+
+  // Unless a version is picked, it stops short of `finish` only for these reasons.
+  claim if succeeds {
+    (any finish(_, _, _) returned outcome { outcome == result })
+      or options.pick is none and any survey.read(_, _, _, _) returned found {
+        match found.choose() {
+          :start_over => result is :incomplete
+          :tie => result is :undecided
+          :version(index) => result is :undecided
+            and found.objection_to(found.versions[index].plan.version) is not none
+        }
+      }
+  }
+
+  // It works on the version that the user picked, or else on the one that the rule chooses.
+  claim before finish(_, _, checked) {
+    any survey.read(_, _, _, _) returned found {
+      if options.pick is some(name) {
+        any response in checked.plan.version.responses { response.name == name }
+      } else {
+        found.choose() is :version(index)
+          and identical(checked, found.versions[index])
+          and found.has_none_newer(checked.plan.version)
+      }
+    }
+  }
 
   style = style_of(options)
   folder = options.folder.path()
@@ -119,6 +152,17 @@ fn finish(options: Options, style: Style, checked: Checked) -> Outcome {
   claim before output.save(_, saved, _) { identical(saved, checked) }
   claim before ask(_, _, follow_ups, _) { requests.would_finish(follow_ups, checked.plan.version) }
   claim if succeeds and result is not :written { output.save never called }
+  claim if succeeds and result is :written { output.save returned _ }
+  claim if succeeds {
+    result
+      == if checked.has_conflict() {
+        Outcome.conflict
+      } else if checked.is_complete() {
+        :written
+      } else {
+        :incomplete
+      }
+  }
 
   name = report.name_of(checked.plan.version)
   if checked.has_conflict() {
@@ -137,6 +181,8 @@ fn finish(options: Options, style: Style, checked: Checked) -> Outcome {
 }
 
 fn ask(options: Options, style: Style, follow_ups: [Request], subject: Str) -> Outcome {
+  claim if succeeds { result is :incomplete }
+
   text = match style {
     :headers => request_text.headers(follow_ups)
     :http(address) => request_text.http(follow_ups, address)

@@ -19,8 +19,19 @@ pub fn read(folder: Path, saving: chunks.Saving, max_runs: Int?, now: Moment) ->
     every checked in result.versions { checked.is_true_to(folder, max_runs is none) }
   }
 
+  // No response that was parsed is left out.
+  claim if succeeds {
+    every responses.load(_, _, _, _) returned response {
+      any checked in result.versions { checked.plan.version.includes(response) }
+    }
+  }
+
   var loaded = List<Response>(), skipped = List<Skipped>()
   for name in io.list_names(folder) {
+    invariant every responses.load(_, _, _, _) returned response {
+      any kept in loaded { identical(kept, response) }
+    }
+
     if io.stat("{folder}/{name}")?.kind != :file {
       skipped.push(Skipped { name, reason: :not_a_file })
       continue
@@ -40,8 +51,17 @@ pub fn read(folder: Path, saving: chunks.Saving, max_runs: Int?, now: Moment) ->
     loaded.push(response)
   }
 
-  checked = versions.group(loaded).map(version => conflicts.check(folder, Plan(version), max_runs))
-  Survey { versions: checked, skipped }
+  Survey { versions: check_each(folder, versions.group(loaded), max_runs), skipped }
+}
+
+fn check_each(folder: Path, grouped: [Version], max_runs: Int?) -> List<Checked> {
+  claim if succeeds {
+    result.size == grouped.size and every i, checked in result {
+      identical(checked.plan.version, grouped[i]) and checked.is_true_to(folder, max_runs is none)
+    }
+  }
+
+  grouped.map(version => conflicts.check(folder, Plan(version), max_runs))
 }
 
 // Every response that was found fits this version's length, whichever version it's in.

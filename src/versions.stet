@@ -25,9 +25,17 @@ fn Version.accepts(self, response: Response) -> Bool {
   @is_resumable() and @first().tag == response.tag and @first().encoding == response.encoding
 }
 
+pub spec fn Version.includes(self, response: Response) -> Bool {
+  any member in @responses { identical(member, response) }
+}
+
 // Keeps the order in which the versions first appear.
 pub fn group(responses: [Response]) -> List<Version> {
   claim result.sum(version => version.responses.size) == responses.size
+
+  claim every response in responses {
+    any version in result { version.includes(response) }
+  }
 
   // Responses that could be combined are never kept apart.
   claim every j in 0..result.size {
