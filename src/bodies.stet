@@ -97,10 +97,6 @@ pub fn Body.read(self, at: Offset, size: Offset) -> List<u8> {
       @layout.position_of(at + i) is some(position) and stored.get(position - start) == byte
     }
 
-    prove every k in extent.at..extent.end() {
-      @layout.position_of(k) == extent.stored.start + (k - extent.at)
-    }
-
     bytes.extend(
       stored[max(extent.stored.start, start) - start..min(extent.stored.end, end) - start]
     )

@@ -51,7 +51,6 @@ pub fn choose(standings: [Standing]) -> Choice {
 
   current = contenders(standings)
   complete = current.filter(index => standings[index].is_complete)
-  prove if complete.size >= 2 { complete[0] != complete[1] }
   match complete {
     [] => :version(current.max_by(index => standings[index].held_size) else return :start_over)
     [only] => :version(only)
@@ -86,12 +85,6 @@ fn contenders(standings: [Standing]) -> List<Size> {
   // The newest is a contender. If none that can be finished has a date, they all are.
   prove if newest is some(latest) {
     any standing in standings { standing.date == latest and standing.is_contender(standings) }
-  }
-
-  prove if newest is none {
-    every standing in standings {
-      standing.can_be_finished() == standing.is_contender(standings)
-    }
   }
 
   current

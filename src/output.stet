@@ -43,6 +43,7 @@ fn pour(folder: Path, plan: Plan, add: fn([u8]) fails io.Error) -> ProofOnly<Lis
       written.size == if i == 0 { 0 } else { plan.segments[i - 1].span.end }
     }
 
+    // Each segment is written from where it starts, so its bytes land at their own offsets.
     invariant if is_full { is_faithful(written, plan.version, folder) }
 
     blocks = segment.span.blocks(block_size)

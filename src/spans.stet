@@ -135,6 +135,8 @@ pub fn overlaps(pieces: [Span]) -> List<Overlap> {
   var checks = List<Overlap>(), furthest = 0
   for later, piece in pieces {
     invariant furthest < later or furthest == 0
+
+    // No earlier piece reaches further, so it has all that this one shares with any of them.
     invariant every i in 0..later { pieces[i].end <= pieces[furthest].end }
 
     if later > 0 and piece.overlap(pieces[furthest]) is some(span) {

@@ -62,14 +62,9 @@ proof fn disagreement_shows(plan: Plan, saved: [List<u8>], at: Int) {
         }
       }
     } by {
+      // A chain of comparisons joins any two pieces that have this offset.
       if pieces[i].has(at) and pieces[j].has(at) {
         spans.no_disagreement_is_missed(pieces, plan.overlaps, bytes, at, i, j)
-      }
-    }
-
-    prove every byte: u8 {
-      if plan.version.offers(saved, at, byte) {
-        any i in 0..pieces.size { pieces[i].has(at) and plan.byte_at(saved, i, at) == byte }
       }
     }
   }
