@@ -1,7 +1,10 @@
 # Notes
 
 ## Open questions
-None.
+- Should a `Date` in the future be distrusted? Today it isn't. An old, incomplete version that's dated
+  far ahead is always chosen, the server answers each request for it with the whole new file, and the
+  curl loop never ends until `--pick` names the new one. No wrong file is written that way. But if
+  the old version is complete, it's written in place of the new one.
 
 ## Rules that must always hold
 1. My file is never a mix of versions: responses are only combined if they carry the same strong tag.
@@ -36,8 +39,9 @@ None.
   change the exit code.
 - A 200 that says it has only part of the file, by a `Content-Range` or by the type
   `multipart/byteranges`, contradicts itself.
-- A cut-off response is skipped if its own `ETag` header appears again in its body, as when a retry
-  was appended. Anything else that was appended to a cut-off body can't be told from data.
+- A cut-off response is skipped if its own strong `ETag` header, however it's spaced, appears again in
+  its body, as when a retry was appended. Anything else that was appended to a cut-off body can't be
+  told from data, and a body of exactly its stated size isn't searched.
 - A multipart body is used up to its first damaged part. A part's data may contain the boundary,
   unless a `Content-Range` line follows that inside the part.
 - By default, a chunked body is taken as already decoded if it doesn't begin with a chunk size, and

@@ -66,26 +66,48 @@ own, or if nothing contradicts its size.
 
 ## What's proved, and what's tested
 
-These are proved of the tags, ranges and lengths that were read from the responses:
+The proofs start from what was parsed from each response: its tag, date and length, its ranges, and
+where their bytes lie in the saved file. Those about bytes hold if no response changes during the
+run. They say nothing of a run that panics.
 
-- Responses are put in one version only if they have the same strong tag and encoding, and no two
-  versions share those.
-- A version counts as complete exactly when it has a stated length that nothing contradicts, every
-  byte below that length was received, and no conflict was found. The one function that writes a
-  file is only called on such a version.
-- Unless `--pick` names it, a response without a strong tag is never written while another response
-  that was found contradicts its size. A run that ends undecided, incomplete or in a conflict writes
-  no file.
-- The overlaps that are chosen for comparison are enough to show any disagreement between two
-  pieces, and comparing two blocks finds exactly the positions that differ.
-- When a version of known length is resumed, the ranges worked out for it are exactly the missing
-  bytes. Splitting them among requests loses none, and uses as few as `--max-ranges` allows.
+**Proved**
 
-The rest is only tested: finding, parsing and salvaging responses, reading the blocks to compare and
-to write, the offsets in the report, the rest of choosing among versions, the requests' text, and
-that a crash leaves no half-written file. The tests include a model, damaged input, and real curl
-against a server that keeps hanging up. That a response hasn't changed since it was parsed is checked
-on every read.
+- *Versions.* Responses are put in one version only if they have the same strong tag and encoding,
+  and no two versions share those. No response that was parsed is left out.
+- *The choice.* A run works on the version that `--pick` names, or else on the one that the rule in
+  NOTES.md chooses. That's never older than another that's complete or has a strong tag. Counting
+  each version's bytes, which settles a tie, is only tested.
+- *Conflicts.* A conflict in bytes is found exactly when two pieces of a version differ somewhere.
+  Each has the true first and last offsets at which its pair differs, and the two bytes at the first.
+  Its runs hold only offsets that differ, and when they aren't limited to ten, the runs of a
+  version's conflicts hold them all. The count of differing bytes is only tested.
+- *Completeness.* A version is written only if it has a stated length that nothing contradicts, every
+  byte below that length was received, and no two of its pieces differ. The version that a run works
+  on is written whenever it's so, unless a read or a write fails.
+- *The file.* The bytes that are handed over to be saved are as many as the stated length, and each
+  is the one that a piece of that version has for that offset. The saving itself is only tested.
+- *Refusals.* Unless `--pick` names it, a response without a strong tag is never written while another
+  that was found contradicts its size. A run that ends undecided, incomplete or in a conflict, or
+  that refuses an option, writes no file. The output is first checked to be outside the folder.
+- *Requests.* For a version with a strong tag, each request has that tag and encoding, and together
+  they ask for exactly the missing bytes. If no length is stated, they ask for every offset that
+  wasn't received, and for the last one that was. Every request but the last has as many ranges as
+  `--max-ranges` allows. Any other version gets one request, for the whole file.
 
-A wrong byte that only one response holds can't be noticed, so check a published checksum if there
-is one.
+**Checked as it runs:** that a response's size, times and identity haven't changed since it was
+parsed, on every read of its bytes.
+
+**Only tested**
+
+- Finding, parsing and salvaging responses, and so that a boundary or a chunk size is never taken for
+  part of a piece. Eight shapes of response are cut off and damaged at every position, with no other
+  copy to compare with, and the requests are then answered.
+- The text of the report and of the requests, and the exit codes. The whole program is compared with
+  a model, with and without `--pick`, and run with real curl against a server that keeps hanging up.
+- That a crash leaves no half-written file.
+
+**What can't be noticed.** Some damage leaves just what a server could have sent for another file:
+a changed byte of data, a lost one that makes a body look cut off, a lowered start in a range that has
+no `Content-Length`, or a chunk size that grew to take in the next chunk. Unless another response
+holds those bytes too, the file is then wrong. So is one from a cut-off body that something appended
+has filled to exactly its stated size. Check a published checksum if there is one.
