@@ -75,15 +75,15 @@ run. They say nothing of a run that panics.
 - *Versions.* Responses are put in one version only if they have the same strong tag and encoding,
   and no two versions share those. No response that was parsed is left out.
 - *The choice.* A run works on the version that `--pick` names, or else on the one that the rule in
-  NOTES.md chooses. That's never older than another that's complete or has a strong tag. Counting
-  each version's bytes, which settles a tie, is only tested.
+  NOTES.md chooses. By their dates, the rule's choice is never older than another version that's
+  complete or has a strong tag. Counting each version's bytes, which settles a tie, is only tested.
 - *Conflicts.* A conflict in bytes is found exactly when two pieces of a version differ somewhere.
   Each has the true first and last offsets at which its pair differs, and the two bytes at the first.
   Its runs hold only offsets that differ, and when they aren't limited to ten, the runs of a
   version's conflicts hold them all. The count of differing bytes is only tested.
 - *Completeness.* A version is written only if it has a stated length that nothing contradicts, every
-  byte below that length was received, and no two of its pieces differ. The version that a run works
-  on is written whenever it's so, unless a read or a write fails.
+  byte below that length was received, and no two of its pieces differ. Such a version, once picked
+  or chosen, is always written, unless it's refused as a stray page or a read or a write fails.
 - *The file.* The bytes that are handed over to be saved are as many as the stated length, and each
   is the one that a piece of that version has for that offset. The saving itself is only tested.
 - *Refusals.* Unless `--pick` names it, a response without a strong tag is never written while another
@@ -94,8 +94,8 @@ run. They say nothing of a run that panics.
   wasn't received, and for the last one that was. Every request but the last has as many ranges as
   `--max-ranges` allows. Any other version gets one request, for the whole file.
 
-**Checked as it runs:** that a response's size, times and identity haven't changed since it was
-parsed, on every read of its bytes.
+**Checked as it runs:** that a response's size, modification time and identity haven't changed since
+it was parsed, on every read of its bytes.
 
 **Only tested**
 
