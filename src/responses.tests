@@ -175,3 +175,10 @@ test "damaged chunks aren't trusted" {
   expect response_of(chunked_range + in_chunks("cdef", 2)) fails Flaw.too_short
   expect response_of(chunked_range + in_chunks("cdefgh", 2)) fails Flaw.too_long
 }
+
+test "a chunk size that's followed by a tab or a bare line feed isn't taken for data" {
+  head = chunked_range.replace("2-6", "0-25")
+  expect response_of(head + "2\t;x=y\r\nab\r\n2\r\nc").texts() == ["0:abc"]
+  expect response_of(head + "2\nab\n2\nc") fails Flaw.unsure_chunks
+  expect response_of(head + "2\nab\n2\nc", :raw).texts() == ["0:abc"]
+}
