@@ -182,3 +182,41 @@ test "a chunk size that's followed by a tab or a bare line feed isn't taken for 
   expect response_of(head + "2\nab\n2\nc") fails Flaw.unsure_chunks
   expect response_of(head + "2\nab\n2\nc", :raw).texts() == ["0:abc"]
 }
+
+// The ways to write a chunk size that curl accepts, and so saves.
+data Spelling { is_zero_padded: Bool, blanks: Blanks, has_extension: Bool, ends_in_crlf: Bool }
+type Blank = space | tab
+type Blanks = List<Blank> where it.size <= 3
+type ChunkSize = Int where 1 <= it <= 17
+
+fn Spelling.chunk(self, data: Str) -> Text {
+  size = data.size.hex(if @is_zero_padded { 8 } else { 1 })
+  blanks = @blanks.map(blank => if blank is :tab { "\t" } else { " " }).join("")
+  extension = if @has_extension { ";a=b" } else { "" }
+  ending = if @ends_in_crlf { "\r\n" } else { "\n" }
+  "{size}{blanks}{extension}{ending}{data}{ending}"
+}
+
+test "however chunk sizes are spelled, and wherever they're cut off, only data is kept" (
+  spelling: Spelling,
+  chunk_size: ChunkSize,
+) {
+  file = "GHIJKLMNOPQRSTUVWX"
+  head = chunked_range.replace("2-6", "0-17")
+  body = file.bytes.chunks(chunk_size).map(chunk => spelling.chunk(chunk.utf8_lossy())).join("")
+    + spelling.chunk("")
+  for size in 0..=body.size {
+    data = body.bytes[..size].filter(byte => byte is 'G'..='X').utf8_lossy()
+    expected: List<Text> = if data.is_empty() { [] } else { ["0:{data}"] }
+    expect response_of(head + body[..size], :raw).texts() == expected
+
+    // Left to tell for itself, it may ask the user, but not about a whole chunk with CR LF.
+    guessed = response_of(head + body[..size]) catch Flaw(flaw) {
+      expect flaw is :unsure_chunks
+      expect not spelling.ends_in_crlf or size < spelling.chunk(file[..chunk_size]).size
+      continue
+    }
+
+    expect guessed.texts() == expected
+  }
+}
