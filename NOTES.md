@@ -46,7 +46,8 @@
   unless a `Content-Range` line follows that inside the part.
 - By default, a chunked body is taken as already decoded if it doesn't begin with a chunk size, and
   as raw if it's valid chunks to its end, with at least one whole. Any other, such as one that's cut
-  off in its first chunk, is skipped until `--chunked` says which.
+  off in its first chunk, or whose first size ends in a bare line feed, is skipped until `--chunked`
+  says which.
 - Heads of interim responses, redirects, sign-in challenges and proxy tunnels are passed over.
 - Subfolders aren't read. A file that can't be read, a link that leaves the folder, or a response
   that changes while its bytes are needed stops the run with 2.
