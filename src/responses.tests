@@ -220,3 +220,9 @@ test "however chunk sizes are spelled, and wherever they're cut off, only data i
     expect guessed.texts() == expected
   }
 }
+
+test "a multipart body isn't taken for one range because its head has a Content-Range" {
+  saved = multipart_head("Content-Range: bytes 0-99/100\r\n") + part_of(0, "ab")
+  kept = response_of(saved).texts() catch Flaw(_) { [] }
+  expect kept.is_empty()
+}
