@@ -226,3 +226,19 @@ test "a multipart body isn't taken for one range because its head has a Content-
   kept = response_of(saved).texts() catch Flaw(_) { [] }
   expect kept.is_empty()
 }
+
+test "whatever else its head says, a multipart body gives its parts or nothing" {
+  parts = part_of(0, "WX") + "--B--\r\n"
+  size = parts.size
+  status = each("200 OK", "206 Partial Content")
+  range =
+    each("", "Content-Range: bytes 0-{size - 1}/{size}\r\n", "Content-Range: bytes 1-{size}/*\r\n")
+  (framing, body) =
+    each(("", parts), ("Content-Length: {size}\r\n", parts), (chunked, in_chunks(parts, 7)))
+  kind = each("multipart/byteranges", "Multipart/X-ByteRanges")
+  head = "HTTP/1.1 {status}\r\n{range}{framing}Content-Type: {kind}; boundary=B\r\n\r\n"
+  for end in 0..=body.size {
+    kept = response_of(head + body[..end]).texts() catch Flaw(_) { continue }
+    expect kept.all(text => text is "0:W" | "0:WX")
+  }
+}
