@@ -38,7 +38,7 @@
   contradicts itself, its body is longer than stated, or its chunks are malformed. Skips don't
   change the exit code.
 - A 200 that says it has only part of the file, by a `Content-Range` or by the type
-  `multipart/byteranges`, contradicts itself.
+  `multipart/byteranges`, contradicts itself. So does a head that has both of those.
 - A cut-off response is skipped if its own strong `ETag` header, however it's spaced, appears again in
   its body, as when a retry was appended. Anything else that was appended to a cut-off body can't be
   told from data, and a body of exactly its stated size isn't searched.

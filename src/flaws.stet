@@ -9,6 +9,7 @@ pub table Flaw          | message: Str {
   bad_range             | "a Content-Range is missing or invalid"
   range_in_whole        | "it has status 200, but a Content-Range for only part of the file"
   parts_in_whole        | "it has status 200, but a multipart/byteranges body"
+  parts_in_range        | "it has a Content-Range of its own, but a multipart/byteranges body"
   length_mismatch       | "its Content-Length isn't the size of its Content-Range"
   bad_encoding          | "its Content-Encoding is invalid"
   unknown_transfer      | "it has a Transfer-Encoding other than chunked"

@@ -95,20 +95,18 @@ fn framing_of(headers: Fields) -> Framing {
 }
 
 fn content_of(status: Int, headers: Fields) -> Content {
+  // If such a body were taken for anything but parts, its boundaries would pass for data.
+  has_parts = headers.values("content-type").any(value => fields.parse_boundary(value) is not none)
+  if status == 200 and has_parts { fail Flaw.parts_in_whole }
+
   if headers.single("content-range") is some(value) {
+    if has_parts { fail Flaw.parts_in_range }
     range = fields.parse_content_range(value) else fail Flaw.bad_range
     if status == 200 and range.length != range.span.size() { fail Flaw.range_in_whole }
     return :range(range)
   }
 
-  if status == 200 {
-    // Its boundaries would pass for bytes of the file.
-    if headers.values("content-type").any(value => fields.parse_boundary(value) is not none) {
-      fail Flaw.parts_in_whole
-    }
-
-    return :whole
-  }
+  if status == 200 { return :whole }
 
   content_type = headers.single("content-type") else fail Flaw.bad_range
   :parts(fields.parse_boundary(content_type) else fail Flaw.bad_range)

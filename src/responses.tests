@@ -223,8 +223,7 @@ test "however chunk sizes are spelled, and wherever they're cut off, only data i
 
 test "a multipart body isn't taken for one range because its head has a Content-Range" {
   saved = multipart_head("Content-Range: bytes 0-99/100\r\n") + part_of(0, "ab")
-  kept = response_of(saved).texts() catch Flaw(_) { [] }
-  expect kept.is_empty()
+  expect response_of(saved) fails Flaw.parts_in_range
 }
 
 test "whatever else its head says, a multipart body gives its parts or nothing" {
