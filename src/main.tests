@@ -210,6 +210,19 @@ test "the newest response is written if its size fits, or it has a strong tag" w
   })
 }
 
+test "a download through a proxy that answers CONNECT with 200 OK is written" with scenarios {
+  with_saved(["HTTP/1.1 200 OK\r\n\r\n" + whole(v1, alphabet)], () => {
+    expect run_command("in -o out").exit_code == 0 and read_file("out") == alphabet
+  })
+}
+
+test "a proxy's reply with nothing after it isn't an empty download" with scenarios {
+  with_saved(["HTTP/1.1 200 Connection established\r\nContent-Length: 0\r\n\r\n"], () => {
+    write_file("out", "old")
+    expect run_command("in -o out").exit_code == 1 and read_file("out") == "old"
+  })
+}
+
 test "a URL makes whole requests, or curl commands" with scenarios {
   with_saved(["junk"], () => {
     write_file("in/follow-up-001.http", "")
