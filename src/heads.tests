@@ -37,6 +37,18 @@ test "the heads before the final one are passed over, with their tags" {
   expect head.framing == :length(7) and head.tag == :absent
 }
 
+// RFC 9110 leaves the wording to the proxy, and has a client ignore a length or a coding here.
+test "whatever a proxy replies to CONNECT, the head is that of the response after it" {
+  reason = each("OK", "", "Connection Established", "Tunnel established", "Connected")
+  framing = each("", "Content-Length: 0\r\n", "Transfer-Encoding: chunked\r\n")
+  others = each("", "Date: Thu, 01 Jan 1970 00:00:05 GMT\r\nProxy-Agent: p\r\n")
+  reply = "HTTP/{each("1.0", "1.1", "2")} 200 {reason}\r\n{framing}{others}\r\n"
+  before = reply + each("", "HTTP/1.1 302 Found\r\n\r\n{reply}")
+  response = "HTTP/2 200 \r\netag: \"a\"\r\ncontent-length: 7\r\n\r\n"
+  expect head_of(before + response)
+    == Head { ..head_of(response), body_start: before.size + response.size }
+}
+
 test "a file may itself begin with HTTP/" {
   expect head_of("HTTP/1.1 200 OK\n\nHTTP/1.1 404 Not Found\n\n").body_start == 17
 }
