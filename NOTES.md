@@ -48,6 +48,8 @@
   as raw if it's valid chunks to its end, with at least one whole. Any other, such as one that's cut
   off in its first chunk, or whose first size ends in a bare line feed, is skipped until `--chunked`
   says which.
-- Heads of interim responses, redirects, sign-in challenges and proxy tunnels are passed over.
+- Heads of interim responses, redirects, sign-in challenges and proxy tunnels are passed over. A 200
+  that's followed by `HTTP/` is a tunnel's if it says "Connection established", or if it has no tag,
+  type, range, `Last-Modified` or length above 0. That wording with nothing after it is skipped.
 - Subfolders aren't read. A file that can't be read, a link that leaves the folder, or a response
   that changes while its bytes are needed stops the run with 2.

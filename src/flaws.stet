@@ -3,6 +3,7 @@
 pub table Flaw          | message: Str {
   not_http              | "it doesn't begin with an HTTP status line"
   cut_in_head           | "it's cut off before the end of its headers"
+  only_tunnel           | "it has a proxy's reply, but no response from the server"
   bad_header            | "a header line is malformed"
   contradictory_headers | "a header appears twice, with different values"
   bad_length            | "its Content-Length is invalid"

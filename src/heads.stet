@@ -41,7 +41,8 @@ pub fn read(saved: Body, now: Moment) -> Head {
     line = saved.line(at) else fail Flaw.cut_in_head
     status = parse_status(line.bytes) else fail Flaw.not_http
     (headers, end) = read_fields(saved, line.next) else fail Flaw.cut_in_head
-    if not (status.may_precede_another() and is_head_at(saved, end)) {
+    if not (may_precede_another(status, headers) and is_head_at(saved, end)) {
+      if status.announces_tunnel() { fail Flaw.only_tunnel }
       return interpret(status.code, headers, end, now)
     }
 
@@ -62,9 +63,21 @@ fn parse_status(line: [u8]) -> Status? {
 
 // curl also saves the heads of interim responses, redirects, challenges and a proxy's reply to
 // CONNECT, with no bodies. After any other head, "HTTP/" may be how the file itself begins.
-fn Status.may_precede_another(self) -> Bool {
-  @code is 100..=199 | 300..=399 | 401 | 407
-    or (@code == 200 and @reason.equals_no_case_ascii("connection established"))
+fn may_precede_another(status: Status, headers: Fields) -> Bool {
+  status.code is 100..=199 | 300..=399 | 401 | 407
+    or status.announces_tunnel()
+    or (status.code == 200 and not describes_file(headers))
+}
+
+// This is the usual reply to CONNECT, though a proxy may just say "OK".
+fn Status.announces_tunnel(self) -> Bool {
+  @code == 200 and @reason.equals_no_case_ascii("connection established")
+}
+
+fn describes_file(headers: Fields) -> Bool {
+  ["etag", "last-modified", "content-type", "content-range"].any(
+    name => not headers.values(name).is_empty()
+  ) or headers.values("content-length").any(length => length != "0")
 }
 
 fn interpret(status: Int, headers: Fields, body_start: Offset, now: Moment) -> Head {

@@ -50,7 +50,15 @@ test "whatever a proxy replies to CONNECT, the head is that of the response afte
 }
 
 test "a file may itself begin with HTTP/" {
-  expect head_of("HTTP/1.1 200 OK\n\nHTTP/1.1 404 Not Found\n\n").body_start == 17
+  header = each(
+    `ETag: "a"`,
+    "Last-Modified: Thu, 01 Jan 1970 00:00:05 GMT",
+    "Content-Type: text/plain",
+    "Content-Range: bytes 0-23/24",
+    "Content-Length: 24",
+  )
+  head = "HTTP/1.1 200 OK\n{header}\n\n"
+  expect head_of(head + "HTTP/1.1 404 Not Found\n\n").body_start == head.size
 }
 
 test "a head that's cut off anywhere isn't used" {
