@@ -241,3 +241,15 @@ test "whatever else its head says, a multipart body gives its parts or nothing" 
     expect kept.all(text => text is "0:W" | "0:WX")
   }
 }
+
+// Each read is a system call, so one for every line would take minutes on a large download.
+fn reads_to_load(saved: Str) -> Int {
+  before = Disk.read_at.calls.size
+  _ = response_of(saved)
+  Disk.read_at.calls.size - before
+}
+
+test "a cut-off table that's full of its own tag isn't read a cell at a time" {
+  saved = without_last(1, whole("ETag: \"1\"\r\n", "\"1\",\"0\"\n".repeat(2000)))
+  expect 0 < reads_to_load(saved) < 100
+}
