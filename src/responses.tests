@@ -253,3 +253,21 @@ test "a cut-off table that's full of its own tag isn't read a cell at a time" {
   saved = without_last(1, whole("ETag: \"1\"\r\n", "\"1\",\"0\"\n".repeat(2000)))
   expect 0 < reads_to_load(saved) < 100
 }
+
+test "the number of reads doesn't grow with how often the data resembles what's searched for" {
+  line = each(
+    "\"v1\"\n",
+    "X-ETag: \"v1\"\n",
+    "HTTP/1.1 200 OK\n",
+    "HTTP/1.1 200 OK\r\nDate: Thu, 01 Jan 1970 00:00:05 GMT\r\n\r\n",
+    "\r\n--B\r\n",
+    "\n",
+  )
+  data = line.repeat(2000)
+  saved = each(
+    whole(v1, data),
+    partial(v1, 0, data, "*"),
+    multipart_head(v1) + part_of(0, data).replace("/26", "/*") + "--B--",
+  )
+  expect reads_to_load(without_last(each(0, 1, 20), saved)) < 100
+}
