@@ -126,6 +126,22 @@ pub fn Body.find(self, pattern: [u8], start: Offset, before: Offset? = none) -> 
   none
 }
 
+// Tests the bytes from `start` up to `end` a block at a time, for a search that may have many near
+// misses. The blocks overlap, so that any stretch of up to `reach` bytes is whole in one of them.
+pub fn Body.any_block(
+  self,
+  start: Offset,
+  end: Offset,
+  reach: Size,
+  matches: fn([u8]) -> Bool,
+) -> Bool {
+  for at in start..end by block_size {
+    if matches(@read(at, min(block_size + reach, end - at))) { return true }
+  }
+
+  false
+}
+
 // `bytes` is without the line's ending, and `next` is where the following line starts.
 pub data Line { bytes: List<u8>, ends_in_crlf: Bool, next: Offset }
 

@@ -33,6 +33,16 @@ test "a pattern is found even where it straddles two reads" {
   })
 }
 
+test "a stretch that straddles two blocks is whole in one of them" {
+  before = each(block_size - 6..block_size + 2)
+  contents = "x".repeat(before) + "--end--"
+  with_body(contents, Layout.between(0, contents.size), body => {
+    expect body.any_block(0, before + 5, 5, block => block.contains("--end"))
+    expect not body.any_block(0, before + 4, 5, block => block.contains("--end"))
+    expect not body.any_block(before + 1, body.size(), 5, block => block.contains("--end"))
+  })
+}
+
 test "a line ends in LF or CR LF" {
   with_body("a\r\nb\nc\r", Layout.between(0, 7), body => {
     expect body.line(0) == Line { bytes: "a", ends_in_crlf: true, next: 3 }

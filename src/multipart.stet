@@ -66,13 +66,9 @@ fn read_parts(body: Body, boundary: Str, is_whole: Bool, edit contents: Contents
 
 // A part that's short by just the size of the next one would end at a boundary, and look right.
 fn has_part_inside(body: Body, delimiter: [u8], start: Offset, end: Offset) -> Bool {
-  var at = body.find(delimiter, start, before: end) else return false
-  while body.find("\n", at, before: end) is some(line_end) {
-    at = line_end + 1
-    if body.peek(at, 14).equals_no_case_ascii("content-range:") { return true }
-  }
-
-  false
+  boundary_at = body.find(delimiter, start, before: end) else return false
+  header = "\ncontent-range:"
+  body.any_block(boundary_at, end, header.size, block => block.lower_ascii().contains(header))
 }
 
 // The first boundary starts the body, or else a line after some preamble.

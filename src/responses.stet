@@ -57,18 +57,11 @@ fn locate_body(saved: Body, head: Head, saving: chunks.Saving) -> (Layout, Bool)
 fn repeats_tag(saved: Body, head: Head) -> Bool {
   :strong(tag) = head.tag else return false
   pattern = system.raw_name_bytes(tag)
-  var at = head.body_start
-  while saved.find(pattern, at) is some(found) {
+  saved.any_block(head.body_start, saved.size(), 256 + pattern.size, block => {
     // Any white space may come between a header's name and its value, or none.
-    start = max(found - 256, 0)
-    if saved.read(start, found - start).trim_end().ends_with_no_case_ascii("\netag:") {
-      return true
-    }
-
-    at = found + 1
-  }
-
-  false
+    block.find_all_bytes(pattern)
+      .any(at => block[..at].trim_end().ends_with_no_case_ascii("\netag:"))
+  })
 }
 
 fn read_contents(body: Body, head: Head, is_whole: Bool) -> Contents {
