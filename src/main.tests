@@ -223,6 +223,22 @@ test "a proxy's reply with nothing after it isn't an empty download" with scenar
   })
 }
 
+test "a new version that was appended to a cut-off response isn't mixed into it" with scenarios {
+  file = alphabet.repeat(10)
+  appended = without_last(250, whole(v2 + dated(2), file.upper_ascii()))
+  with_saved([without_last(250, whole(v1 + dated(1), file)) + appended], () => {
+    serve(run_command("in -o out").stdout, file)
+    expect run_command("in -o out").exit_code == 0 and read_file("out") == file
+  })
+}
+
+test "a download that had a retry appended still contradicts a sign-in page" with scenarios {
+  attempt = without_last(250, whole(v1 + dated(1), alphabet.repeat(10)))
+  with_saved([attempt + attempt, whole(dated(9), sign_in)], () => {
+    expect run_command("in -o out").exit_code == 4 and read_file("out") is none
+  })
+}
+
 test "a URL makes whole requests, or curl commands" with scenarios {
   with_saved(["junk"], () => {
     write_file("in/follow-up-001.http", "")
