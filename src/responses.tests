@@ -1,7 +1,7 @@
 import io
 import system { FakeDisk }
 import ./samples {
-  alphabet, chunked, in_chunks, multipart_head, part_of, partial, v1, whole, without_last,
+  alphabet, chunked, in_chunks, multipart_head, part_of, partial, v1, v2, whole, without_last,
 }
 
 with Fs, Disk, FileInfo, FileControl = FakeDisk.new()
@@ -53,6 +53,49 @@ test "an appended retry is noticed however its ETag header is spaced" {
   first = without_last(990, whole(header, "a".repeat(1000)))
   expect response_of(first + partial(header, 10, "aaa", "1000")) fails Flaw.appended
   expect response_of(first + "\nX-ETag: \"v1\"").contents.condition == :cut_off
+}
+
+fn dated(second: Int) -> Text { "Date: Wed, 06 Jan 2027 10:00:0{second} GMT\r\n" }
+
+// A response of each kind for a file of 260 bytes, which leaves room for another inside it.
+fn each_kind(headers: Str, file: Str) -> Text {
+  parts = (part_of(0, file[..200]) + part_of(250, file[250..])).replace("/26", "/260") + "--B--"
+  each(
+    whole(headers, file),
+    "HTTP/2 200 \r\n{headers}\r\n{file}",
+    partial(headers, 10, file[10..], "260"),
+    "HTTP/1.1 200 OK\r\n{headers}{chunked}\r\n{in_chunks(file, 130)}",
+    multipart_head(headers) + parts,
+  )
+}
+
+test "whatever response is appended, wherever a body was cut off, only the file's bytes are kept" {
+  set_time_limit(120s)
+  file = alphabet.repeat(10)
+  (date, is_newer, next) = match each(0..6) {
+    0 => (dated(5), true, each_kind(v1 + dated(6), file))
+    1 => (dated(5), true, each_kind(v2 + dated(5), file.upper_ascii()))
+    2 => (dated(5), true, "HTTP/1.1 503 Busy\r\n{dated(6)}\r\ntry later")
+    3 => (dated(5), true, "curl: (18) transfer closed\n" + whole(dated(6), "Please sign in"))
+    4 => (dated(5), false, each_kind(v1 + dated(4), file))
+    else => ("", false, each_kind(v2, file.upper_ascii()))
+  }
+
+  first = each_kind(v1 + date, file)
+  first_body = (first.find_bytes("\r\n\r\n") else panic("it has a head")) + 4
+  next_body = (next.find_bytes("\r\n\r\n") else panic("it has a head")) + 4
+  for cut in first_body..=first.size {
+    for appended in [next[..next_body + 5], next[..]] {
+      response = response_of(first[..cut] + appended) catch Flaw(_) { continue }
+
+      // A file may hold a response that isn't newer than itself, so if all the sizes fit too,
+      // this is what a server could have sent.
+      if not is_newer and response.contents.condition is :intact { continue }
+      expect response.texts() == response.contents.pieces.map(piece => {
+        "{piece.span.start}:{file.slice(piece.span.start, piece.span.end) else ""}"
+      })
+    }
+  }
 }
 
 test "a response that's replaced after it was parsed isn't read" {
