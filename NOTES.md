@@ -39,9 +39,10 @@
   change the exit code.
 - A 200 that says it has only part of the file, by a `Content-Range` or by the type
   `multipart/byteranges`, contradicts itself. So does a head that has both of those.
-- A cut-off response is skipped if its own strong `ETag` header, however it's spaced, appears again in
-  its body, as when a retry was appended. Anything else that was appended to a cut-off body can't be
-  told from data, and a body of exactly its stated size isn't searched.
+- A response that had another appended gives no bytes, but its head's tag, date and length count. That's
+  noticed by a head in its body whose `Date` is no earlier than its own, and at most a day after
+  both that and the saved file's time. Unless the body looks intact, it's also noticed by a head with
+  its own strong `ETag`, or with any `ETag` if it has no `Date` itself.
 - A multipart body is used up to its first damaged part. A part's data may contain the boundary,
   unless a `Content-Range` line follows that inside the part.
 - By default, a chunked body is taken as already decoded if it doesn't begin with a chunk size, and

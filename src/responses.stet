@@ -1,6 +1,6 @@
 // Finds the pieces of the download that one saved response holds.
 import io
-import system
+import ./appended
 import ./bodies { Body, Layout }
 import ./chunks
 import ./fields { Tag }
@@ -36,8 +36,11 @@ pub fn load(folder: Path, name: Str, saving: chunks.Saving, now: Moment) -> Resp
   saved = Body { file, layout: everything }
   head = heads.read(saved, now)
   (layout, is_whole) = locate_body(saved, head, saving)
-  contents = read_contents(Body { file, layout }, head, is_whole)
-  if contents.condition is not :intact and repeats_tag(saved, head) { fail Flaw.appended }
+  var contents = read_contents(Body { file, layout }, head, is_whole)
+  if appended.is_in_body(saved, head, stat.modified.moment(), contents.condition is :intact) {
+    contents = without_body(head)
+  }
+
   Response { name, tag: head.tag, encoding: head.encoding, date: head.date, contents, layout, stat }
 }
 
@@ -52,16 +55,16 @@ fn locate_body(saved: Body, head: Head, saving: chunks.Saving) -> (Layout, Bool)
   }
 }
 
-// A retry that was appended to a cut-off response would pass for more of its body. A status line
-// doesn't show that, since a file may contain one, but a file hardly contains its own ETag header.
-fn repeats_tag(saved: Body, head: Head) -> Bool {
-  :strong(tag) = head.tag else return false
-  pattern = system.raw_name_bytes(tag)
-  saved.any_block(head.body_start, saved.size(), 256 + pattern.size, block => {
-    // Any white space may come between a header's name and its value, or none.
-    block.find_all_bytes(pattern)
-      .any(at => block[..at].trim_end().ends_with_no_case_ascii("\netag:"))
-  })
+// There's no telling where its own bytes end. But its head is sound, and may contradict a stray
+// page.
+fn without_body(head: Head) -> Contents {
+  length: Offset? = match (head.content, head.framing) {
+    (:range(range), _) => range.length
+    (:whole, :length(size)) => size
+    else => none
+  }
+
+  Contents { pieces: [], length, condition: :damaged(:appended) }
 }
 
 fn read_contents(body: Body, head: Head, is_whole: Bool) -> Contents {

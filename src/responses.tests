@@ -42,16 +42,18 @@ test "a body that's too long isn't trusted" {
   expect response_of(each(whole(v1, "abc"), partial(v1, 2, "cde")) + "\n") fails Flaw.too_long
 }
 
+const only_length = Contents { pieces: [], length: 1000, condition: :damaged(:appended) }
+
 test "a retry that was appended to a cut-off response doesn't pass for its data" {
   first = without_last(990, whole(v1, "a".repeat(1000)))
-  expect response_of(first + partial(v1, 10, "aaa", "1000")) fails Flaw.appended
+  expect response_of(first + partial(v1, 10, "aaa", "1000")).contents == only_length
   expect response_of(first + `{"version": "v1"}`).contents.condition == :cut_off
 }
 
 test "an appended retry is noticed however its ETag header is spaced" {
   header = each("ETag:", "etag:\t", "ETAG:  ", "ETag:\r\n ") + "\"v1\"\r\n"
-  first = without_last(990, whole(header, "a".repeat(1000)))
-  expect response_of(first + partial(header, 10, "aaa", "1000")) fails Flaw.appended
+  first = without_last(990, whole(header + each("", dated(5)), "a".repeat(1000)))
+  expect response_of(first + partial(header, 10, "aaa", "1000")).contents == only_length
   expect response_of(first + "\nX-ETag: \"v1\"").contents.condition == :cut_off
 }
 
@@ -96,6 +98,19 @@ test "whatever response is appended, wherever a body was cut off, only the file'
       })
     }
   }
+}
+
+test "an archive of responses is kept, whole or cut off, though some have wrong dates" {
+  archive = whole(v2 + each(dated(4), "", "Date: Fri, 31 Dec 9999 23:59:59 GMT\r\n"), "old")
+    + "\r\n{dated(6)}\r\n"
+  saved = whole(v1 + dated(5), archive + "x")
+  expect response_of(saved).texts() == ["0:{archive}x"]
+  expect response_of(without_last(1, saved)).texts() == ["0:{archive}"]
+}
+
+test "a file that arrives whole may contain its own tag" {
+  file = whole(v1, "example")
+  expect response_of(whole(v1 + each(dated(5), ""), file)).texts() == ["0:{file}"]
 }
 
 test "a response that's replaced after it was parsed isn't read" {
