@@ -85,6 +85,14 @@ fn run(options: Options) -> Outcome {
   claim if succeeds and result is not :written { output.save never called }
   claim if fails Refusal(_) { output.save never called }
 
+  // A sound command line is never refused, and nor is the name of a response that was found.
+  claim if fails Refusal(_) {
+    style_of failed _
+      or io.is_within returned true
+      or options.pick is some(name)
+        and any survey.read(_, _, _, _) returned found { not found.has_response(name) }
+  }
+
   // It's never called complete without being written.
   claim if succeeds and result is :written { output.save returned _ }
 

@@ -121,6 +121,12 @@ pub fn Survey.objection_to(self, version: Version) -> read Response? {
   none
 }
 
+pub spec fn Survey.has_response(self, name: Str) -> Bool {
+  any checked in @versions {
+    any response in checked.plan.version.responses { response.name == name }
+  }
+}
+
 // Returns the index of the version that has the response with this name.
 pub fn Survey.find_version(self, name: Str) -> Int? {
   @versions.find_where(checked => {
