@@ -59,7 +59,9 @@ pub fn Shape.could_send(self, file: Str, saved: Str) -> Bool {
 fn is_chunking_of(file: Str, body: Str) -> Bool {
   if file.is_empty() { return body == "0\r\n\r\n" }
   any size in 1..=file.size {
-    body.strip_prefix("{size.hex(1)}\r\n{file[..size]}\r\n") is some(rest)
+    (digits, after) = body.cut('\r')
+    digits.lower_ascii() == size.hex(1)
+      and (after else "").strip_prefix("\n{file[..size]}\r\n") is some(rest)
       and is_chunking_of(file[size..], rest)
   }
 }
@@ -134,7 +136,7 @@ test "wherever a byte is damaged, a wrong file is made only if a server could ha
   set_time_limit(120s)
   shape = every_shape()
   var damages: List<Damage> = [:lost]
-  for byte in "0139f \r\n-;".bytes { damages.append([:changed(byte), :added(byte)]) }
+  for byte in "0139fB \t\r\n-;".bytes { damages.append([:changed(byte), :added(byte)]) }
   sound = shape.saved(alphabet)
   for at in 0..sound.size {
     for damage in damages {
