@@ -5,6 +5,14 @@
   far ahead is always chosen, the server answers each request for it with the whole new file, and the
   curl loop never ends until `--pick` names the new one. No wrong file is written that way. But if
   the old version is complete, it's written in place of the new one.
+- Should a complete version with no `Date` win over an incomplete one that has a date? Today it does,
+  though it may be the older. The alternative is to stop as undecided.
+- Should a sign-in page be refused in more cases? Today it's written, with exit code 0, if it has a
+  strong tag of its own, or if the real download was skipped, or has no stated length and is shorter
+  so far. The alternative is to stop as undecided, which would also stop some real new versions.
+- Should a cut-off chunked body need `--chunked`? Today it's guessed at, and a decoded, cut-off body
+  that begins with the lines `2`, `17` and `350`, in CR LF, is read as chunks and makes a wrong file.
+  The alternative is to skip every such body until the option is given.
 
 ## Rules that must always hold
 1. My file is never a mix of versions: responses are only combined if they carry the same strong tag.

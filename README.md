@@ -84,11 +84,13 @@ run. They say nothing of a run that panics.
 - *Completeness.* A version is written only if it has a stated length that nothing contradicts, every
   byte below that length was received, and no two of its pieces differ. Such a version, once picked
   or chosen, is always written, unless it's refused as a stray page or a read or a write fails.
-- *The file.* The bytes that are handed over to be saved are as many as the stated length, and each
-  is the one that a piece of that version has for that offset. The saving itself is only tested.
+- *The file.* The bytes that are read for the file are as many as the stated length, and each is the
+  one that a piece of that version has for that offset. Passing them on to be saved, and the saving
+  itself, are only tested.
 - *Refusals.* Unless `--pick` names it, a response without a strong tag is never written while another
   that was found contradicts its size. A run that ends undecided, incomplete or in a conflict, or
-  that refuses an option, writes no file. The output is first checked to be outside the folder.
+  that refuses an option, writes no file. The output is first checked to be outside the folder,
+  though a link to a name that doesn't exist yet is judged by where the link itself is.
 - *Requests.* For a version with a strong tag, each request has that tag and encoding, and together
   they ask for exactly the missing bytes. If no length is stated, they ask for every offset that
   wasn't received, and for the last one that was. Every request but the last has as many ranges as
@@ -101,13 +103,21 @@ it was parsed, on every read of its bytes.
 
 - Finding, parsing and salvaging responses, and so that a boundary or a chunk size is never taken for
   part of a piece. Eight shapes of response are cut off and damaged at every position, with no other
-  copy to compare with, and the requests are then answered.
+  copy to compare with, and the requests are then answered. Five are cut off at every position of
+  their bodies, and have other responses appended.
 - The text of the report and of the requests, and the exit codes. The whole program is compared with
   a model, with and without `--pick`, and run with real curl against a server that keeps hanging up.
-- That a crash leaves no half-written file.
+- That a crash leaves the output as it was, or whole. It may leave a hidden temporary file beside it,
+  which the next save removes.
 
 **What can't be noticed.** Some damage leaves just what a server could have sent for another file:
 a changed byte of data, a lost one that makes a body look cut off, a lowered start in a range that has
 no `Content-Length`, or a chunk size that grew to take in the next chunk. Unless another response
-holds those bytes too, the file is then wrong. So is one from a cut-off body that something appended
-has filled to exactly its stated size. Check a published checksum if there is one.
+holds those bytes too, the file is then wrong. It can also be wrong in these cases, so check a
+published checksum if there is one:
+
+- Something was appended to a cut-off response. Another response is noticed by its `Date`, and often
+  by its `ETag`, but other text isn't. Save each response in a file of its own.
+- A cut-off chunked body is taken for the wrong kind: one that was saved without `--raw` happens to
+  read as chunks, as a list of numbers may, or a raw one's first size is garbled. Saying
+  `--chunked raw` or `--chunked decoded` rules that out.
