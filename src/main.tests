@@ -239,6 +239,32 @@ test "a download that had a retry appended still contradicts a sign-in page" wit
   })
 }
 
+// Checks that a run stops as undecided, and returns the report's last line.
+fn undecided_line() -> Text {
+  write_file("out", "mine")
+  result = run_command("in -o out")
+  expect result.exit_code == 4 and result.stdout == "" and read_file("out") == "mine"
+  result.stderr.lines().last() else ""
+}
+
+test "a version with no date isn't written while another has one" with scenarios {
+  with_saved([whole(v1, "old"), without_last(3, whole(v2 + dated(0), "newer"))], () => {
+    expect undecided_line()
+      == "undecided: a has no date, but b, of another version, has one;"
+        + " use --pick or remove the wrong one"
+  })
+}
+
+test "a version isn't written while a later one is cut off and can't be resumed" with scenarios {
+  later = without_last(3, whole("ETag: W/\"v2\"\r\n" + dated(9), "newer"))
+  with_saved([whole(v1 + dated(0), "old"), later], () => {
+    expect undecided_line()
+      == "undecided: a is dated earlier than b, of another version;"
+        + " use --pick or remove the wrong one"
+    expect run_command("in -o out --pick a").exit_code == 0 and read_file("out") == "old"
+  })
+}
+
 test "a URL makes whole requests, or curl commands" with scenarios {
   with_saved(["junk"], () => {
     write_file("in/follow-up-001.http", "")
