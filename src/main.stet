@@ -27,10 +27,15 @@ claim before output.save(folder, checked, _) {
 // response contradicts its size.
 claim before output.save(_, checked, _) {
   checked.plan.version.first().tag is :strong(_)
-    or (any cli.read<Options>(_, _, _, _, _) returned options {
-      any response in checked.plan.version.responses { options.pick == response.name }
-    })
+    or (any cli.read<Options>(_, _, _, _, _) returned options { options.picks(checked) })
     or any survey.read(_, _, _, _) returned found { found.agrees_on_size(checked.plan.version) }
+}
+
+// Unless the user picks it, a version never becomes the file while a response that doesn't share
+// its tag has a later date, or has a date where it has none.
+claim before output.save(_, checked, _) {
+  (any cli.read<Options>(_, _, _, _, _) returned options { options.picks(checked) })
+    or any survey.read(_, _, _, _) returned found { found.is_up_to_date(checked.plan.version) }
 }
 
 // It's never written among the responses.
@@ -55,6 +60,10 @@ Options is cli.Cli {
   pick as "--pick NAME",
   max_ranges as "--max-ranges N",
   chunked as "--chunked HOW"
+}
+
+spec fn Options.picks(self, checked: Checked) -> Bool {
+  any response in checked.plan.version.responses { @pick == response.name }
 }
 
 table Outcome | exit_code: u8 {

@@ -84,6 +84,17 @@ pub spec fn Survey.has_none_newer(self, version: Version) -> Bool {
   }
 }
 
+// Each dated response that was found has this version's tag, or is no later than one of its own.
+pub spec fn Survey.is_up_to_date(self, version: Version) -> Bool {
+  every checked in @versions {
+    every other in checked.plan.version.responses {
+      if other.date is some(seen) and (other.tag is :absent or other.tag != version.first().tag) {
+        any own in version.responses { own.date is some(date) and seen <= date }
+      }
+    }
+  }
+}
+
 pub fn Survey.choose(self) -> Choice {
   claim choice.follows_rule(@versions.map(checked => standing_of(checked)), result)
   claim if result is :version(index) {
