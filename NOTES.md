@@ -5,8 +5,6 @@
   far ahead is always chosen, the server answers each request for it with the whole new file, and the
   curl loop never ends until `--pick` names the new one. No wrong file is written that way. But if
   the old version is complete, it's written in place of the new one.
-- Should a complete version with no `Date` win over an incomplete one that has a date? Today it does,
-  though it may be the older. The alternative is to stop as undecided.
 - Should a sign-in page be refused in more cases? Today it's written, with exit code 0, if it has a
   strong tag of its own, or if the real download was skipped, or has no stated length and is shorter
   so far. The alternative is to stop as undecided, which would also stop some real new versions.
@@ -25,6 +23,8 @@
 7. Unless I pick it, a response without a strong tag never becomes my file while another response
    contradicts its size.
 8. A refusal leaves my existing file untouched.
+9. Unless I pick it, a version never becomes my file while a response that doesn't share its tag has
+   a later date.
 
 ## Other rules
 - A missing or malformed (such as unquoted) `ETag` counts as weak, and `Last-Modified` is never used
@@ -34,8 +34,11 @@
 - The version chosen is the newest by its `Date` that's complete or has a strong tag, even if an
   older one is complete. Where dates are missing or equal, a complete one comes first, and then the
   one with the most bytes.
-- If the chosen version is refused as a possible stray page, no other is tried in its place. Of
-  several responses that contradict its size, the first in the report is named.
+- If the chosen version is left undecided, no other is tried in its place. Of several responses or
+  versions that cast the doubt, the first in the report is named. Where the doubt is about dates, a
+  version is named by its latest response.
+- Two responses share a tag if their `ETag`s are spelled the same, even if that's malformed or their
+  encodings differ. `"a"` and `W/"a"` don't, and nor do two responses with no `ETag`.
 - If no version can be finished, or the folder is empty, the request is for the whole file.
 - Conflicts are reported in every version, but only those in the chosen one stop the run. A piece
   is compared with one earlier piece, so each disputed offset is reported, but not for every pair.

@@ -112,8 +112,8 @@ fn run(options: Options) -> Outcome {
         match found.choose() {
           :start_over => result is :incomplete
           :tie => result is :undecided
-          :version(index) => result is :undecided
-            and found.objection_to(found.versions[index].plan.version) is not none
+          :version(index) =>
+            result is :undecided and found.doubt_about(found.versions[index]) is not none
         }
       }
   }
@@ -149,9 +149,9 @@ fn run(options: Options) -> Outcome {
   match found.choose() {
     :version(index) => {
       checked = found.versions[index]
-      if found.objection_to(checked.plan.version) is some(objector) {
-        doubt = report.doubt(checked.plan.version.first(), objector)
-        tell("undecided: {doubt}; use --pick or remove the wrong one")
+      if found.doubt_about(checked) is some(doubt) {
+        reason = report.doubt(checked.plan.version, doubt)
+        tell("undecided: {reason}; use --pick or remove the wrong one")
         return :undecided
       }
 

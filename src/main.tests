@@ -265,6 +265,36 @@ test "a version isn't written while a later one is cut off and can't be resumed"
   })
 }
 
+test "a later response doesn't count just if its ETag is identical" with scenarios {
+  (tagging, later_tagging) = (each(Tagging.all), each(Tagging.weak, :malformed, :absent))
+  later = without_last(each(2, 3), whole(later_tagging.header + dated(9), "old"))
+  with_saved([whole(tagging.header + each("", dated(0)), "old"), later], () => {
+    if tagging == later_tagging and tagging != :absent {
+      expect run_command("in -o out").exit_code == 0 and read_file("out") == "old"
+    } else {
+      expect undecided_line().contains("b, of another version")
+    }
+  })
+}
+
+test "a skipped file doesn't count as later, nor does another encoding" with scenarios {
+  saved: List<Text> = [
+    whole(v1, "old"),
+    partial(v1 + dated(9) + "Content-Encoding: gzip\r\n", 0, "x"),
+    "HTTP/1.1 503 Busy\r\n{v2}{dated(9)}\r\n",
+  ]
+  with_saved(saved, () => {
+    expect run_command("in -o out").exit_code == 0 and read_file("out") == "old"
+  })
+}
+
+test "the first later version is named, and each by its latest response" with scenarios {
+  others = [2, 3, 4].map(second => partial(dated(second), 0, "X"))
+  with_saved([whole(v1 + dated(0), alphabet), partial(v1 + dated(2), 0, "a")] + others, () => {
+    expect undecided_line().starts_with("undecided: b is dated earlier than d, ")
+  })
+}
+
 test "a URL makes whole requests, or curl commands" with scenarios {
   with_saved(["junk"], () => {
     write_file("in/follow-up-001.http", "")
@@ -471,6 +501,10 @@ fn Candidate.is_older_than(self, other: Candidate) -> Bool {
   not @days.is_empty() and other.days.any(later => @days.all(day => day < later))
 }
 
+fn Candidate.may_have_replaced(self, other: Candidate) -> Bool {
+  @label != other.label and @days.any(later => other.days.all(day => day < later))
+}
+
 fn candidates_of(visits: [Visit]) -> List<Candidate> {
   var candidates = List<Candidate>()
   for visit in visits {
@@ -511,7 +545,8 @@ fn Candidate.finished(self) -> Text {
 test "without --pick, it chooses as a simple model does, and then finishes that version" (
   visits: Visits,
 ) with scenarios {
-  usable = candidates_of(visits).filter(each => each.label != :weak or each.is_complete())
+  candidates = candidates_of(visits)
+  usable = candidates.filter(each => each.label != :weak or each.is_complete())
   newest = usable.filter(each => not usable.any(other => each.is_older_than(other)))
   complete = newest.filter(each => each.is_complete())
   with_saved(visits.map(visit => visit.saved().0), () => {
@@ -529,10 +564,12 @@ test "without --pick, it chooses as a simple model does, and then finishes that 
       return
     }
 
+    is_outdated = candidates.any(other => other.may_have_replaced(chosen))
+    (final_code, final_file) = if is_outdated { (4, Text("old")) } else { (0, chosen.finished()) }
     if chosen.has_conflict {
       expect seen == (3, "", "old")
     } else if chosen.is_complete() {
-      expect seen == (0, "", chosen.finished())
+      expect seen == (final_code, "", final_file)
     } else {
       tag = chosen.label.header()
       ranges = chosen.missing().map(((first, last)) => "{first}-{last}").join(",")
@@ -543,7 +580,7 @@ test "without --pick, it chooses as a simple model does, and then finishes that 
         write_file("in/reply-{first}", reply)
       }
 
-      expect run_command("in -o out").exit_code == 0 and read_file("out") == chosen.finished()
+      expect run_command("in -o out").exit_code == final_code and read_file("out") == final_file
     }
   })
 }
@@ -578,9 +615,13 @@ fn Rival.contradicts(self, size: Int) -> Bool {
 }
 
 // One that could be finished is dated before the second 2, so that it isn't chosen itself.
-fn Rival.saved(self) -> Text {
+fn Rival.second(self) -> SmallSize? {
   could_be_finished = @tagging is :strong or (@lacking == 0 and @held == @end())
-  date = if could_be_finished { dated(1) } else { @date.map(second => dated(second)) else "" }
+  if could_be_finished { 1 } else { @date }
+}
+
+fn Rival.saved(self) -> Text {
+  date = @second().map(second => dated(second)) else ""
   encoding = if @is_encoded { "Content-Encoding: gzip\r\n" } else { "" }
   headers = "{@tagging.header}{date}{encoding}"
   body = alphabet[(@start else 0)..@end()]
@@ -592,7 +633,7 @@ fn Rival.saved(self) -> Text {
   "HTTP/1.1 200 OK\r\n{headers}{stated}\r\n{body}"
 }
 
-test "the newest response is refused just if it lacks a strong tag and its size is contradicted" (
+test "a whole response is refused just if a doubt applies, and the first that does is given" (
   tagging: Tagging,
   size: SmallSize,
   is_chunked: Bool,
@@ -614,7 +655,9 @@ test "the newest response is refused just if it lacks a strong tag and its size 
     write_file("out", "old")
     result = run_command("in -o out")
     expect result.stdout == ""
-    if tagging is :strong or not rivals.any(rival => rival.contradicts(size)) {
+    may_be_stray = tagging != :strong and rivals.any(rival => rival.contradicts(size))
+    later = rivals.find_where(rival => rival.second() is some(second) and second > 2)
+    if not may_be_stray and later is none {
       expect result.exit_code == 0 and read_file("out") == contents
       return
     }
@@ -622,8 +665,13 @@ test "the newest response is refused just if it lacks a strong tag and its size 
     expect result.exit_code == 4 and read_file("out") == "old"
     last_line = result.stderr.lines().last() else ""
     expect last_line.starts_with("undecided: {name} ")
-    expect any index in 0..rivals.size {
-      rivals[index].contradicts(size) and last_line.contains(", but {alphabet[index..index + 1]} ")
+    if may_be_stray {
+      expect any index in 0..rivals.size {
+        rivals[index].contradicts(size)
+          and last_line.contains(", but {alphabet[index..index + 1]} ")
+      }
+    } else if later is some(index) {
+      expect last_line.contains(" is dated earlier than {alphabet[index..index + 1]}, ")
     }
 
     expect run_command("in -o out --pick {name}").exit_code == 0 and read_file("out") == contents

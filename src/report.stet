@@ -4,7 +4,7 @@ import ./conflicts { Checked, Conflict }
 import ./plans { Plan }
 import ./responses { Response }
 import ./spans { Span }
-import ./survey { Skipped, Survey }
+import ./survey { Doubt, Skipped, Survey }
 import ./versions { Version }
 
 pub fn lines(found: Survey) -> List<Text> {
@@ -71,8 +71,18 @@ fn dispute_line(stating: Response, contradicting: Response) -> Text {
   "conflict in length: {stating.name} states {length}, {objection(contradicting, length)}"
 }
 
+pub fn doubt(version: Version, reason: Doubt) -> Text {
+  doubted = version.latest()
+  match reason {
+    :stray_page(contradicting) => stray_page(doubted, contradicting)
+    :outdated(later) if doubted.date is none =>
+      "{doubted.name} has no date, but {later.name}, of another version, has one"
+    :outdated(later) => "{doubted.name} is dated earlier than {later.name}, of another version"
+  }
+}
+
 // Says why a response that has a whole file by itself may not be the download.
-pub fn doubt(doubted: Response, contradicting: Response) -> Text {
+fn stray_page(doubted: Response, contradicting: Response) -> Text {
   length = doubted.contents.length else panic("a length is contradicted only once it's stated")
   "{doubted.name} has no strong tag and states a length of {length}, "
     + "but {objection(contradicting, length)}"

@@ -13,6 +13,9 @@ pub type SkipReason = flaw(Flaw) | status(Int) | not_a_file
 pub data Skipped { name: Text, reason: SkipReason }
 pub data Survey { versions: List<Checked>, skipped: List<Skipped> }
 
+// Why a version that was chosen isn't used unless the user picks it.
+pub type Doubt = stray_page(contradicting: Response) | outdated(later: Response)
+
 // A file that can't be read fails the survey, since it may hold a conflict or a newer version.
 pub fn read(folder: Path, saving: chunks.Saving, max_runs: Int?, now: Moment) -> Survey {
   claim if succeeds {
@@ -117,9 +120,42 @@ fn standing_of(checked: Checked) -> Standing {
   }
 }
 
+// Returns the first doubt that applies.
+pub fn Survey.doubt_about(self, checked: Checked) -> Doubt? {
+  claim (result is none) == @is_beyond_doubt(checked)
+
+  version = checked.plan.version
+  if @objection_to(version) is some(objector) { return :stray_page(objector) }
+  if checked.is_complete() and @later_than(version) is some(later) { return :outdated(later) }
+  none
+}
+
+spec fn Survey.is_beyond_doubt(self, checked: Checked) -> Bool {
+  version = checked.plan.version
+  (version.first().tag is :strong(_) or @agrees_on_size(version))
+    and if checked.is_complete() { @is_up_to_date(version) }
+}
+
+// Returns the latest response of the first version that may have replaced this one.
+fn Survey.later_than(self, version: Version) -> read Response? {
+  claim (result is none) == @is_up_to_date(version)
+
+  tag = version.first().tag
+  date = version.date()
+  for checked in @versions {
+    other = checked.plan.version
+    if tag is not :absent and other.first().tag == tag { continue }
+    seen = other.date() else continue
+    if date is some(own) and seen <= own { continue }
+    return other.latest()
+  }
+
+  none
+}
+
 // A response without a strong tag may be a stray page, such as a sign-in form, and not the file.
 // For such a version, returns a response that contradicts its size, if there is one.
-pub fn Survey.objection_to(self, version: Version) -> read Response? {
+fn Survey.objection_to(self, version: Version) -> read Response? {
   claim (result is none) == (version.first().tag is :strong(_) or @agrees_on_size(version))
 
   if version.is_resumable() { return none }

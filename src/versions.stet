@@ -71,6 +71,13 @@ pub fn Version.date(self) -> Moment? {
   @responses.filter_map(response => response.date).max()
 }
 
+// The response that gives this version its date, or the first if it has none.
+pub fn Version.latest(self) -> read Response {
+  date = @date()
+  @responses.first_where(response => response.date == date)
+    else panic("a version's date is that of one of its responses")
+}
+
 // This version has a date, and the server had the other one after every date that it has.
 pub spec fn Version.is_older_than(self, other: Version) -> Bool {
   (any response in @responses { response.date is not none }) and any newer in other.responses {
