@@ -295,6 +295,17 @@ test "the first later version is named, and each by its latest response" with sc
   })
 }
 
+const in_2096 = "Date: Tue, 02 Oct 2096 07:06:40 GMT\r\n"
+
+test "a version from a wrong clock isn't written or requested in place of another" with scenarios {
+  ahead = without_last(each(0, 2), whole(v1 + in_2096, "old"))
+  with_saved([ahead, whole(v2 + dated(0), "newer")], () => {
+    expect undecided_line()
+      == "undecided: a is dated more than 24 hours ahead, so b, of another version, may be newer;"
+        + " use --pick or remove the wrong one"
+  })
+}
+
 test "a URL makes whole requests, or curl commands" with scenarios {
   with_saved(["junk"], () => {
     write_file("in/follow-up-001.http", "")
