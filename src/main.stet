@@ -38,6 +38,19 @@ claim before output.save(_, checked, _) {
     or any survey.read(_, _, _, _) returned found { found.is_up_to_date(checked.plan.version) }
 }
 
+// Unless the user picks it, a version from more than a day ahead never hides another, by being
+// written or requested.
+claim before finish(options, _, checked) {
+  options.picks(checked)
+    or checked.has_conflict()
+    or any Clock.now() returned now {
+      any survey.read(_, _, _, _) returned found { found.can_believe(checked.plan.version, now) }
+    }
+}
+
+claim never uses output.save except [finish]
+claim never uses requests.for_plan except [finish]
+
 // It's never written among the responses.
 claim before output.save(folder, _, out) { io.is_within(out, folder) returned false }
 

@@ -98,6 +98,13 @@ pub spec fn Survey.is_up_to_date(self, version: Version) -> Bool {
   }
 }
 
+// It's the only version, or none of its responses is dated more than 24 hours after `now`.
+pub spec fn Survey.can_believe(self, version: Version, now: Moment) -> Bool {
+  @versions.size <= 1 or every response in version.responses {
+    if response.date is some(date) { date <= now + 24h }
+  }
+}
+
 pub fn Survey.choose(self) -> Choice {
   claim choice.follows_rule(@versions.map(checked => standing_of(checked)), result)
   claim if result is :version(index) {
