@@ -1,10 +1,6 @@
 # Notes
 
 ## Open questions
-- Should a `Date` in the future be distrusted? Today it isn't. An old, incomplete version that's dated
-  far ahead is always chosen, the server answers each request for it with the whole new file, and the
-  curl loop never ends until `--pick` names the new one. No wrong file is written that way. But if
-  the old version is complete, it's written in place of the new one.
 - Should a sign-in page be refused in more cases? Today it's written, with exit code 0, if it has a
   strong tag of its own, or if the real download was skipped, or has no stated length and is shorter
   so far. The alternative is to stop as undecided, which would also stop some real new versions.

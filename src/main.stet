@@ -125,8 +125,8 @@ fn run(options: Options) -> Outcome {
         match found.choose() {
           :start_over => result is :incomplete
           :tie => result is :undecided
-          :version(index) =>
-            result is :undecided and found.doubt_about(found.versions[index]) is not none
+          :version(index) => result is :undecided
+            and any Clock.now() returned now { found.doubt_about(index, now) is not none }
         }
       }
   }
@@ -151,7 +151,8 @@ fn run(options: Options) -> Outcome {
   }
 
   max_runs: Int? = if options.all_conflicts { none } else { 10 }
-  found = survey.read(folder, options.chunked, max_runs, Clock.now())
+  now = Clock.now()
+  found = survey.read(folder, options.chunked, max_runs, now)
   for line in report.lines(found) { tell(line) }
   if options.pick is some(name) {
     index = found.find_version(name)
@@ -162,7 +163,7 @@ fn run(options: Options) -> Outcome {
   match found.choose() {
     :version(index) => {
       checked = found.versions[index]
-      if found.doubt_about(checked) is some(doubt) {
+      if found.doubt_about(index, now) is some(doubt) {
         reason = report.doubt(checked.plan.version, doubt)
         tell("undecided: {reason}; use --pick or remove the wrong one")
         return :undecided

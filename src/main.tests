@@ -2,6 +2,7 @@
 import server/scenarios {
   CommandResult, check_all_or_nothing, check_concurrent, read_file, run_command, write_file,
 }
+import time
 import ./damage { Damage, Shape }
 import ./samples {
   alphabet, chunked, in_chunks, multipart_head, part_of, partial, v1, v2, weak, whole, without_last,
@@ -306,6 +307,38 @@ test "a version from a wrong clock isn't written or requested in place of anothe
   })
 }
 
+test "a version from a wrong clock is used if it's picked, or alone" with scenarios {
+  (other, option) = each((whole(v2 + dated(0), "newer"), " --pick a"), (Text("junk"), ""))
+  with_saved([without_last(2, whole(v1 + in_2096, "old")), other], () => {
+    result = run_command("in -o out" + option)
+    expect result.exit_code == 1 and result.stderr.contains("incomplete:")
+    expect result.stdout == "Range: bytes=1-2\nIf-Range: \"v1\"\nAccept-Encoding: identity\n"
+    serve(result.stdout, "old")
+    expect run_command("in -o out" + option).exit_code == 0 and read_file("out") == "old"
+  })
+}
+
+test "a date is believed up to 24 hours after the time of the run" with scenarios {
+  with_saved([whole(v1 + dated(0), "old")], () => {
+    write_file("in/b", whole(v2 + "Date: {time.format_http(Clock.now() + 24h + 2s)}\r\n", "new"))
+    expect undecided_line().starts_with("undecided: b is dated more than 24 hours ahead, so a, ")
+    scenarios.move_clock(2s)
+    expect run_command("in -o out").exit_code == 0 and read_file("out") == "new"
+  })
+}
+
+test "a wrong clock is given only if there's no tie, stray page or later date" with scenarios {
+  (other, reason) = each(
+    (whole(v2 + in_2096, "new"), "several versions are complete"),
+    (partial(Day.far_ahead.header, 0, "n", "4"), "a has no strong tag"),
+    (partial(Day.far_ahead.header, 0, "n", "3"), "a is dated earlier than b"),
+    (partial(Day.far_ahead.header + weak, 0, "n", "3"), "a is dated more than 24 hours ahead"),
+  )
+  with_saved([whole(weak + in_2096, "old"), other], () => {
+    expect undecided_line().starts_with("undecided: {reason}")
+  })
+}
+
 test "a URL makes whole requests, or curl commands" with scenarios {
   with_saved(["junk"], () => {
     write_file("in/follow-up-001.http", "")
@@ -579,6 +612,8 @@ test "without --pick, it chooses as a simple model does, and then finishes that 
     (final_code, final_file) = if is_outdated { (4, Text("old")) } else { (0, chosen.finished()) }
     if chosen.has_conflict {
       expect seen == (3, "", "old")
+    } else if chosen.days.has(Int(Day.far_ahead)) and candidates.size > 1 {
+      expect seen == (4, "", "old")
     } else if chosen.is_complete() {
       expect seen == (final_code, "", final_file)
     } else {

@@ -78,6 +78,8 @@ pub fn doubt(version: Version, reason: Doubt) -> Text {
     :outdated(later) if doubted.date is none =>
       "{doubted.name} has no date, but {later.name}, of another version, has one"
     :outdated(later) => "{doubted.name} is dated earlier than {later.name}, of another version"
+    :dated_ahead(other) => "{doubted.name} is dated more than 24 hours ahead, "
+      + "so {other.name}, of another version, may be newer"
   }
 }
 

@@ -9,12 +9,18 @@ import ./responses { Response }
 import ./spans { Offset }
 import ./versions { Version }
 
+// How far past the time of the run a version's date is still believed.
+const max_clock_lead = 24h
+
 pub type SkipReason = flaw(Flaw) | status(Int) | not_a_file
 pub data Skipped { name: Text, reason: SkipReason }
 pub data Survey { versions: List<Checked>, skipped: List<Skipped> }
 
 // Why a version that was chosen isn't used unless the user picks it.
-pub type Doubt = stray_page(contradicting: Response) | outdated(later: Response)
+pub type Doubt =
+  | stray_page(contradicting: Response)
+  | outdated(later: Response)
+  | dated_ahead(other: Response)
 
 // A file that can't be read fails the survey, since it may hold a conflict or a newer version.
 pub fn read(folder: Path, saving: chunks.Saving, max_runs: Int?, now: Moment) -> Survey {
@@ -127,19 +133,30 @@ fn standing_of(checked: Checked) -> Standing {
   }
 }
 
-// Returns the first doubt that applies.
-pub fn Survey.doubt_about(self, checked: Checked) -> Doubt? {
-  claim (result is none) == @is_beyond_doubt(checked)
+// Returns the first doubt that applies to the version at `index`. A conflict comes before them all.
+pub fn Survey.doubt_about(self, index: Size, now: Moment) -> Doubt? {
+  require index < @versions.size
+  claim (result is none)
+    == (@versions[index].has_conflict() or @is_beyond_doubt(@versions[index], now))
+
+  checked = @versions[index]
+  if checked.has_conflict() { return none }
 
   version = checked.plan.version
   if @objection_to(version) is some(objector) { return :stray_page(objector) }
   if checked.is_complete() and @later_than(version) is some(later) { return :outdated(later) }
+  if version.date() is some(date) and date > now + max_clock_lead and @versions.size > 1 {
+    first_other = @versions[if index == 0 { 1 } else { 0 }]
+    return :dated_ahead(first_other.plan.version.latest())
+  }
+
   none
 }
 
-spec fn Survey.is_beyond_doubt(self, checked: Checked) -> Bool {
+spec fn Survey.is_beyond_doubt(self, checked: Checked, now: Moment) -> Bool {
   version = checked.plan.version
   (version.first().tag is :strong(_) or @agrees_on_size(version))
+    and @can_believe(version, now)
     and if checked.is_complete() { @is_up_to_date(version) }
 }
 
