@@ -339,6 +339,15 @@ test "a wrong clock is given only if there's no tie, stray page or later date" w
   })
 }
 
+test "a proxy's bare 200 OK doesn't empty the file unless it's picked" with scenarios {
+  with_saved([whole("", "")], () => {
+    expect undecided_line()
+      == "undecided: a is empty and has no ETag, so it may be a proxy's reply;"
+        + " use --pick or remove the wrong one"
+    expect run_command("in -o out --pick a").exit_code == 0 and read_file("out") == ""
+  })
+}
+
 test "a URL makes whole requests, or curl commands" with scenarios {
   with_saved(["junk"], () => {
     write_file("in/follow-up-001.http", "")
