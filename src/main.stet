@@ -51,6 +51,13 @@ claim before finish(options, _, checked) {
 claim never uses output.save except [finish]
 claim never uses requests.for_plan except [finish]
 
+// Unless the user picks it, the file is only left empty on the word of a response with an ETag.
+claim before output.save(_, checked, _) {
+  not checked.plan.version.has_length(0)
+    or (every response in checked.plan.version.responses { response.tag is not :absent })
+    or any cli.read<Options>(_, _, _, _, _) returned options { options.picks(checked) }
+}
+
 // It's never written among the responses.
 claim before output.save(folder, _, out) { io.is_within(out, folder) returned false }
 
