@@ -59,8 +59,12 @@ test "halves that don't share a strong tag make no file" with scenarios {
 }
 
 test "a single response that has everything needs no strong tag" with scenarios {
-  (contents, other) = each((alphabet, partial(weak, 0, "X")), ("", "HTTP/1.1 200 OK\r\n{weak}\r\n"))
-  with_saved([whole(each(weak, ""), contents), other], () => {
+  (tag, contents, other) = each(
+    (weak, alphabet, partial(weak, 0, "X")),
+    ("", alphabet, partial(weak, 0, "X")),
+    (weak, "", "HTTP/1.1 200 OK\r\n{weak}\r\n"),
+  )
+  with_saved([whole(tag, contents), other], () => {
     expect run_command("in -o out").exit_code == 0 and read_file("out") == contents
   })
 }
@@ -345,6 +349,24 @@ test "a proxy's bare 200 OK doesn't empty the file unless it's picked" with scen
       == "undecided: a is empty and has no ETag, so it may be a proxy's reply;"
         + " use --pick or remove the wrong one"
     expect run_command("in -o out --pick a").exit_code == 0 and read_file("out") == ""
+  })
+}
+
+test "an empty response is written just if it has an ETag of any kind" with scenarios {
+  tagging = each(Tagging.all)
+  rest = each("Content-Length: 0\r\n\r\n", "{chunked}\r\n0\r\n\r\n")
+  with_saved(["HTTP/1.1 200 OK\r\n{tagging.header}Content-Type: text/plain\r\n{rest}"], () => {
+    if tagging is :absent {
+      expect undecided_line().starts_with("undecided: a is empty and has no ETag")
+    } else {
+      expect run_command("in -o out").exit_code == 0 and read_file("out") == ""
+    }
+  })
+}
+
+test "a wrong clock is given before an empty response's lack of a tag" with scenarios {
+  with_saved([whole(in_2096, ""), whole(v1 + dated(0), "")], () => {
+    expect undecided_line().starts_with("undecided: a is dated more than 24 hours ahead")
   })
 }
 
@@ -712,7 +734,7 @@ test "a whole response is refused just if a doubt applies, and the first that do
     expect result.stdout == ""
     may_be_stray = tagging != :strong and rivals.any(rival => rival.contradicts(size))
     later = rivals.find_where(rival => rival.second() is some(second) and second > 2)
-    if not may_be_stray and later is none {
+    if not may_be_stray and later is none and (size > 0 or tagging != :absent) {
       expect result.exit_code == 0 and read_file("out") == contents
       return
     }
@@ -727,6 +749,8 @@ test "a whole response is refused just if a doubt applies, and the first that do
       }
     } else if later is some(index) {
       expect last_line.contains(" is dated earlier than {alphabet[index..index + 1]}, ")
+    } else {
+      expect last_line.contains(" is empty and has no ETag")
     }
 
     expect run_command("in -o out --pick {name}").exit_code == 0 and read_file("out") == contents

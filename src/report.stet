@@ -80,6 +80,7 @@ pub fn doubt(version: Version, reason: Doubt) -> Text {
     :outdated(later) => "{doubted.name} is dated earlier than {later.name}, of another version"
     :dated_ahead(other) => "{doubted.name} is dated more than 24 hours ahead, "
       + "so {other.name}, of another version, may be newer"
+    :empty_without_tag => "{doubted.name} is empty and has no ETag, so it may be a proxy's reply"
   }
 }
 

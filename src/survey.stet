@@ -21,6 +21,7 @@ pub type Doubt =
   | stray_page(contradicting: Response)
   | outdated(later: Response)
   | dated_ahead(other: Response)
+  | empty_without_tag
 
 // A file that can't be read fails the survey, since it may hold a conflict or a newer version.
 pub fn read(folder: Path, saving: chunks.Saving, max_runs: Int?, now: Moment) -> Survey {
@@ -150,6 +151,7 @@ pub fn Survey.doubt_about(self, index: Size, now: Moment) -> Doubt? {
     return :dated_ahead(first_other.plan.version.latest())
   }
 
+  if version.first().tag is :absent and version.length() == :stated(0) { return :empty_without_tag }
   none
 }
 
@@ -157,6 +159,7 @@ spec fn Survey.is_beyond_doubt(self, checked: Checked, now: Moment) -> Bool {
   version = checked.plan.version
   (version.first().tag is :strong(_) or @agrees_on_size(version))
     and @can_believe(version, now)
+    and not (version.first().tag is :absent and version.has_length(0))
     and if checked.is_complete() { @is_up_to_date(version) }
 }
 
