@@ -1,4 +1,5 @@
 // These tests run the real main on a simulated machine.
+import file_details
 import server/scenarios {
   CommandResult, check_all_or_nothing, check_concurrent, read_file, run_command, write_file,
 }
@@ -390,6 +391,24 @@ test "the output can't replace a response" with scenarios {
     }
 
     expect read_file("in/a") == whole(v1, alphabet)
+  })
+}
+
+fn make_link(at: Path, target: Path) {
+  scenarios.main_host().run_function(() => {
+    file_details.make_symlink(target, at) catch e { panic("{e}") }
+  })
+}
+
+test "an output that's a link to a new name among the responses is refused" with scenarios {
+  with_saved([whole(v1, alphabet)], () => {
+    make_link("out", "in/fresh")
+    expect run_command("in -o out") == CommandResult {
+      exit_code: 2,
+      stderr: "assemble: --out is a link to a name that doesn't exist\n",
+    }
+
+    expect read_file("in/fresh") is none
   })
 }
 

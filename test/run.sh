@@ -32,5 +32,11 @@ ln -s in/first link
 expect_exit 2 "$PROGRAM" in -o link
 expect_text in/first HTTP
 
+# Nor beside one.
+ln -s in/fresh dangling
+expect_exit 2 "$PROGRAM" in -o dangling
+expect_text err "a link to a name that doesn't exist"
+test ! -e in/fresh
+
 expect_exit 0 "$PROGRAM" --help
 expect_text out usage
