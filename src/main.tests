@@ -1,5 +1,6 @@
 // These tests run the real main on a simulated machine.
 import file_details
+import io
 import server/scenarios {
   CommandResult, check_all_or_nothing, check_concurrent, read_file, run_command, write_file,
 }
@@ -409,6 +410,28 @@ test "an output that's a link to a new name among the responses is refused" with
     }
 
     expect read_file("in/fresh") is none
+  })
+}
+
+test "wherever links lead, only an existing file outside the folder is written" with scenarios {
+  target: Path = each("kept", "fresh", "in/a", "in/fresh", "alias/fresh", "in/a/x", "nowhere/x")
+  is_complete = each(true, false)
+  saved = without_last(if is_complete { 0 } else { 1 }, whole(v1, alphabet))
+  with_saved([copy saved], () => {
+    write_file("kept", "mine")
+    make_link("alias", "in")
+    make_link("link", target)
+    make_link("chain", "link")
+    result = run_command("in -o " + each("link", "chain"))
+    names = scenarios.main_host().run_function(() => io.list_names("in") catch e { panic("{e}") })
+    expect names == ["a"] and read_file("in/a") == saved and read_file("fresh") is none
+    if target.display() != "kept" {
+      expect result.exit_code == 2 and result.stdout == ""
+    } else if is_complete {
+      expect result.exit_code == 0 and read_file("kept") == alphabet
+    } else {
+      expect result.exit_code == 1 and read_file("kept") == "mine"
+    }
   })
 }
 
