@@ -21,6 +21,7 @@
 8. A refusal leaves my existing file untouched.
 9. Unless I pick it, a version never becomes my file while a response that doesn't share its tag has
    a later date.
+10. The program never creates a file in my folder of responses.
 
 ## Other rules
 - A missing or malformed (such as unquoted) `ETag` counts as weak, and `Last-Modified` is never used

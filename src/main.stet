@@ -58,8 +58,10 @@ claim before output.save(_, checked, _) {
     or any cli.read<Options>(_, _, _, _, _) returned options { options.picks(checked) }
 }
 
-// It's never written among the responses.
-claim before output.save(folder, _, out) { io.is_within(out, folder) returned false }
+// It's never written among the responses. `is_within` can't tell where a link to nothing leads.
+claim before output.save(folder, _, out) {
+  io.is_within(out, folder) returned false and is_dangling_link(out) returned false
+}
 
 // Rebuilds a file from a folder of saved HTTP responses, or prints requests for what's missing.
 data Options {
@@ -109,6 +111,9 @@ fn style_of(options: Options) -> Style {
   :headers
 }
 
+// `exists` looks at a link itself, and `stat` at what it leads to.
+fn is_dangling_link(path: Path) -> Bool { io.exists(path) and io.stat(path) is none }
+
 fn run(options: Options) -> Outcome {
   // A refusal leaves an existing file untouched.
   claim if succeeds and result is not :written { output.save never called }
@@ -118,6 +123,7 @@ fn run(options: Options) -> Outcome {
   claim if fails Refusal(_) {
     style_of failed _
       or io.is_within returned true
+      or is_dangling_link returned true
       or options.pick is some(name)
         and any survey.read(_, _, _, _) returned found { not found.has_response(name) }
   }
@@ -155,6 +161,10 @@ fn run(options: Options) -> Outcome {
   folder = options.folder.path()
   if io.is_within(options.out.path(), folder) {
     fail Refusal { message: "--out can't be inside the folder of responses" }
+  }
+
+  if is_dangling_link(options.out.path()) {
+    fail Refusal { message: "--out is a link to a name that doesn't exist" }
   }
 
   max_runs: Int? = if options.all_conflicts { none } else { 10 }
