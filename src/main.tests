@@ -582,6 +582,24 @@ test "with no stated length, nothing is written until one round of requests has 
   })
 }
 
+test "a 416 finishes an empty file whose length wasn't stated" with scenarios {
+  reply = "HTTP/1.1 416 Range Not Satisfiable\r\n{v1}{dated(1)}Content-Length: 13\r\n"
+    + "Content-Range: bytes */0\r\n\r\nno such range"
+  with_saved(["HTTP/1.1 200 OK\r\n{v1}{dated(0)}\r\n", reply], () => {
+    expect run_command("in -o out") == CommandResult {
+      stderr: """
+        version "v1": 0 of 0 bytes, dated Wed, 06 Jan 2027 10:00:01 GMT
+          a: no bytes (may be cut off)
+          b: no bytes
+        complete: wrote 0 bytes to out, from version "v1"
+
+        """,
+    }
+
+    expect read_file("out") == ""
+  })
+}
+
 // In the order of time, which isn't the order of their text.
 table Day   | header: Str {
   yesterday | "Date: Tue, 05 Jan 2027 23:59:59 GMT\r\n"
