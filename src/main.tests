@@ -7,7 +7,8 @@ import server/scenarios {
 import time
 import ./damage { Damage, Shape }
 import ./samples {
-  alphabet, chunked, in_chunks, multipart_head, part_of, partial, v1, v2, weak, whole, without_last,
+  alphabet, chunked, in_chunks, multipart_head, part_of, partial, unsatisfiable, v1, v2, weak,
+  whole, without_last,
 }
 
 // Runs the scene with these responses in the folder "in", named a, b, c and so on.
@@ -583,8 +584,7 @@ test "with no stated length, nothing is written until one round of requests has 
 }
 
 test "a 416 finishes an empty file whose length wasn't stated" with scenarios {
-  reply = "HTTP/1.1 416 Range Not Satisfiable\r\n{v1}{dated(1)}Content-Length: 13\r\n"
-    + "Content-Range: bytes */0\r\n\r\nno such range"
+  reply = unsatisfiable("{v1}{dated(1)}Content-Length: 13\r\n", "no such range")
   with_saved(["HTTP/1.1 200 OK\r\n{v1}{dated(0)}\r\n", reply], () => {
     expect run_command("in -o out") == CommandResult {
       stderr: """
@@ -597,6 +597,45 @@ test "a 416 finishes an empty file whose length wasn't stated" with scenarios {
     }
 
     expect read_file("out") == ""
+  })
+}
+
+// The body of a 416, with the headers that describe it.
+table ErrorPage | headers: Str                     | body: Str {
+  missing       | ""                               | ""
+  cut_off       | "Content-Length: 9\r\n"          | "no"
+  too_long      | "Content-Length: 1\r\n"          | "no"
+  bad_length    | "Content-Length: many\r\n"       | "no"
+  bad_chunks    | "Transfer-Encoding: chunked\r\n" | "1\r\nno\r\n"
+  multipart     | "Content-Type: multipart/byteranges; boundary=B\r\n" | "--B--\r\n"
+  compressed    | "Content-Encoding: br\r\n"       | "no"
+  response      | ""                               | "HTTP/1.1 200 OK\r\nDate: Wed, 06 Jan 2027 10:00:09 GMT\r\n\r\n"
+}
+
+type TinySize = Int where 0 <= it <= 2
+
+test "however short a file with no stated length is, one answer finishes it" (
+  size: TinySize,
+  held: TinySize,
+  is_encoded: Bool,
+  page: ErrorPage,
+  is_listed_first: Bool,
+) with scenarios {
+  contents = alphabet[..size]
+  headers = v1 + if is_encoded { "Content-Encoding: gzip\r\n" } else { "" }
+  with_saved(["HTTP/1.1 200 OK\r\n{headers}\r\n{contents.first_bytes(held)}"], () => {
+    asked = run_command("in -o out").stdout.lines()[0]
+    start = asked.trim_prefix("Range: bytes=").trim_suffix("-").to_int()
+      else panic("the request is for an open-ended range")
+    reply = if start < size {
+      partial(headers, start, contents[start..], "{size}")
+    } else {
+      unsatisfiable(v1 + dated(1) + page.headers, page.body)
+    }
+
+    write_file(if is_listed_first { "in/0" } else { "in/z" }, reply)
+    expect run_command("in -o out").exit_code == 0 and read_file("out") == contents
+    expect run_command("in -o picked --pick a").exit_code == 0 and read_file("picked") == contents
   })
 }
 

@@ -14,6 +14,11 @@ pub fn whole(headers: Str, body: Str) -> Text {
   "HTTP/1.1 200 OK\r\n{headers}Content-Length: {body.size}\r\n\r\n{body}"
 }
 
+// What a server replies when it's asked for any range of an empty file.
+pub fn unsatisfiable(headers: Str, body: Str = "") -> Text {
+  "HTTP/1.1 416 Range Not Satisfiable\r\n{headers}Content-Range: bytes */0\r\n\r\n{body}"
+}
+
 pub fn multipart_head(headers: Str) -> Text {
   "HTTP/1.1 206 Partial Content\r\n{headers}Content-Type: multipart/byteranges; boundary=B\r\n\r\n"
 }
