@@ -42,7 +42,9 @@
 - Two lengths under one tag, or a byte past the stated length, are a conflict.
 - A length is stated by a `Content-Range`, or for a 200 by its `Content-Length` or its last chunk.
   If none is, the last range requested is open-ended, and repeats the last byte that's held.
-- A file is skipped, with its reason, if it isn't a 200 or 206 response, its head is cut off or
+- A 416 counts only if its range is spelled exactly `bytes */0`. The headers that describe its body
+  are ignored, `Content-Encoding` included, so it joins the first version that has its tag.
+- A file is skipped, with its reason, if it isn't a 200, a 206 or such a 416, its head is cut off or
   contradicts itself, its body is longer than stated, or its chunks are malformed. Skips don't
   change the exit code.
 - A 200 that says it has only part of the file, by a `Content-Range` or by the type

@@ -8,12 +8,12 @@ import ./spans { Offset }
 // What marks the end of the body.
 pub type Framing = length(Offset) | chunked | connection_close
 
-// Which bytes of the file the body holds.
-pub type Content = whole | range(ContentRange) | parts(boundary: Text)
+// Which bytes of the file the body holds. With `empty_file`, it's just the error page of a 416.
+pub type Content = whole | range(ContentRange) | parts(boundary: Text) | empty_file
 
 pub data Head {
   tag: Tag,
-  encoding: Text,  // The Content-Encoding, or "identity".
+  encoding: Text?,  // The file's Content-Encoding, or "identity". A 416 doesn't say.
   date: Moment?,
   framing: Framing,
   content: Content,
@@ -81,6 +81,19 @@ fn describes_file(headers: Fields) -> Bool {
 }
 
 fn interpret(status: Int, headers: Fields, body_start: Offset, now: Moment) -> Head {
+  date = headers.values("date").filter_map(value => time.parse_http(value, now)).first()
+  if status == 416 and tag_of_empty_file(headers) is some(tag) {
+    // Its other headers describe the error page, which is never read.
+    return Head {
+      tag,
+      encoding: none,
+      date,
+      framing: :connection_close,
+      content: :empty_file,
+      body_start,
+    }
+  }
+
   if status is not 200 | 206 { fail WrongStatus { status } }
 
   framing = framing_of(headers)
@@ -92,11 +105,21 @@ fn interpret(status: Int, headers: Fields, body_start: Offset, now: Moment) -> H
   Head {
     tag: headers.single("etag").map(value => fields.parse_tag(value)) else :absent,
     encoding: encoding_of(headers),
-    date: headers.values("date").filter_map(value => time.parse_http(value, now)).first(),
+    date,
     framing,
     content,
     body_start,
   }
+}
+
+// Returns none unless the headers have a strong tag, and say that its file has no bytes.
+fn tag_of_empty_file(headers: Fields) -> Tag? {
+  (range, value) = (headers.single("content-range"), headers.single("etag")) catch Flaw(_) {
+    return none
+  }
+
+  tag = fields.parse_tag(try value)
+  if range == "bytes */0" and tag is :strong(_) { tag } else { none }
 }
 
 fn framing_of(headers: Fields) -> Framing {

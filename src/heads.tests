@@ -90,3 +90,26 @@ test "heads that don't say where their bytes belong" {
     "HTTP/1.1 206 OK\nContent-Range: bytes 0-3/5\nContent-Length: 5\n\n"
   ) fails Flaw.length_mismatch
 }
+
+test "a 416 is used only with a strong tag and the range of an empty file" {
+  strong = "ETag: \"a\"\n"
+  empty = "Content-Range: bytes */0\n"
+  status = each(416, 404)
+  tag = each(strong, "", "ETag: W/\"a\"\n", "ETag: a\n", "ETag: \"a\"\nETag: \"b\"\n")
+  range = each(
+    empty,
+    "",
+    "Content-Range: bytes */1\n",
+    "Content-Range: bytes */01\n",
+    "Content-Range: bytes */*\n",
+    "Content-Range: bytes 0-0/0\n",
+    "Content-Range: items */0\n",
+    "Content-Range: bytes */0\nContent-Range: bytes */1\n",
+  )
+  saved = "HTTP/1.1 {status} No\n{tag}{range}\n"
+  if status == 416 and tag == strong and range == empty {
+    expect head_of(saved).content == :empty_file and head_of(saved).tag == :strong(`"a"`)
+  } else {
+    expect head_of(saved) fails WrongStatus { .. }
+  }
+}

@@ -600,6 +600,16 @@ test "a 416 finishes an empty file whose length wasn't stated" with scenarios {
   })
 }
 
+test "a 416 conflicts with any byte or other length under its tag" with scenarios {
+  headers = v1 + dated(0) + each("", "Content-Encoding: gzip\r\n")
+  download = each(whole(headers, "abc"), partial(headers, 0, "a", "*"))
+  reply = unsatisfiable(v1 + dated(1) + each("", "Content-Encoding: gzip\r\n"))
+  with_saved([download, reply], () => {
+    write_file("out", "mine")
+    expect run_command("in -o out").exit_code == 3 and read_file("out") == "mine"
+  })
+}
+
 // The body of a 416, with the headers that describe it.
 table ErrorPage | headers: Str                     | body: Str {
   missing       | ""                               | ""

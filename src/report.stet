@@ -21,7 +21,8 @@ pub fn name_of(version: Version) -> Text {
     :absent => "{first.name} alone (no tag)"
   }
 
-  if first.encoding == "identity" { name } else { "{name}, encoded as {first.encoding}" }
+  encoding = version.encoding()
+  if encoding == "identity" { name } else { "{name}, encoded as {encoding}" }
 }
 
 pub fn byte_count(count: Int) -> Text {

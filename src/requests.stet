@@ -39,7 +39,7 @@ spec fn is_wanted(version: Version, at: Int) -> Bool {
 pub spec fn would_finish(follow_ups: [Request], version: Version) -> Bool {
   match version.first().tag {
     :strong(tag) => (every request in follow_ups {
-      request is :rest(sent, encoding, _) and sent == tag and encoding == version.first().encoding
+      request is :rest(sent, encoding, _) and sent == tag and encoding == version.encoding()
     }) and every at: Int { is_requested(follow_ups, at) == is_wanted(version, at) }
     else => follow_ups.size == 1 and follow_ups[0] is :whole
   }
@@ -56,9 +56,8 @@ pub fn for_plan(plan: Plan, max_ranges: RangeLimit) -> List<Request> {
     }
   }
 
-  first = plan.version.first()
-  :strong(tag) = first.tag else return [:whole]
-  batch(wanted(plan), max_ranges).map(ranges => Request.rest(tag, first.encoding, ranges))
+  :strong(tag) = plan.version.first().tag else return [:whole]
+  batch(wanted(plan), max_ranges).map(ranges => Request.rest(tag, plan.version.encoding(), ranges))
 }
 
 fn wanted(plan: Plan) -> List<Range> {

@@ -22,7 +22,7 @@ pub data Contents { pieces: List<Piece>, length: Offset?, condition: Condition }
 pub data Response {
   name: Text,
   tag: Tag,
-  encoding: Text,
+  encoding: Text?,  // A 416 doesn't say how the file is encoded.
   date: Moment?,
   contents: Contents,
   layout: Layout,
@@ -37,7 +37,8 @@ pub fn load(folder: Path, name: Str, saving: chunks.Saving, now: Moment) -> Resp
   head = heads.read(saved, now)
   (layout, is_whole) = locate_body(saved, head, saving)
   var contents = read_contents(Body { file, layout }, head, is_whole)
-  if appended.is_in_body(saved, head, stat.modified.moment(), contents.condition is :intact) {
+  if head.content is not :empty_file
+      and appended.is_in_body(saved, head, stat.modified.moment(), contents.condition is :intact) {
     contents = without_body(head)
   }
 
@@ -82,6 +83,7 @@ fn read_contents(body: Body, head: Head, is_whole: Bool) -> Contents {
       salvage(range.span.start, range.span.size(), body.size(), range.length)
     }
     :parts(boundary) => multipart.read(body, boundary, is_whole)
+    :empty_file => Contents { pieces: [], length: 0, condition: :intact }
   }
 }
 

@@ -4,25 +4,48 @@ import ./responses { Response }
 import ./spans { Offset }
 
 // Responses whose pieces may be combined.
-pub type Version { pub readonly responses: List<Response> }
+pub type Version { pub readonly responses: List<Response>, stated_encoding: Text? }
   claim @responses.size > 0
 
   // Responses with different tags, or with weak ones or none, are never combined.
   claim every i in 1..@responses.size {
-    @responses[i].tag is :strong(_)
-      and @responses[i].tag == @responses[0].tag
-      and @responses[i].encoding == @responses[0].encoding
+    @responses[i].tag is :strong(_) and @responses[i].tag == @responses[0].tag
   }
 
-// All of a version's responses have this one's tag and encoding.
+  // Nor are those that state different encodings.
+  claim every response in @responses {
+    response.encoding is none or response.encoding == @stated_encoding
+  }
+  claim any response in @responses { response.encoding == @stated_encoding }
+
+// All of a version's responses have this one's tag.
 pub fn Version.first(self) -> read Response { @responses[0] }
+
+// A version that's known only from a 416 is a plain, empty file.
+pub fn Version.encoding(self) -> Text {
+  claim every response in @responses { response.encoding is none or response.encoding == result }
+
+  @stated_encoding else "identity"
+}
 
 // Without a strong tag, no later response can ever be added to this version.
 pub fn Version.is_resumable(self) -> Bool { @first().tag is :strong(_) }
 
 // Some servers give a file and its compressed form the same tag, so the encoding counts too.
+// A 416 states none, and so goes with either.
 fn Version.accepts(self, response: Response) -> Bool {
-  @is_resumable() and @first().tag == response.tag and @first().encoding == response.encoding
+  @is_resumable()
+    and @first().tag == response.tag
+    and (@stated_encoding is none
+      or response.encoding is none
+      or @stated_encoding == response.encoding)
+}
+
+fn Version.add(edit self, response: Response) {
+  proved require @accepts(response)
+
+  @stated_encoding = @stated_encoding else response.encoding
+  @responses.push(response)
 }
 
 pub spec fn Version.includes(self, response: Response) -> Bool {
@@ -42,16 +65,18 @@ pub fn group(responses: [Response]) -> List<Version> {
     every i in 0..j {
       result[i].first().tag is not :strong(_)
         or result[i].first().tag != result[j].first().tag
-        or result[i].first().encoding != result[j].first().encoding
+        or (result[i].stated_encoding is some(one)
+          and result[j].stated_encoding is some(other)
+          and one != other)
     }
   }
 
   var versions = List<Version>()
   for response in responses {
     if versions.find_where(version => version.accepts(response)) is some(index) {
-      versions[index].responses.push(response)
+      versions[index].add(response)
     } else {
-      versions.push(Version { responses: [response] })
+      versions.push(Version { responses: [response], stated_encoding: response.encoding })
     }
   }
 

@@ -1,5 +1,5 @@
 import system { FakeDisk }
-import ./samples { load_all, partial, v1, v2, weak }
+import ./samples { load_all, partial, unsatisfiable, v1, v2, weak }
 
 with Fs, Disk, FileInfo, FileControl = FakeDisk.new()
 
@@ -25,6 +25,21 @@ test "a compressed form is another version" {
     v1 + "Content-Encoding: identity\r\n",
   ]
   expect groups_of(headers) == ["0 2", "1"]
+}
+
+test "a 416 joins the first version with its tag, and never links two encodings" {
+  saved: List<Text> = [
+    unsatisfiable(v1),
+    partial(v1 + "Content-Encoding: gzip\r\n", 0, "a"),
+    partial(v1, 0, "a"),
+    unsatisfiable(v1),
+    unsatisfiable(v2),
+  ]
+  described = group(load_all(saved)).map(version => {
+    "{version.encoding()}: {version.responses.map(response => response.name).join(" ")}"
+  })
+
+  expect described == ["gzip: 0 1 3", "identity: 2", "identity: 4"]
 }
 
 fn length_of(saved: [Text]) -> Length { group(load_all(saved))[0].length() }
