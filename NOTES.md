@@ -1,12 +1,8 @@
 # Notes
 
 ## Open questions
-- Should a sign-in page be refused in more cases? Today it's written, with exit code 0, if it has a
-  strong tag of its own, or if the real download was skipped, or has no stated length and is shorter
-  so far. The alternative is to stop as undecided, which would also stop some real new versions.
-- Should a cut-off chunked body need `--chunked`? Today it's guessed at, and a decoded, cut-off body
-  that begins with the lines `2`, `17` and `350`, in CR LF, is read as chunks and makes a wrong file.
-  The alternative is to skip every such body until the option is given.
+- Which version should a 416 join if its tag is held in two encodings? Today it's the first in the
+  report. If that one holds bytes, they conflict with the length of 0, and nothing is written.
 
 ## Rules that must always hold
 1. My file is never a mix of versions: responses are only combined if they carry the same strong tag.

@@ -33,10 +33,12 @@ range includes its last byte, as in HTTP. To fetch the rest, repeat this while i
 The folder is for one URL, and each file in it holds one response with its headers, as
 `curl -i --raw` saves it. Don't use curl's `--compressed`, which changes the bytes. A response may
 be a whole file (200), one range or `multipart/byteranges` (206), and may be cut off anywhere.
+A 416 with a strong tag and `Content-Range: bytes */0` says that its version is empty, whatever its
+body holds. Any other 416 is skipped.
 
 | Option | What it does |
 |-|-|
-| `-o FILE` | Where to write the finished file, outside the folder. It replaces any that's there |
+| `-o FILE` | Where to write the finished file, outside the folder. It replaces any that's there. A link to a name that doesn't exist is refused |
 | `--url URL` | Prints whole HTTP/1.1 requests, and not just their headers |
 | `--curl` | With `--url`, prints curl commands that save into the folder under new names |
 | `--pick NAME` | Uses the version of the response named NAME, and not the newest |
@@ -50,7 +52,7 @@ be a whole file (200), one range or `multipart/byteranges` (206), and may be cut
 | 1 | It's incomplete, and requests were printed |
 | 2 | A wrong option, or a file that can't be read or written |
 | 3 | The version's pieces disagree, about a byte or the length |
-| 4 | It's undecided: several versions are complete, or the one to write may be a stray page |
+| 4 | It's undecided: several versions are complete, or the chosen one is in doubt |
 
 A server may answer with a stray page, such as a sign-in form, in place of the file. So a response
 without a strong tag isn't written if any other response states a different length, or holds a byte
@@ -60,7 +62,19 @@ Nothing is then written or requested, the exit code is 4, and the report's last 
     undecided: b has no strong tag and states a length of 27, but a states 2000000; use --pick or remove the wrong one
 
 `--pick` can choose either. A stray page is still taken for the file if it has a strong tag of its
-own, or if nothing contradicts its size.
+own, or if nothing contradicts its size, as when the real download was skipped.
+
+A run stops in the same way for three more reasons. A conflict, a tie and a stray page come before
+them, the first that applies is given, and `--pick` overrides them all.
+
+1. The version would be written, but another has a later `Date`, or has one while it has none. The
+   other counts however little it holds, unless both have the identical `ETag`, strong or weak.
+2. The version would be written or requested, but it's dated more than 24 hours after the time of
+   the run, and the folder holds any other version.
+3. The version would be written, but it's empty and has no `ETag`, like a proxy's reply.
+
+A date that's wrong in any other way is believed. A complete version still wins over an incomplete
+one that has the same date or none.
 
 [NOTES.md](NOTES.md) has the finer rules, such as how a version is chosen.
 
@@ -73,7 +87,8 @@ run. They say nothing of a run that panics.
 **Proved**
 
 - *Versions.* Responses are put in one version only if they have the same strong tag and encoding,
-  and no two versions share those. No response that was parsed is left out.
+  and no two versions share those. A 416 states no encoding, and goes by its tag alone. No response
+  that was parsed is left out.
 - *The choice.* A run works on the version that `--pick` names, or else on the one that the rule in
   NOTES.md chooses. By their dates, the rule's choice is never older than another version that's
   complete or has a strong tag. Counting each version's bytes, which settles a tie, is only tested.
@@ -83,14 +98,22 @@ run. They say nothing of a run that panics.
   version's conflicts hold them all. The count of differing bytes is only tested.
 - *Completeness.* A version is written only if it has a stated length that nothing contradicts, every
   byte below that length was received, and no two of its pieces differ. Such a version, once picked
-  or chosen, is always written, unless it's refused as a stray page or a read or a write fails.
+  or chosen, is always written, unless it's left undecided as a stray page or for one of the three
+  reasons above, or a read or a write fails.
 - *The file.* The bytes that are read for the file are as many as the stated length, and each is the
   one that a piece of that version has for that offset. Passing them on to be saved, and the saving
   itself, are only tested.
-- *Refusals.* Unless `--pick` names it, a response without a strong tag is never written while another
-  that was found contradicts its size. A run that ends undecided, incomplete or in a conflict, or
-  that refuses an option, writes no file. The output is first checked to be outside the folder,
-  though a link to a name that doesn't exist yet is judged by where the link itself is.
+- *Doubts.* Unless `--pick` names it, a version is never written
+  - if it has no strong tag, and a response contradicts its size,
+  - if a response that doesn't share its tag has a later date, or has a date while it has none,
+  - if it's dated more than 24 hours ahead and isn't the only version (nor is it then requested), or
+  - if it's empty and has no `ETag`.
+
+  Which reason is given, and which responses are named, is only tested.
+- *Refusals.* A run that ends undecided, incomplete or in a conflict, or that refuses an option,
+  writes no file. Before a save, the output is checked to be outside the folder, and not to be a link
+  to nothing. That those checks keep it out of the folder is only tested, and they don't see a link
+  that's changed later in the run.
 - *Requests.* For a version with a strong tag, each request has that tag and encoding, and together
   they ask for exactly the missing bytes. If no length is stated, they ask for every offset that
   wasn't received, and for the last one that was. Every request but the last has as many ranges as
