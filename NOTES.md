@@ -1,32 +1,42 @@
 # Notes
 
 ## Open questions
-- Which version should a 416 join if its tag is held in two encodings? Today it's the first in the
-  report. If that one holds bytes, they conflict with the length of 0, and nothing is written.
+None.
 
 ## Rules that must always hold
 1. My file is never a mix of versions: responses are only combined if they carry the same strong tag.
 2. I'm told that the file is complete only when every byte of its stated length is there.
-3. If two pieces disagree, I'm told the exact offset, and no file is made from them.
+3. If two pieces disagree, I'm told the exact offset. A disputed byte reaches my file only if the
+   whole file matches my checksum, and I'm still told the offset then.
 4. Every byte of my file is a byte that the server sent for that offset, never a boundary, a chunk
    size or filler.
 5. The follow-up requests ask for every byte that is missing, and not for what I already have.
 6. My saved responses are never changed, and I never find a half-written file.
-7. Unless I pick it, a response without a strong tag never becomes my file while another response
-   contradicts its size.
+7. Unless I pick it or it matches my checksum, a response without a strong tag never becomes my file
+   while another response contradicts its size.
 8. A refusal leaves my existing file untouched.
-9. Unless I pick it, a version never becomes my file while a response that doesn't share its tag has
-   a later date.
+9. Unless I pick it or it matches my checksum, a version never becomes my file while a response that
+   doesn't share its tag has a later date.
 10. The program never creates a file in my folder of responses.
+11. When I give a checksum, nothing with another checksum ever becomes my file, even briefly, and a
+    mismatch leaves my existing file untouched.
+12. If one version has the file with my checksum, with at most one response overruled, I get it,
+    unless I pick another or its length is unstated or disputed.
 
 ## Other rules
 - A missing or malformed (such as unquoted) `ETag` counts as weak, and `Last-Modified` is never used
   in its place. Such a response is written only if it has the whole file by itself.
 - The parts of one multipart response are used together whatever its tag is.
 - The same tag with another `Content-Encoding` is another version. The file is written still encoded.
-- The version chosen is the newest by its `Date` that's complete or has a strong tag, even if an
-  older one is complete. Where dates are missing or equal, a complete one comes first, and then the
-  one with the most bytes.
+- Unless one matches `--sha256`, the version chosen is the newest by its `Date` that's complete or
+  has a strong tag, even if an older one is complete. Where dates are missing or equal, a complete
+  one comes first, and then the one with the most bytes.
+- Of several versions that match `--sha256`, the first in the report is written, even if it needs a
+  repair and a later one doesn't.
+- All the parts of a multipart response are overruled together. Where they disagree with each other,
+  they're only repaired if another response holds those offsets.
+- With `--sha256`, a conflict in bytes doesn't stop a version that lacks bytes or a stated length.
+  Its disputed bytes aren't requested again, and a date that's too far ahead leaves it undecided.
 - If the chosen version is left undecided, no other is tried in its place. Of several responses or
   versions that cast the doubt, the first in the report is named. Where the doubt is about dates, a
   version is named by its latest response.
