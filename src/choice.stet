@@ -3,8 +3,8 @@
 pub data Standing { is_complete: Bool, is_resumable: Bool, date: Moment?, held_size: Int }
 
 // `start_over` means that no version can be finished, and `tie` that several are finished and no
-// date tells them apart.
-pub type Choice = version(Size) | start_over | tie
+// date tells them apart. It has the first of those.
+pub type Choice = version(Size) | start_over | tie(Size)
 
 fn Standing.can_be_finished(self) -> Bool { @is_complete or @is_resumable }
 
@@ -32,15 +32,15 @@ pub spec fn follows_rule(standings: [Standing], choice: Choice) -> Bool {
     :start_over => every standing in standings {
       not (standing.is_complete or standing.is_resumable)
     }
-    :tie => any i, first in standings {
-      any j, second in standings {
-        i != j
-          and first.is_complete
-          and first.is_contender(standings)
-          and second.is_complete
-          and second.is_contender(standings)
+    :tie(first) => first < standings.size
+      and standings[first].is_complete
+      and standings[first].is_contender(standings)
+      and (any i, other in standings {
+        i != first and other.is_complete and other.is_contender(standings)
+      })
+      and every i, other in standings {
+        if other.is_complete and other.is_contender(standings) { first <= i }
       }
-    }
   }
 }
 
@@ -54,7 +54,7 @@ pub fn choose(standings: [Standing]) -> Choice {
   match complete {
     [] => :version(current.max_by(index => standings[index].held_size) else return :start_over)
     [only] => :version(only)
-    else => :tie
+    [first, ..] => :tie(first)
   }
 }
 

@@ -23,7 +23,8 @@ test "where dates don't settle it, a complete version wins, and then the fullest
 }
 
 test "two complete versions that no date tells apart are a tie" {
-  expect choose([complete(each(none, 1)), complete(each(none, 1))]) == :tie
+  expect choose([complete(each(none, 1)), complete(each(none, 1))]) == :tie(0)
+  expect choose([complete(1), partial(9, 2), complete(2), complete()]) == :tie(2)
 }
 
 test "a version that can't be finished is never chosen, and makes no other stale" {

@@ -92,7 +92,7 @@ fn finished(saved: Str, file: Str) -> Text? {
     checked = found.versions[index]
     if checked.has_conflict() { return none }
     if checked.is_complete() {
-      output.save("in", checked, "out")
+      output.save("in", checked, "out", none)
       return io.read_text("out")
     }
 

@@ -3,6 +3,7 @@ import cli
 import io
 import printf
 import system
+import ./checksums { Checksum }
 import ./chunks
 import ./conflicts { Checked }
 import ./output
@@ -15,7 +16,7 @@ import ./survey
 claim never uses files except [files.read, output.save]
 
 // No two pieces of the version that's written have different bytes for any offset.
-claim before output.save(folder, checked, _) {
+claim before output.save(folder, checked, _, _) {
   every saved: List<List<u8>> {
     if checked.plan.version.is_saved_as(folder, saved) {
       every at: Int { not checked.plan.version.disagrees_at(saved, at) }
@@ -25,7 +26,7 @@ claim before output.save(folder, checked, _) {
 
 // Unless the user picks it, a response without a strong tag never becomes the file while another
 // response contradicts its size.
-claim before output.save(_, checked, _) {
+claim before output.save(_, checked, _, _) {
   checked.plan.version.first().tag is :strong(_)
     or (any cli.read<Options>(_, _, _, _, _) returned options { options.picks(checked) })
     or any survey.read(_, _, _, _) returned found { found.agrees_on_size(checked.plan.version) }
@@ -33,7 +34,7 @@ claim before output.save(_, checked, _) {
 
 // Unless the user picks it, a version never becomes the file while a response that doesn't share
 // its tag has a later date, or has a date where it has none.
-claim before output.save(_, checked, _) {
+claim before output.save(_, checked, _, _) {
   (any cli.read<Options>(_, _, _, _, _) returned options { options.picks(checked) })
     or any survey.read(_, _, _, _) returned found { found.is_up_to_date(checked.plan.version) }
 }
@@ -52,14 +53,14 @@ claim never uses output.save except [finish]
 claim never uses requests.for_plan except [finish]
 
 // Unless the user picks it, the file is only left empty on the word of a response with an ETag.
-claim before output.save(_, checked, _) {
+claim before output.save(_, checked, _, _) {
   not checked.plan.version.has_length(0)
     or (every response in checked.plan.version.responses { response.tag is not :absent })
     or any cli.read<Options>(_, _, _, _, _) returned options { options.picks(checked) }
 }
 
 // It's never written among the responses. `is_within` can't tell where a link to nothing leads.
-claim before output.save(folder, _, out) {
+claim before output.save(folder, _, out, _) {
   io.is_within(out, folder) returned false and is_dangling_link(out) returned false
 }
 
@@ -70,6 +71,7 @@ data Options {
   url: Text?,  // the file's URL, to print whole requests and not just their headers
   curl: Bool,  // print the requests as curl commands that save into FOLDER
   pick: Text?,  // use the version of the response with this name in FOLDER
+  sha256: Checksum?,  // write only a file with this SHA-256
   max_ranges: RangeLimit = 50,  // the most ranges to ask for in one request
   chunked: chunks.Saving = :auto,  // whether chunked bodies were saved raw or decoded
   all_conflicts: Bool,  // list every run of differing bytes, not just the first ten
@@ -80,6 +82,7 @@ Options is cli.Cli {
   out as "-o --out FILE",
   url as "--url URL",
   pick as "--pick NAME",
+  sha256 as "--sha256 HEX",
   max_ranges as "--max-ranges N",
   chunked as "--chunked HOW"
 }
@@ -94,6 +97,7 @@ table Outcome | exit_code: u8 {
   failed      | 2
   conflict    | 3
   undecided   | 4
+  mismatch    | 5
 }
 
 // The command line can't be carried out.
@@ -137,7 +141,7 @@ fn run(options: Options) -> Outcome {
       or options.pick is none and any survey.read(_, _, _, _) returned found {
         match found.choose() {
           :start_over => result is :incomplete
-          :tie => result is :undecided
+          :tie(_) => result == if options.sha256 is none { Outcome.undecided } else { :mismatch }
           :version(index) => result is :undecided
             and any Clock.now() returned now { found.doubt_about(index, now) is not none }
         }
@@ -189,7 +193,8 @@ fn run(options: Options) -> Outcome {
       finish(options, style, checked)
     }
     :start_over => ask(options, style, [:whole], "no response can be resumed")
-    :tie => {
+    :tie(first) => {
+      if options.sha256 is some(wanted) { return mismatch(folder, found.versions[first], wanted) }
       tell("undecided: several versions are complete, and no date tells them apart; use --pick")
       :undecided
     }
@@ -197,7 +202,7 @@ fn run(options: Options) -> Outcome {
 }
 
 fn finish(options: Options, style: Style, checked: Checked) -> Outcome {
-  claim before output.save(_, saved, _) { identical(saved, checked) }
+  claim before output.save(_, saved, _, _) { identical(saved, checked) }
   claim before ask(_, _, follow_ups, _) { requests.would_finish(follow_ups, checked.plan.version) }
   claim if succeeds and result is not :written { output.save never called }
   claim if succeeds and result is :written { output.save returned _ }
@@ -206,7 +211,7 @@ fn finish(options: Options, style: Style, checked: Checked) -> Outcome {
       == if checked.has_conflict() {
         Outcome.conflict
       } else if checked.is_complete() {
-        :written
+        if mismatch called { :mismatch } else { :written }
       } else {
         :incomplete
       }
@@ -222,10 +227,24 @@ fn finish(options: Options, style: Style, checked: Checked) -> Outcome {
     return ask(options, style, requests.for_plan(checked.plan, options.max_ranges), name)
   }
 
-  output.save(options.folder.path(), checked, options.out.path())
+  folder = options.folder.path()
+  if options.sha256 is some(wanted) and output.checksum_of(folder, checked.plan) != wanted {
+    return mismatch(folder, checked, wanted)
+  }
+
+  output.save(folder, checked, options.out.path(), options.sha256)
   size = report.byte_count(checked.plan.held_size())
-  tell("complete: wrote {size} to {options.out.text()}, from {name}")
+  verdict = if options.sha256 is none { "" } else { "; sha256 matches" }
+  tell("complete: wrote {size} to {options.out.text()}, from {name}{verdict}")
   :written
+}
+
+fn mismatch(folder: Path, checked: Checked, wanted: Checksum) -> Outcome {
+  claim if succeeds { result is :mismatch }
+
+  found = output.checksum_of(folder, checked.plan)
+  tell("mismatch: {report.name_of(checked.plan.version)} has sha256 {found}, not {wanted}")
+  :mismatch
 }
 
 fn ask(options: Options, style: Style, follow_ups: [Request], subject: Str) -> Outcome {

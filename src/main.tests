@@ -1,9 +1,11 @@
 // These tests run the real main on a simulated machine.
+import codec
 import file_details
 import io
 import server/scenarios {
   CommandResult, check_all_or_nothing, check_concurrent, read_file, run_command, write_file,
 }
+import sha256
 import time
 import ./damage { Damage, Shape }
 import ./samples {
@@ -915,5 +917,95 @@ test "damage to bytes that only one response holds makes a wrong file only if it
       // The damage altered the length or the bytes, so that the server's replies don't fit.
       expect damage is not :cut and result.exit_code is 1 | 3
     }
+  })
+}
+
+const hello_world_sum = "b94d27b9934d3e08a52e52d7da7dabfac484efe37a5380ee9088f7ace2efcde9"
+const hello_there_sum = "12998c017066eb0d2a70b94e6ed3192985855ce390f321bbdb832022888bd251"
+
+fn sum_of(contents: Str) -> Text { codec.hex(sha256.sha256(contents)) }
+
+// Asks for "hello world" in place of a file that holds "mine". Returns the exit code, the requests,
+// the report's last line and what the file then holds.
+fn ask_for_hello(options: Str = "") -> (Int, Text, Text, Text) {
+  write_file("out", "mine")
+  result = run_command("in -o out --sha256 {hello_world_sum} {options}")
+  (result.exit_code, result.stdout, result.stderr.lines().last() else "", read_file("out") else "")
+}
+
+fn matched(name: Str, repair: Str = "") -> (Int, Text, Text, Text) {
+  (0, "", "complete: wrote 11 bytes to out, from {name}; sha256 matches{repair}", "hello world")
+}
+
+fn found_hello_there(name: Str) -> (Int, Text, Text, Text) {
+  (5, "", "mismatch: {name} has sha256 {hello_there_sum}, not {hello_world_sum}", "mine")
+}
+
+test "a checksum is 64 hex digits" with scenarios {
+  short = hello_world_sum[..63]
+  given = each("", short, short[..62], short + "g", short + " ", short + "9a", short + "9ab")
+  with_saved([whole(v1, "hello world")], () => {
+    result = run_command("in -o out '--sha256={given}'")
+    expect result.exit_code == 2 and result.stdout == "" and read_file("out") is none
+    expect result.stderr.contains("--sha256") and result.stderr.contains("64 hex digits")
+  })
+}
+
+test "a file that has the checksum is written, as it's encoded" with scenarios {
+  with_saved([whole(v1 + "Content-Encoding: gzip\r\n", "hello world")], () => {
+    expect ask_for_hello() == matched(`version "v1", encoded as gzip`)
+  })
+}
+
+test "an empty file has a checksum too" with scenarios {
+  with_saved([whole(v1, "")], () => {
+    expect ask_for_hello().0 == 5
+    expect run_command("in -o out --sha256 {sum_of("")}").exit_code == 0 and read_file("out") == ""
+  })
+}
+
+test "a file with another checksum isn't written, even if it's picked" with scenarios {
+  with_saved([whole(v1, "hello world"), whole(v2, "hello there")], () => {
+    expect ask_for_hello("--pick b") == found_hello_there(`version "v2"`)
+  })
+}
+
+test "a mismatch gives both checksums in lower case" with scenarios {
+  with_saved([whole(weak, "hello there")], () => {
+    result = run_command("in -o out --sha256 {hello_world_sum.upper_ascii()}")
+    expect result.stderr.lines().last() == found_hello_there(`a alone (weak tag W/"v1")`).2
+  })
+}
+
+test "a tie is a mismatch, of the first of the tied versions" with scenarios {
+  saved: List<Text> = [
+    whole(v1 + dated(0), "stale"),
+    whole(v2 + dated(1), "hello there"),
+    whole(weak + dated(1), "other"),
+  ]
+  with_saved(saved, () => { expect ask_for_hello() == found_hello_there(`version "v2"`) })
+}
+
+test "a doubt comes before a mismatch" with scenarios {
+  with_saved([first_five_of_forty(v1), whole(dated(9), sign_in)], () => {
+    expect ask_for_hello() == (4, "", undecided_line(), "mine")
+  })
+}
+
+test "a checksum doesn't stand in for a stated length" with scenarios {
+  with_saved([partial(v1, 0, "hello world", "*")], () => {
+    expect ask_for_hello()
+      == (
+        1,
+        "Range: bytes=10-\nIf-Range: \"v1\"\nAccept-Encoding: identity\n",
+        `incomplete: version "v1"; 1 request for the rest`,
+        "mine",
+      )
+  })
+}
+
+test "nor for a strong tag" with scenarios {
+  with_saved([partial(weak, 0, "hello", "11"), partial(weak, 5, " world", "11")], () => {
+    expect ask_for_hello().0 == 1 and read_file("out") == "mine"
   })
 }

@@ -1,23 +1,35 @@
 // Writes the finished file.
 import io
+import sha256 { Sha256 }
 import ./bodies { block_size }
+import ./checksums { Checksum }
 import ./conflicts { Checked }
 import ./plans { Plan }
 import ./spans { Offset }
 import ./versions { Version }
 
-pub fn save(folder: Path, checked: Checked, out: Path) {
+// The bytes are hashed as they're saved, so that only a file with the `wanted` checksum can replace
+// `out`, even if a response has changed unnoticed since it was tried.
+pub fn save(folder: Path, checked: Checked, out: Path, wanted: Checksum?) {
   proved require checked.conflicts.is_empty()
     and any length: Offset { checked.plan.is_full(length) }
 
   // One file is written, all at once or not at all, and by one call of `pour`.
   claim never uses files except [files.read, io.save_with]
   claim before io.save_with(path, _, _) { path == out }
-  claim before pour(from, plan, _) { from == folder and identical(plan, checked.plan) }
+  claim before pour(from, plan, _, _) { from == folder and identical(plan, checked.plan) }
   claim io.save_with.calls.size <= 1 and pour.calls.size <= 1
   claim if succeeds { io.save_with returned _ and pour returned _ }
 
-  io.save_with(out, add => _ = pour(folder, checked.plan, add))
+  io.save_with(out, add => {
+    poured = pour(folder, checked.plan, wanted is not none, add)
+    if poured.checksum != wanted { fail io.error(folder, :changed) }
+  })
+}
+
+// The checksum of the file that `save` would write.
+pub fn checksum_of(folder: Path, plan: Plan) -> Checksum {
+  pour(folder, plan, true, _ => {}).checksum else panic("the bytes were hashed")
 }
 
 // Each of the bytes is one that a saved response of this version has for that very offset.
@@ -29,15 +41,18 @@ spec fn is_faithful(bytes: [u8], version: Version, folder: Path) -> Bool {
   }
 }
 
-// Passes the file's bytes to `add`. The result, which only the claims see, is all that it passed.
-fn pour(folder: Path, plan: Plan, add: fn([u8]) fails io.Error) -> ProofOnly<List<u8>> {
+// `bytes`, which only the claims see, is all that was passed on.
+data Poured { bytes: ProofOnly<List<u8>>, checksum: Checksum? }
+
+// Passes the file's bytes to `add`.
+fn pour(folder: Path, plan: Plan, is_hashed: Bool, add: fn([u8]) fails io.Error) -> Poured {
   spec is_full = any length: Offset { plan.is_full(length) }
   claim if succeeds and is_full {
-    plan.version.has_length(result.size) and is_faithful(result, plan.version, folder)
+    plan.version.has_length(result.bytes.size) and is_faithful(result.bytes, plan.version, folder)
   }
 
   proof if is_full { plans.leaves_no_gap(plan) }
-  var written: ProofOnly<List<u8>> = proof_only([])
+  var written: ProofOnly<List<u8>> = proof_only([]), hash = Sha256.new()
   for i, segment in plan.segments {
     invariant if is_full {
       written.size == if i == 0 { 0 } else { plan.segments[i - 1].span.end }
@@ -56,9 +71,11 @@ fn pour(folder: Path, plan: Plan, add: fn([u8]) fails io.Error) -> ProofOnly<Lis
 
       bytes = plan.read(folder, segment.piece, block)
       add(bytes)
+      if is_hashed { hash.add(bytes) }
       written = proof_only(written + bytes)
     }
   }
 
-  written
+  checksum: Checksum? = if is_hashed { Checksum { bytes: copy hash.digest()[..] } } else { none }
+  Poured { bytes: written, checksum }
 }
