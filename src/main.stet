@@ -10,6 +10,7 @@ import ./output
 import ./report
 import ./request_text { Address, Destination }
 import ./requests { RangeLimit, Request }
+import ./search
 import ./survey
 
 // The only file that's ever written is a version with no conflict and every byte of its length.
@@ -24,23 +25,25 @@ claim before output.save(folder, checked, _, _) {
   }
 }
 
-// Unless the user picks it, a response without a strong tag never becomes the file while another
-// response contradicts its size.
-claim before output.save(_, checked, _, _) {
-  checked.plan.version.first().tag is :strong(_)
+// Unless the user picks it or gives its checksum, a response without a strong tag never becomes the
+// file while another response contradicts its size.
+claim before output.save(_, checked, _, wanted) {
+  wanted is not none
+    or checked.plan.version.first().tag is :strong(_)
     or (any cli.read<Options>(_, _, _, _, _) returned options { options.picks(checked) })
     or any survey.read(_, _, _, _) returned found { found.agrees_on_size(checked.plan.version) }
 }
 
-// Unless the user picks it, a version never becomes the file while a response that doesn't share
-// its tag has a later date, or has a date where it has none.
-claim before output.save(_, checked, _, _) {
-  (any cli.read<Options>(_, _, _, _, _) returned options { options.picks(checked) })
+// Nor does a version, while a response that doesn't share its tag has a later date, or has a date
+// where it has none.
+claim before output.save(_, checked, _, wanted) {
+  wanted is not none
+    or (any cli.read<Options>(_, _, _, _, _) returned options { options.picks(checked) })
     or any survey.read(_, _, _, _) returned found { found.is_up_to_date(checked.plan.version) }
 }
 
 // Unless the user picks it, a version from more than a day ahead never hides another, by being
-// written or requested.
+// requested, or written with no checksum.
 claim before finish(options, _, checked) {
   options.picks(checked)
     or checked.has_conflict()
@@ -49,14 +52,29 @@ claim before finish(options, _, checked) {
     }
 }
 
-claim never uses output.save except [finish]
+claim before output.save(_, checked, _, wanted) {
+  wanted is not none
+    or (any cli.read<Options>(_, _, _, _, _) returned options { options.picks(checked) })
+    or any Clock.now() returned now {
+      any survey.read(_, _, _, _) returned found { found.can_believe(checked.plan.version, now) }
+    }
+}
+
+claim never uses output.save except [write]
 claim never uses requests.for_plan except [finish]
 
-// Unless the user picks it, the file is only left empty on the word of a response with an ETag.
-claim before output.save(_, checked, _, _) {
-  not checked.plan.version.has_length(0)
+// Unless the user picks it or gives its checksum, the file is only left empty on the word of a
+// response with an ETag.
+claim before output.save(_, checked, _, wanted) {
+  wanted is not none
+    or not checked.plan.version.has_length(0)
     or (every response in checked.plan.version.responses { response.tag is not :absent })
     or any cli.read<Options>(_, _, _, _, _) returned options { options.picks(checked) }
+}
+
+// Whatever is saved is held to the checksum that the user gave, and to no other.
+claim before output.save(_, _, _, wanted) {
+  any cli.read<Options>(_, _, _, _, _) returned options { options.sha256 == wanted }
 }
 
 // It's never written among the responses. `is_within` can't tell where a link to nothing leads.
@@ -135,9 +153,10 @@ fn run(options: Options) -> Outcome {
   // It's never called complete without being written.
   claim if succeeds and result is :written { output.save returned _ }
 
-  // Unless a version is picked, it stops short of `finish` only for these reasons.
+  // It stops short of `finish` only for a match, or if no version is picked, for these reasons.
   claim if succeeds {
     (any finish(_, _, _) returned outcome { outcome == result })
+      or search.find_match returned some(_) and result is :written
       or options.pick is none and any survey.read(_, _, _, _) returned found {
         match found.choose() {
           :start_over => result is :incomplete
@@ -175,12 +194,25 @@ fn run(options: Options) -> Outcome {
   now = Clock.now()
   found = survey.read(folder, options.chunked, max_runs, now)
   for line in report.lines(found) { tell(line) }
+  var picked: Int? = none
   if options.pick is some(name) {
-    index = found.find_version(name)
+    picked = found.find_version(name)
       else fail Refusal { message: "--pick: the folder has no usable response named {name}" }
-    return finish(options, style, found.versions[index])
   }
 
+  if options.sha256 is some(wanted) {
+    tried = if picked is some(index) {
+      found.versions[index..index + 1]
+    } else {
+      found.versions[..]
+    }
+
+    if search.find_match(folder, tried, wanted) is some(matching) {
+      return write(options, matching, "; sha256 matches")
+    }
+  }
+
+  if picked is some(index) { return finish(options, style, found.versions[index]) }
   match found.choose() {
     :version(index) => {
       checked = found.versions[index]
@@ -201,6 +233,7 @@ fn run(options: Options) -> Outcome {
   }
 }
 
+// Acts on a version that no checksum has matched.
 fn finish(options: Options, style: Style, checked: Checked) -> Outcome {
   claim before output.save(_, saved, _, _) { identical(saved, checked) }
   claim before ask(_, _, follow_ups, _) { requests.would_finish(follow_ups, checked.plan.version) }
@@ -211,7 +244,7 @@ fn finish(options: Options, style: Style, checked: Checked) -> Outcome {
       == if checked.has_conflict() {
         Outcome.conflict
       } else if checked.is_complete() {
-        if mismatch called { :mismatch } else { :written }
+        if options.sha256 is none { :written } else { :mismatch }
       } else {
         :incomplete
       }
@@ -227,15 +260,18 @@ fn finish(options: Options, style: Style, checked: Checked) -> Outcome {
     return ask(options, style, requests.for_plan(checked.plan, options.max_ranges), name)
   }
 
-  folder = options.folder.path()
-  if options.sha256 is some(wanted) and output.checksum_of(folder, checked.plan) != wanted {
-    return mismatch(folder, checked, wanted)
-  }
+  if options.sha256 is some(wanted) { return mismatch(options.folder.path(), checked, wanted) }
+  write(options, checked, "")
+}
 
-  output.save(folder, checked, options.out.path(), options.sha256)
+fn write(options: Options, checked: Checked, remark: Str) -> Outcome {
+  proved require checked.is_complete()
+  claim if succeeds { result is :written and output.save returned _ }
+
+  output.save(options.folder.path(), checked, options.out.path(), options.sha256)
   size = report.byte_count(checked.plan.held_size())
-  verdict = if options.sha256 is none { "" } else { "; sha256 matches" }
-  tell("complete: wrote {size} to {options.out.text()}, from {name}{verdict}")
+  name = report.name_of(checked.plan.version)
+  tell("complete: wrote {size} to {options.out.text()}, from {name}{remark}")
   :written
 }
 

@@ -1009,3 +1009,39 @@ test "nor for a strong tag" with scenarios {
     expect ask_for_hello().0 == 1 and read_file("out") == "mine"
   })
 }
+
+test "the checksum chooses an older version, and may be in capitals" with scenarios {
+  with_saved([whole(v1 + dated(0), "hello world"), whole(v2 + dated(9), "hello there")], () => {
+    result = run_command("in -o out --sha256 {hello_world_sum.upper_ascii()}")
+    expect result.exit_code == 0 and result.stdout == "" and read_file("out") == "hello world"
+    expect result.stderr.lines().last() == matched(`version "v1"`).2
+  })
+}
+
+test "a match is written whatever would have stopped it" with scenarios {
+  (headers, other) = each(
+    (Text(""), whole(v2, "hello there")),
+    (dated(9), first_five_of_forty(v1)),
+    (dated(0), first_five_of_forty(v1)),
+    (dated(0), partial(weak + dated(9), 0, "h", "11")),
+    (Text(in_2096), whole(v2 + dated(0), "hello there")),
+  )
+  with_saved([other, whole(headers, "hello world")], () => {
+    expect run_command("in -o out").exit_code is 1 | 4
+    expect ask_for_hello() == matched("b alone (no tag)")
+  })
+}
+
+test "an empty response with no ETag is written if it matches" with scenarios {
+  with_saved([whole("", "")], () => {
+    expect run_command("in -o out --sha256 {sum_of("")}").exit_code == 0 and read_file("out") == ""
+  })
+}
+
+test "of several matches, the first in the report is used unless one is picked" with scenarios {
+  with_saved([whole(v2 + dated(0), "hello world"), whole(v1 + dated(9), "hello world")], () => {
+    expect ask_for_hello() == matched(`version "v2"`)
+    expect ask_for_hello("--pick b") == matched(`version "v1"`)
+    expect ask_for_hello("--pick c").0 == 2 and read_file("out") == "mine"
+  })
+}
