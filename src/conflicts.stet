@@ -55,6 +55,19 @@ pub fn Checked.is_complete(self) -> Bool {
   @conflicts.is_empty() and @plan.has_every_byte()
 }
 
+// Returns the indexes of the responses that are worth overruling. A conflict stays unless one of
+// its two sides is overruled, so there are at most two, however many responses the version has.
+pub fn Checked.suspects(self) -> List<Size> {
+  first = @conflicts.first() else return []
+  @sides_of(first).filter(side => @conflicts.all(conflict => @sides_of(conflict).has(side)))
+}
+
+fn Checked.sides_of(self, conflict: Conflict) -> List<Size> {
+  earlier = @plan.sources[conflict.overlap.earlier].response
+  later = @plan.sources[conflict.overlap.later].response
+  if earlier == later { [earlier] } else { [earlier, later] }
+}
+
 // Each conflict is at an offset where two pieces disagree, and every such offset is within a
 // conflict. So there's no conflict just if all the pieces agree.
 pub spec fn Checked.is_true_to(self, folder: Path, keeps_all: Bool) -> Bool {

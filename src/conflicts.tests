@@ -53,3 +53,11 @@ test "the offsets reported are those where any two pieces differ" (pieces: List<
       == (values.has(true) and values.has(false))
   }
 }
+
+test "only a response that's in every conflict is a suspect" {
+  sound = [0, 2, 4, 6].map(start => partial(v1, start, alphabet[start..start + 2]))
+  expect checked([whole(v1, alphabet)] + sound).suspects() == []
+  expect checked([whole(v1, alphabet.replace("c", "X"))] + sound).suspects() == [0, 2]
+  expect checked([whole(v1, alphabet.upper_ascii())] + sound).suspects() == [0]
+  expect checked(sound + [partial(v1, 0, "X"), partial(v1, 2, "X")]).suspects() == []
+}

@@ -16,7 +16,7 @@ import ./survey
 // The only file that's ever written is a version with no conflict and every byte of its length.
 claim never uses files except [files.read, output.save]
 
-// No two pieces of the version that's written have different bytes for any offset.
+// No two pieces that are in use have different bytes for any offset.
 claim before output.save(folder, checked, _, _) {
   every saved: List<List<u8>> {
     if checked.plan.version.is_saved_as(folder, saved) {
@@ -208,7 +208,8 @@ fn run(options: Options) -> Outcome {
     }
 
     if search.find_match(folder, tried, wanted) is some(matching) {
-      return write(options, matching, "; sha256 matches")
+      repair = if matching.overruled is some(name) { " with {name} overruled" } else { "" }
+      return write(options, matching.checked, "; sha256 matches{repair}")
     }
   }
 

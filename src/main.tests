@@ -1045,3 +1045,79 @@ test "of several matches, the first in the report is used unless one is picked" 
     expect ask_for_hello("--pick c").0 == 2 and read_file("out") == "mine"
   })
 }
+
+fn part_of_hello(start: Int, body: Str) -> Text { partial(v1, start, body, "11") }
+fn start_of_hello(body: Str) -> Text { "HTTP/1.1 200 OK\r\n{v1}Content-Length: 11\r\n\r\n{body}" }
+
+fn parts_of_hello(parts: [(Int, Str)]) -> Text {
+  multipart_head(v1)
+    + parts.map(((at, body)) => part_of(at, body)).join("").replace("/26", "/11")
+    + "--B--\r\n"
+}
+
+test "a repair names the overruled response, and still reports the conflict" with scenarios {
+  with_saved([start_of_hello("hello Xo"), part_of_hello(4, "o world")], () => {
+    expect run_command("in -o out --sha256 {hello_world_sum}" + each("", " --pick a", " --pick b"))
+      == CommandResult {
+        stderr: """
+          version "v1": 11 of 11 bytes
+            a: 0-7 (cut off)
+            b: 4-10
+            conflict at offset 6: a has 0x58, b has 0x77
+          complete: wrote 11 bytes to out, from version "v1"; sha256 matches with a overruled
+
+          """,
+      }
+
+    expect read_file("out") == "hello world"
+  })
+}
+
+test "an overruled response still supplies what no other holds" with scenarios {
+  saved = [start_of_hello("hello w"), part_of_hello(4, "X wXrld"), part_of_hello(6, "wor")]
+  with_saved(saved, () => {
+    expect ask_for_hello() == matched(`version "v1"`, " with b overruled")
+  })
+}
+
+const unrepaired =
+  `conflict: nothing was written from version "v1"; remove the faulty response, and run again`
+
+test "a version that no one overruling repairs is still a conflict" with scenarios {
+  other = each(
+    part_of_hello(4, "Y world"),  // Both are faulty.
+    part_of_hello(7, "Yrld"),     // Nothing else holds offset 6.
+    partial(v1, 4, "o world", "12"),
+  )
+  with_saved([start_of_hello("hello Xo"), other], () => {
+    expect ask_for_hello() == (3, "", unrepaired, "mine")
+  })
+}
+
+test "a try doesn't count if other responses disagree, even where it would match" with scenarios {
+  saved = [start_of_hello("hello Xorld"), part_of_hello(5, " wo"), part_of_hello(6, "X")]
+  with_saved(saved, () => { expect ask_for_hello() == (3, "", unrepaired, "mine") })
+}
+
+test "a response whose own parts disagree is repaired only where another holds them"
+    with scenarios {
+  with_saved([parts_of_hello([(0, "hello world"), (6, "X")])], () => {
+    expect ask_for_hello() == (3, "", unrepaired, "mine")
+    write_file("in/b", part_of_hello(6, "w"))
+    expect ask_for_hello() == matched(`version "v1"`, " with a overruled")
+  })
+}
+
+test "a repaired version comes before a later match in the report" with scenarios {
+  saved = [start_of_hello("Xello world"), whole(v2, "hello world"), part_of_hello(0, "h")]
+  with_saved(saved, () => {
+    expect ask_for_hello() == matched(`version "v1"`, " with a overruled")
+  })
+}
+
+test "whatever fails in a repair, the output is the old file or the right one" with scenarios {
+  with_saved([start_of_hello("hello Xo"), part_of_hello(4, "o world")], () => {
+    write_file("out", "old")
+    check_all_or_nothing("in -o out --sha256 {hello_world_sum}")
+  })
+}

@@ -76,6 +76,14 @@ fn sources_of(responses: [Response]) -> List<Source> {
   sources
 }
 
+// Returns the plan in which this response supplies only the offsets that no other one holds.
+pub fn Plan.overruling(self, response: Size) -> Plan {
+  others = @sources.filter(source => source.response != response).map(source => source.piece.span)
+  var version = copy @version
+  version.limit(response, spans.gaps(spans.cover(others), @held_end()))
+  Plan(version)
+}
+
 pub fn Plan.response_of(self, source: Size) -> read Response {
   @version.responses[@sources[source].response]
 }

@@ -31,3 +31,11 @@ test "a file with no stated length, or a disputed one, is never complete" {
 }
 
 test "an empty file is complete" { expect plan_of([whole(v1, "")]).has_every_byte() }
+
+test "an overruled response keeps just the offsets that no other holds" {
+  plan = plan_of([whole(v1, "ABCDEFGH"), partial(v1, 1, "bc", "8"), partial(v1, 5, "f", "8")])
+    .overruling(0)
+  expect plan.overlaps.is_empty() and plan.has_every_byte()
+  expect plan.segments.map(segment => plan.read("in", segment.piece, segment.span).utf8_lossy())
+    == ["A", "bc", "DE", "f", "GH"]
+}

@@ -114,6 +114,16 @@ pub spec fn Contents.has(self, at: Int) -> Bool {
   any piece in @pieces { piece.span.has(at) }
 }
 
+// Returns these contents without any byte that's outside `kept`.
+pub fn Contents.limited_to(self, kept: [Span]) -> Contents {
+  pieces = @pieces.flat_map(piece => piece.span.parts_in(kept).map(span => piece.part(span)))
+  Contents { ..self, pieces }
+}
+
+fn Piece.part(self, span: Span) -> Piece {
+  Piece { span, body_at: @body_at + (span.start - @span.start) }
+}
+
 pub fn Response.path(self, folder: Path) -> Path { "{folder}/{@name}" }
 
 // The byte that one of its pieces has for the download's offset `at`, if its file holds `saved`.

@@ -97,6 +97,13 @@ pub fn gaps(segments: [Segment], length: Offset) -> List<Span> {
   missing
 }
 
+// Returns the parts of this span that lie in `kept`, whose spans are in order and apart.
+pub fn Span.parts_in(self, kept: [Span]) -> List<Span> {
+  first = kept.partition_point(span => span.end <= @start)
+  end = kept.partition_point(span => span.start < @end)
+  kept[first..end].filter_map(span => @overlap(span))
+}
+
 // Bytes to compare between two pieces, given by their indexes.
 pub data Overlap { earlier: Size, later: Size, span: Span }
 

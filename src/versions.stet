@@ -1,7 +1,7 @@
 // Decides which responses hold the same version of the file.
 import io
 import ./responses { Response }
-import ./spans { Offset }
+import ./spans { Offset, Span }
 
 // Responses whose pieces may be combined.
 pub type Version { pub readonly responses: List<Response>, stated_encoding: Text? }
@@ -81,6 +81,11 @@ pub fn group(responses: [Response]) -> List<Version> {
   }
 
   versions
+}
+
+// Leaves the response at `index` with only its bytes that are in `kept`.
+pub fn Version.limit(edit self, index: Size, kept: [Span]) {
+  @responses[index].contents = @responses[index].contents.limited_to(kept)
 }
 
 // The latest time at which the server is known to have had this version.
