@@ -45,8 +45,11 @@ pub fn check(folder: Path, take plan: Plan, max_runs: Int?) -> Checked {
   Checked { plan, conflicts }
 }
 
-pub fn Checked.has_conflict(self) -> Bool {
-  not @conflicts.is_empty() or @plan.version.length() is :disputed(_, _)
+// Whether a conflict stops the run. With a checksum, one in bytes may still be repaired once the
+// rest of the version has arrived.
+pub fn Checked.is_blocked(self, has_checksum: Bool) -> Bool {
+  @plan.version.length() is :disputed(_, _)
+    or (not @conflicts.is_empty() and (not has_checksum or @plan.has_every_byte()))
 }
 
 pub fn Checked.is_complete(self) -> Bool {

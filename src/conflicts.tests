@@ -19,7 +19,7 @@ test "overlaps that agree are no conflict" {
 test "offsets count from the start of the file, and a conflict stops completion" {
   found = checked([partial(v1, 3, "dEFgH"), whole(v1, alphabet)])
   expect found.runs() == ["4-5", "7-7"] and found.conflicts[0].first_bytes == ('e', 'E')
-  expect found.has_conflict() and not found.is_complete()
+  expect found.is_blocked(each(false, true)) and not found.is_complete()
 }
 
 test "the parts of one response are compared too" {

@@ -90,7 +90,7 @@ fn finished(saved: Str, file: Str) -> Text? {
     }
 
     checked = found.versions[index]
-    if checked.has_conflict() { return none }
+    if checked.is_blocked(has_checksum: false) { return none }
     if checked.is_complete() {
       output.save("in", checked, "out", none)
       return io.read_text("out")

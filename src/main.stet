@@ -46,7 +46,7 @@ claim before output.save(_, checked, _, wanted) {
 // requested, or written with no checksum.
 claim before finish(options, _, checked) {
   options.picks(checked)
-    or checked.has_conflict()
+    or checked.is_blocked(options.has_checksum())
     or any Clock.now() returned now {
       any survey.read(_, _, _, _) returned found { found.can_believe(checked.plan.version, now) }
     }
@@ -105,6 +105,8 @@ Options is cli.Cli {
   chunked as "--chunked HOW"
 }
 
+fn Options.has_checksum(self) -> Bool { @sha256 is not none }
+
 spec fn Options.picks(self, checked: Checked) -> Bool {
   any response in checked.plan.version.responses { @pick == response.name }
 }
@@ -160,9 +162,11 @@ fn run(options: Options) -> Outcome {
       or options.pick is none and any survey.read(_, _, _, _) returned found {
         match found.choose() {
           :start_over => result is :incomplete
-          :tie(_) => result == if options.sha256 is none { Outcome.undecided } else { :mismatch }
+          :tie(_) => result == if options.has_checksum() { Outcome.mismatch } else { :undecided }
           :version(index) => result is :undecided
-            and any Clock.now() returned now { found.doubt_about(index, now) is not none }
+            and any Clock.now() returned now {
+              found.doubt_about(index, now, options.has_checksum()) is not none
+            }
         }
       }
   }
@@ -217,7 +221,7 @@ fn run(options: Options) -> Outcome {
   match found.choose() {
     :version(index) => {
       checked = found.versions[index]
-      if found.doubt_about(index, now) is some(doubt) {
+      if found.doubt_about(index, now, options.has_checksum()) is some(doubt) {
         reason = report.doubt(checked.plan.version, doubt)
         tell("undecided: {reason}; use --pick or remove the wrong one")
         return :undecided
@@ -242,17 +246,17 @@ fn finish(options: Options, style: Style, checked: Checked) -> Outcome {
   claim if succeeds and result is :written { output.save returned _ }
   claim if succeeds {
     result
-      == if checked.has_conflict() {
+      == if checked.is_blocked(options.has_checksum()) {
         Outcome.conflict
       } else if checked.is_complete() {
-        if options.sha256 is none { :written } else { :mismatch }
+        if options.has_checksum() { :mismatch } else { :written }
       } else {
         :incomplete
       }
   }
 
   name = report.name_of(checked.plan.version)
-  if checked.has_conflict() {
+  if checked.is_blocked(options.has_checksum()) {
     tell("conflict: nothing was written from {name}; remove the faulty response, and run again")
     return :conflict
   }

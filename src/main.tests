@@ -937,6 +937,11 @@ fn matched(name: Str, repair: Str = "") -> (Int, Text, Text, Text) {
   (0, "", "complete: wrote 11 bytes to out, from {name}; sha256 matches{repair}", "hello world")
 }
 
+fn requested(range: Str) -> (Int, Text, Text, Text) {
+  request = "Range: bytes={range}\nIf-Range: \"v1\"\nAccept-Encoding: identity\n"
+  (1, request, `incomplete: version "v1"; 1 request for the rest`, "mine")
+}
+
 fn found_hello_there(name: Str) -> (Int, Text, Text, Text) {
   (5, "", "mismatch: {name} has sha256 {hello_there_sum}, not {hello_world_sum}", "mine")
 }
@@ -994,13 +999,7 @@ test "a doubt comes before a mismatch" with scenarios {
 
 test "a checksum doesn't stand in for a stated length" with scenarios {
   with_saved([partial(v1, 0, "hello world", "*")], () => {
-    expect ask_for_hello()
-      == (
-        1,
-        "Range: bytes=10-\nIf-Range: \"v1\"\nAccept-Encoding: identity\n",
-        `incomplete: version "v1"; 1 request for the rest`,
-        "mine",
-      )
+    expect ask_for_hello() == requested("10-")
   })
 }
 
@@ -1119,5 +1118,38 @@ test "whatever fails in a repair, the output is the old file or the right one" w
   with_saved([start_of_hello("hello Xo"), part_of_hello(4, "o world")], () => {
     write_file("out", "old")
     check_all_or_nothing("in -o out --sha256 {hello_world_sum}")
+  })
+}
+
+test "with a checksum, the rest is requested despite a conflict, and then it's repaired"
+    with scenarios {
+  with_saved([start_of_hello("helXo"), part_of_hello(2, "llo w")], () => {
+    expect run_command("in -o out").exit_code == 3
+    expect ask_for_hello(each("", "--pick b")) == requested("7-10")
+    result = run_command("in -o out --sha256 {hello_world_sum}")
+    expect result.stderr.contains("conflict at offset 3")
+    serve(result.stdout, "hello world")
+    expect ask_for_hello() == matched(`version "v1"`, " with a overruled")
+  })
+}
+
+test "a conflict doesn't stop the request for a length that isn't stated" with scenarios {
+  with_saved([partial(v1, 0, "helXo world", "*"), partial(v1, 3, "l", "*")], () => {
+    expect ask_for_hello() == requested("10-")
+  })
+}
+
+test "a conflict in length still stops a version that lacks bytes" with scenarios {
+  with_saved([start_of_hello(each("hello", "helXo")), partial(v1, 3, "l", "12")], () => {
+    expect ask_for_hello() == (3, "", unrepaired, "mine")
+  })
+}
+
+test "a conflict that no longer stops the run doesn't hide a wrong clock" with scenarios {
+  saved = [start_of_hello("helXo"), partial(v1 + in_2096, 3, "l", "11"), partial(v2, 0, "h", "11")]
+  with_saved(saved, () => {
+    (code, requests, last_line, file) = ask_for_hello()
+    expect code == 4 and requests == "" and file == "mine"
+    expect last_line.starts_with("undecided: b is dated more than 24 hours ahead")
   })
 }

@@ -134,14 +134,15 @@ fn standing_of(checked: Checked) -> Standing {
   }
 }
 
-// Returns the first doubt that applies to the version at `index`. A conflict comes before them all.
-pub fn Survey.doubt_about(self, index: Size, now: Moment) -> Doubt? {
+// Returns the first doubt that applies to the version at `index`. A conflict that stops the run
+// comes before them all.
+pub fn Survey.doubt_about(self, index: Size, now: Moment, has_checksum: Bool) -> Doubt? {
   require index < @versions.size
   claim (result is none)
-    == (@versions[index].has_conflict() or @is_beyond_doubt(@versions[index], now))
+    == (@versions[index].is_blocked(has_checksum) or @is_beyond_doubt(@versions[index], now))
 
   checked = @versions[index]
-  if checked.has_conflict() { return none }
+  if checked.is_blocked(has_checksum) { return none }
 
   version = checked.plan.version
   if @objection_to(version) is some(objector) { return :stray_page(objector) }
