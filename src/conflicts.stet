@@ -48,12 +48,19 @@ pub fn check(folder: Path, take plan: Plan, max_runs: Int?) -> Checked {
 // Whether a conflict stops the run. With a checksum, one in bytes may still be repaired once the
 // rest of the version has arrived.
 pub fn Checked.is_blocked(self, has_checksum: Bool) -> Bool {
+  claim if @can_be_saved() { not result }
+  claim if not has_checksum and not @conflicts.is_empty() { result }
+
   @plan.version.length() is :disputed(_, _)
     or (not @conflicts.is_empty() and (not has_checksum or @plan.has_every_byte()))
 }
 
+pub spec fn Checked.can_be_saved(self) -> Bool {
+  @conflicts.is_empty() and any length: Offset { @plan.is_full(length) }
+}
+
 pub fn Checked.is_complete(self) -> Bool {
-  claim result == (@conflicts.is_empty() and any length: Offset { @plan.is_full(length) })
+  claim result == @can_be_saved()
 
   @conflicts.is_empty() and @plan.has_every_byte()
 }
@@ -61,6 +68,15 @@ pub fn Checked.is_complete(self) -> Bool {
 // Returns the indexes of the responses that are worth overruling. A conflict stays unless one of
 // its two sides is overruled, so there are at most two, however many responses the version has.
 pub fn Checked.suspects(self) -> List<Size> {
+  claim result.size <= 2
+  claim every index: Size {
+    result.has(index)
+      == (not @conflicts.is_empty() and every conflict in @conflicts {
+        @plan.sources.get(conflict.overlap.earlier)?.response == index
+          or @plan.sources.get(conflict.overlap.later)?.response == index
+      })
+  }
+
   first = @conflicts.first() else return []
   @sides_of(first).filter(side => @conflicts.all(conflict => @sides_of(conflict).has(side)))
 }

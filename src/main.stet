@@ -25,6 +25,22 @@ claim before output.save(folder, checked, _, _) {
   }
 }
 
+// What's written is a version that was found, and the one that was picked if any was. Only with a
+// checksum may one of its responses be overruled.
+claim before output.save(_, checked, _, wanted) {
+  any survey.read(_, _, _, _) returned found {
+    any original in found.versions {
+      (any cli.read<Options>(_, _, _, _, _) returned options {
+        options.pick is none or options.picks(original)
+      })
+        and (identical(checked, original)
+          or wanted is not none and any index in 0..original.plan.version.responses.size {
+            checked.plan.version.overrules(original.plan.version, index)
+          })
+    }
+  }
+}
+
 // Unless the user picks it or gives its checksum, a response without a strong tag never becomes the
 // file while another response contradicts its size.
 claim before output.save(_, checked, _, wanted) {
@@ -270,7 +286,7 @@ fn finish(options: Options, style: Style, checked: Checked) -> Outcome {
 }
 
 fn write(options: Options, checked: Checked, remark: Str) -> Outcome {
-  proved require checked.is_complete()
+  proved require checked.can_be_saved()
   claim if succeeds { result is :written and output.save returned _ }
 
   output.save(options.folder.path(), checked, options.out.path(), options.sha256)

@@ -11,8 +11,7 @@ import ./versions { Version }
 // The bytes are hashed as they're saved, so that only a file with the `wanted` checksum can replace
 // `out`, even if a response has changed unnoticed since it was tried.
 pub fn save(folder: Path, checked: Checked, out: Path, wanted: Checksum?) {
-  proved require checked.conflicts.is_empty()
-    and any length: Offset { checked.plan.is_full(length) }
+  proved require checked.can_be_saved()
 
   // One file is written, all at once or not at all, and by one call of `pour`.
   claim never uses files except [files.read, io.save_with]
@@ -20,6 +19,9 @@ pub fn save(folder: Path, checked: Checked, out: Path, wanted: Checksum?) {
   claim before pour(from, plan, _, _) { from == folder and identical(plan, checked.plan) }
   claim io.save_with.calls.size <= 1 and pour.calls.size <= 1
   claim if succeeds { io.save_with returned _ and pour returned _ }
+  claim if succeeds and wanted is some(checksum) {
+    any pour(_, _, _, _) returned poured { checksum.is_of(poured.bytes) }
+  }
 
   io.save_with(out, add => {
     poured = pour(folder, checked.plan, wanted is not none, add)
@@ -29,6 +31,12 @@ pub fn save(folder: Path, checked: Checked, out: Path, wanted: Checksum?) {
 
 // The checksum of the file that `save` would write.
 pub fn checksum_of(folder: Path, plan: Plan) -> Checksum {
+  claim if succeeds {
+    any pour(_, poured_plan, _, _) returned poured {
+      identical(poured_plan, plan) and result.is_of(poured.bytes)
+    }
+  }
+
   pour(folder, plan, true, _ => {}).checksum else panic("the bytes were hashed")
 }
 
@@ -51,6 +59,10 @@ fn pour(folder: Path, plan: Plan, is_hashed: Bool, add: fn([u8]) fails io.Error)
     plan.version.has_length(result.bytes.size) and is_faithful(result.bytes, plan.version, folder)
   }
 
+  claim if succeeds and is_hashed {
+    result.checksum is some(checksum) and checksum.is_of(result.bytes)
+  }
+
   proof if is_full { plans.leaves_no_gap(plan) }
   var written: ProofOnly<List<u8>> = proof_only([]), hash = Sha256.new()
   for i, segment in plan.segments {
@@ -60,6 +72,7 @@ fn pour(folder: Path, plan: Plan, is_hashed: Bool, add: fn([u8]) fails io.Error)
 
     // Each segment is written from where it starts, so its bytes land at their own offsets.
     invariant if is_full { is_faithful(written, plan.version, folder) }
+    invariant if is_hashed and written.size < 1 << 60 { hash.has_input(written) }
 
     blocks = segment.span.blocks(block_size)
     for j, block in blocks {
@@ -68,14 +81,23 @@ fn pour(folder: Path, plan: Plan, is_hashed: Bool, add: fn([u8]) fails io.Error)
       }
 
       invariant if is_full { is_faithful(written, plan.version, folder) }
+      invariant if is_hashed and written.size < 1 << 60 { hash.has_input(written) }
 
       bytes = plan.read(folder, segment.piece, block)
       add(bytes)
-      if is_hashed { hash.add(bytes) }
+      if is_hashed {
+        spec earlier = hash
+        hash.add(bytes)
+        proof if written.size + bytes.size < 1 << 60 {
+          hash.add_appends_input(earlier, written, bytes)
+        }
+      }
+
       written = proof_only(written + bytes)
     }
   }
 
+  proof if is_hashed and written.size < 1 << 60 { hash.digest_matches_spec(written) }
   checksum: Checksum? = if is_hashed { Checksum { bytes: copy hash.digest()[..] } } else { none }
   Poured { bytes: written, checksum }
 }

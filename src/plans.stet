@@ -47,6 +47,7 @@ pub type Plan {
       and overlap.span.is_within(@sources[overlap.later].piece.span)
   }
 
+  claim spans.starts_in_order(@sources.map(source => source.piece.span))
   claim spans.compares_all(@sources.map(source => source.piece.span), @overlaps)
   claim spans.is_in_order(@segments)
   claim every at: Int {
@@ -78,6 +79,8 @@ fn sources_of(responses: [Response]) -> List<Source> {
 
 // Returns the plan in which this response supplies only the offsets that no other one holds.
 pub fn Plan.overruling(self, response: Size) -> Plan {
+  claim result.version.overrules(@version, response)
+
   others = @sources.filter(source => source.response != response).map(source => source.piece.span)
   var version = copy @version
   version.limit(response, spans.gaps(spans.cover(others), @held_end()))

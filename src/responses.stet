@@ -114,10 +114,33 @@ pub spec fn Contents.has(self, at: Int) -> Bool {
   any piece in @pieces { piece.span.has(at) }
 }
 
+// It states the same length, and each of its bytes is at the same place in the body as in `whole`.
+pub spec fn Contents.is_part_of(self, whole: Contents) -> Bool {
+  @length == whole.length and every part in @pieces {
+    any piece in whole.pieces {
+      part.span.is_within(piece.span)
+        and part.body_at - part.span.start == piece.body_at - piece.span.start
+    }
+  }
+}
+
 // Returns these contents without any byte that's outside `kept`.
 pub fn Contents.limited_to(self, kept: [Span]) -> Contents {
-  pieces = @pieces.flat_map(piece => piece.span.parts_in(kept).map(span => piece.part(span)))
-  Contents { ..self, pieces }
+  proved require spans.are_apart(kept)
+  claim result.is_part_of(self)
+  claim every at: Int { result.has(at) == (@has(at) and spans.holds(kept, at)) }
+
+  var limited = Contents { ..self, pieces: [] }
+  for i, piece in @pieces {
+    invariant limited.is_part_of(self)
+    invariant every at: Int {
+      limited.has(at) == (spans.holds(kept, at) and any done in @pieces[..i] { done.span.has(at) })
+    }
+
+    limited.pieces.append(piece.span.parts_in(kept).map(span => piece.part(span)))
+  }
+
+  limited
 }
 
 fn Piece.part(self, span: Span) -> Piece {

@@ -49,6 +49,12 @@ pub spec fn starts_in_order(pieces: [Span]) -> Bool {
   }
 }
 
+pub spec fn are_apart(spans: [Span]) -> Bool {
+  every j in 0..spans.size {
+    every i in 0..j { spans[i].end <= spans[j].start }
+  }
+}
+
 // Chooses one piece to supply each byte that any of them has.
 pub fn cover(pieces: [Span]) -> List<Segment> {
   proved require starts_in_order(pieces)
@@ -85,6 +91,7 @@ pub fn gaps(segments: [Segment], length: Offset) -> List<Span> {
   }
 
   claim every i in 1..result.size { result[i - 1].end < result[i].start }
+  claim are_apart(result)
 
   var missing = List<Span>(), reached = 0
   for segment in segments {
@@ -97,8 +104,12 @@ pub fn gaps(segments: [Segment], length: Offset) -> List<Span> {
   missing
 }
 
-// Returns the parts of this span that lie in `kept`, whose spans are in order and apart.
+// Returns the parts of this span that lie in `kept`.
 pub fn Span.parts_in(self, kept: [Span]) -> List<Span> {
+  proved require are_apart(kept)
+  claim every part in result { part.is_within(self) }
+  claim every at: Int { holds(result, at) == (@has(at) and holds(kept, at)) }
+
   first = kept.partition_point(span => span.end <= @start)
   end = kept.partition_point(span => span.start < @end)
   kept[first..end].filter_map(span => @overlap(span))

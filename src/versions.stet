@@ -83,8 +83,54 @@ pub fn group(responses: [Response]) -> List<Version> {
   versions
 }
 
+// It's `original`, except that the response at `index` may have lost some of its bytes.
+spec fn Version.is_limited_from(self, original: Version, index: Int) -> Bool {
+  @responses.size == original.responses.size
+    and 0 <= index < @responses.size
+    and every i, response in @responses {
+      was = original.responses[i]
+      identical(response, Response { ..was, contents: response.contents })
+        and if i == index {
+          response.contents.is_part_of(was.contents)
+        } else {
+          identical(response.contents, was.contents)
+        }
+    }
+}
+
+// It's `original`, except that the response at `index` has just the offsets that no other holds.
+pub spec fn Version.overrules(self, original: Version, index: Int) -> Bool {
+  @is_limited_from(original, index) and every at: Int {
+    @responses[index].contents.has(at)
+      == (original.responses[index].contents.has(at) and not original.has_besides(index, at))
+  }
+}
+
+pub spec fn Version.has_besides(self, index: Int, at: Int) -> Bool {
+  any i, response in @responses { i != index and response.contents.has(at) }
+}
+
+// Overruling never makes up a byte, or moves one to another offset.
+pub proof fn overruling_adds_nothing(version: Version, original: Version, index: Int) {
+  require version.overrules(original, index)
+  claim every saved: List<List<u8>> {
+    every at: Int {
+      every byte: u8 {
+        if version.offers(saved, at, byte) { original.offers(saved, at, byte) }
+      }
+    }
+  }
+}
+
 // Leaves the response at `index` with only its bytes that are in `kept`.
 pub fn Version.limit(edit self, index: Size, kept: [Span]) {
+  proved require spans.are_apart(kept)
+  claim @is_limited_from(old self, index)
+  claim every at: Int {
+    @responses[index].contents.has(at)
+      == ((old self).responses[index].contents.has(at) and spans.holds(kept, at))
+  }
+
   @responses[index].contents = @responses[index].contents.limited_to(kept)
 }
 
