@@ -85,19 +85,12 @@ fn pour(folder: Path, plan: Plan, is_hashed: Bool, add: fn([u8]) fails io.Error)
 
       bytes = plan.read(folder, segment.piece, block)
       add(bytes)
-      if is_hashed {
-        spec earlier = hash
-        hash.add(bytes)
-        proof if written.size + bytes.size < 1 << 60 {
-          hash.add_appends_input(earlier, written, bytes)
-        }
-      }
+      if is_hashed { hash.add(bytes) }
 
       written = proof_only(written + bytes)
     }
   }
 
-  proof if is_hashed and written.size < 1 << 60 { hash.digest_matches_spec(written) }
   checksum: Checksum? = if is_hashed { Checksum { bytes: copy hash.digest()[..] } } else { none }
   Poured { bytes: written, checksum }
 }

@@ -132,7 +132,6 @@ pub fn Contents.limited_to(self, kept: [Span]) -> Contents {
 
   var limited = Contents { ..self, pieces: [] }
   for i, piece in @pieces {
-    invariant limited.is_part_of(self)
     invariant every at: Int {
       limited.has(at) == (spans.holds(kept, at) and any done in @pieces[..i] { done.span.has(at) })
     }

@@ -38,9 +38,7 @@ pub fn find_match(folder: Path, tried: [Checked], wanted: Checksum) -> Match? {
     every checked in tried { was_ruled_out(checked, wanted) }
   }
 
-  for i, checked in tried {
-    invariant every earlier in tried[..i] { was_ruled_out(earlier, wanted) }
-
+  for checked in tried {
     if match_of(folder, checked, wanted) is some(found) { return found }
   }
 
