@@ -42,6 +42,7 @@ body holds. Any other 416 is skipped.
 | `--url URL` | Prints whole HTTP/1.1 requests, and not just their headers |
 | `--curl` | With `--url`, prints curl commands that save into the folder under new names |
 | `--pick NAME` | Uses the version of the response named NAME, and not the newest |
+| `--sha256 HEX` | Writes only a file with this checksum, and uses it to [choose and repair](#with-a-published-checksum) |
 | `--max-ranges N` | The most ranges in a request, 50 by default. Use 1 if the server takes no more |
 | `--chunked HOW` | Says that chunked bodies were saved `raw` or `decoded`. By default it tells from each |
 | `--all-conflicts` | Lists every run of differing bytes, and not just each overlap's first ten |
@@ -53,6 +54,7 @@ body holds. Any other 416 is skipped.
 | 2 | A wrong option, or a file that can't be read or written |
 | 3 | The version's pieces disagree, about a byte or the length |
 | 4 | It's undecided: several versions are complete, or the chosen one is in doubt |
+| 5 | The file doesn't have the checksum that `--sha256` gives |
 
 A server may answer with a stray page, such as a sign-in form, in place of the file. So a response
 without a strong tag isn't written if any other response states a different length, or holds a byte
@@ -78,6 +80,40 @@ one that has the same date or none.
 
 [NOTES.md](NOTES.md) has the finer rules, such as how a version is chosen.
 
+## With a published checksum
+
+`--sha256` takes 64 hex digits, in either case: the SHA-256 of the file as it's written, so still
+encoded. Every version that has all of an undisputed, stated length is tried, or with `--pick` just
+that one. The first in the report that matches is written, whatever dates, ties or doubts there are.
+A checksum never stands in for a stated length or a strong tag.
+
+Where such a version's bytes disagree, one response at a time is overruled, and then supplies only
+the offsets that no other holds. If the rest agree and the file matches, it's written:
+
+    $ mkdir faulty
+    $ printf 'HTTP/1.1 200 OK\r\nETag: "v1"\r\nContent-Length: 11\r\n\r\nhello Xo' > faulty/a
+    $ printf 'HTTP/1.1 206 Partial\r\nETag: "v1"\r\nContent-Range: bytes 4-10/11\r\n\r\no world' > faulty/b
+    $ assemble faulty -o greeting --sha256 b94d27b9934d3e08a52e52d7da7dabfac484efe37a5380ee9088f7ace2efcde9
+    version "v1": 11 of 11 bytes
+      a: 0-7 (cut off)
+      b: 4-10
+      conflict at offset 6: a has 0x58, b has 0x77
+    complete: wrote 11 bytes to greeting, from version "v1"; sha256 matches with a overruled
+
+Only one faulty response in a version can be overruled, and only where another holds its bad bytes.
+A conflict in length is never repaired. At most two responses are worth trying, so a repair reads
+the version a few times, however many responses it has.
+
+If nothing matches, the run goes on as it would without the option, except in two ways:
+
+1. Where it would write a file or stop at a tie, it writes and requests nothing, and exits with 5.
+   The last line is `mismatch: VERSION has sha256 FOUND, not WANTED`, for a tie with the first of the
+   tied versions.
+2. A conflict in bytes doesn't stop a version that still lacks bytes or a stated length, since it may
+   be repaired later. The rest is requested, and disputed bytes count as held.
+
+So a version that has every byte but can't be repaired still exits with 3, and a doubt with 4.
+
 ## What's proved, and what's tested
 
 The proofs start from what was parsed from each response: its tag, date and length, its ranges, and
@@ -89,38 +125,45 @@ run. They say nothing of a run that panics.
 - *Versions.* Responses are put in one version only if they have the same strong tag and encoding,
   and no two versions share those. A 416 states no encoding, and goes by its tag alone. No response
   that was parsed is left out.
-- *The choice.* A run works on the version that `--pick` names, or else on the one that the rule in
-  NOTES.md chooses. By their dates, the rule's choice is never older than another version that's
-  complete or has a strong tag. Counting each version's bytes, which settles a tie, is only tested.
+- *The choice.* A run works on the version that `--pick` names, or else, unless one matches
+  `--sha256`, on the one that the rule in NOTES.md chooses. By their dates, the rule's choice is never
+  older than another version that's complete or has a strong tag. Counting each version's bytes,
+  which settles a tie, is only tested.
 - *Conflicts.* A conflict in bytes is found exactly when two pieces of a version differ somewhere.
   Each has the true first and last offsets at which its pair differs, and the two bytes at the first.
   Its runs hold only offsets that differ, and when they aren't limited to ten, the runs of a
   version's conflicts hold them all. The count of differing bytes is only tested.
 - *Completeness.* A version is written only if it has a stated length that nothing contradicts, every
-  byte below that length was received, and no two of its pieces differ. Such a version, once picked
-  or chosen, is always written, unless it's left undecided as a stray page or for one of the three
-  reasons above, or a read or a write fails.
+  byte below that length was received, and no two of the pieces in use differ. Without `--sha256`,
+  such a version, once picked or chosen, is always written, unless it's left undecided as a stray
+  page or for one of the three reasons above, or a read or a write fails.
+- *Repairs.* Bytes are only left out with `--sha256`, and only those of one response. It keeps exactly
+  the offsets that no other response of its version holds, with the bytes that it had there.
+- *The search.* It doesn't come up empty until each complete version that it was given has been
+  hashed, and found to have another checksum.
 - *The file.* The bytes that are read for the file are as many as the stated length, and each is the
   one that a piece of that version has for that offset. Passing them on to be saved, and the saving
   itself, are only tested.
-- *Doubts.* Unless `--pick` names it, a version is never written
+- *Doubts.* Without `--sha256`, a version that `--pick` doesn't name is never written
   - if it has no strong tag, and a response contradicts its size,
   - if a response that doesn't share its tag has a later date, or has a date while it has none,
   - if it's dated more than 24 hours ahead and isn't the only version (nor is it then requested), or
   - if it's empty and has no `ETag`.
 
   Which reason is given, and which responses are named, is only tested.
-- *Refusals.* A run that ends undecided, incomplete or in a conflict, or that refuses an option,
-  writes no file. Before a save, the output is checked to be outside the folder, and not to be a link
-  to nothing. That those checks keep it out of the folder is only tested, and they don't see a link
-  that's changed later in the run.
+- *Refusals.* A run that ends undecided, incomplete, in a conflict or in a mismatch, or that refuses
+  an option, writes no file. Before a save, the output is checked to be outside the folder, and not to
+  be a link to nothing. That those checks keep it out of the folder is only tested, and they don't see
+  a link that's changed later in the run.
 - *Requests.* For a version with a strong tag, each request has that tag and encoding, and together
   they ask for exactly the missing bytes. If no length is stated, they ask for every offset that
   wasn't received, and for the last one that was. Every request but the last has as many ranges as
   `--max-ranges` allows. Any other version gets one request, for the whole file.
 
 **Checked as it runs:** that a response's size, modification time and identity haven't changed since
-it was parsed, on every read of its bytes.
+it was parsed, on every read of its bytes. With `--sha256`, the bytes are also hashed again as they're
+saved, and the save is abandoned unless they match. It's proved that no save succeeds without that
+check, and that the hash is the SHA-256 of the bytes that were read for the file.
 
 **Only tested**
 
@@ -130,14 +173,17 @@ it was parsed, on every read of its bytes.
   their bodies, and have other responses appended.
 - The text of the report and of the requests, and the exit codes. The whole program is compared with
   a model, with and without `--pick`, and run with real curl against a server that keeps hanging up.
+- That a repair is found whenever there is one, that the first match is the one used, and what a run
+  does when nothing matches. These are compared with a model that overrules every response in turn.
+- That an abandoned save leaves the output as it was.
 - That a crash leaves the output as it was, or whole. It may leave a hidden temporary file beside it,
   which the next save removes.
 
 **What can't be noticed.** Some damage leaves just what a server could have sent for another file:
 a changed byte of data, a lost one that makes a body look cut off, a lowered start in a range that has
 no `Content-Length`, or a chunk size that grew to take in the next chunk. Unless another response
-holds those bytes too, the file is then wrong. It can also be wrong in these cases, so check a
-published checksum if there is one:
+holds those bytes too, the file is then wrong. It can also be wrong in these cases, so give
+`--sha256` if a checksum is published:
 
 - Something was appended to a cut-off response. Another response is noticed by its `Date`, and often
   by its `ETag`, but other text isn't. Save each response in a file of its own.
