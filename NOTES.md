@@ -1,7 +1,11 @@
 # Notes
 
 ## Open questions
-None.
+- Should `--header` be able to change which bytes are asked for? Its ticket lets a header replace
+  any of the request's own, but for `Range`, `If-Range` and `Accept-Encoding` that can break rule 5.
+  For now the rule wins: such a header is left out, as the last lines below say.
+- Should a browser's `If-None-Match` and `If-Modified-Since` be left out too? They don't change which
+  bytes are asked for, so they're sent as given, but the server may then answer 304 every time.
 
 ## Rules that must always hold
 1. My file is never a mix of versions: responses are only combined if they carry the same strong tag.
@@ -22,6 +26,10 @@ None.
     mismatch leaves my existing file untouched.
 12. If one version has the file with my checksum, with at most one response overruled, I get it,
     unless I pick another or its length is unstated or disputed.
+13. A header of mine never becomes more than one line of a request, and never makes my shell run
+    anything.
+14. A header's value is never shown in the report or in an error message, even when the header is
+    refused.
 
 ## Other rules
 - A missing or malformed (such as unquoted) `ETag` counts as weak, and `Last-Modified` is never used
@@ -70,3 +78,9 @@ None.
   type, range, `Last-Modified` or length above 0. That wording with nothing after it is skipped.
 - Subfolders aren't read. A file that can't be read, a link that leaves the folder, or a response
   that changes while its bytes are needed stops the run with 2.
+- In a `--header`, the control characters are U+0000 to U+001F and U+007F to U+009F, so a tab inside
+  the value is one. Bytes that aren't UTF-8 are sent as they are. A name may begin with a hyphen.
+- A refused `--header` is named by its position, since even its name may be part of a secret.
+- A `--header` is left out of a request if it's a `Range`, or if the request is for the rest and it's
+  an `If-Range` or an `Accept-Encoding`, unless its value is exactly the request's own. The request
+  keeps its own, and the report names the header once, just before its last line.
