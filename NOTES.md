@@ -83,4 +83,4 @@
 - A refused `--header` is named by its position, since even its name may be part of a secret.
 - A `--header` is left out of a request if it's a `Range`, or if the request is for the rest and it's
   an `If-Range` or an `Accept-Encoding`, unless its value is exactly the request's own. The request
-  keeps its own, and the report names the header once, just before its last line.
+  keeps its own, and the report names each such header, just before its last line.

@@ -6,6 +6,7 @@ import system
 import ./checksums { Checksum }
 import ./chunks
 import ./conflicts { Checked }
+import ./headers { Header }
 import ./output
 import ./report
 import ./request_text { Address, Destination }
@@ -104,6 +105,7 @@ data Options {
   out: cli.File,  // where to write the finished file
   url: Text?,  // the file's URL, to print whole requests and not just their headers
   curl: Bool,  // print the requests as curl commands that save into FOLDER
+  header: List<cli.AnyText>,  // add a header, given as 'Name: value', to each request
   pick: Text?,  // use the version of the response with this name in FOLDER
   sha256: Checksum?,  // write only a file with this SHA-256
   max_ranges: RangeLimit = 50,  // the most ranges to ask for in one request
@@ -115,6 +117,7 @@ Options is cli.Cli {
   folder as "FOLDER",
   out as "-o --out FILE",
   url as "--url URL",
+  header as "--header HEADER",
   pick as "--pick NAME",
   sha256 as "--sha256 HEX",
   max_ranges as "--max-ranges N",
@@ -139,9 +142,24 @@ table Outcome | exit_code: u8 {
 // The command line can't be carried out.
 data Refusal { message: Text }
 
-type Style = headers | http(Address) | curl(Address)
+// How requests are printed. `extra` holds the user's headers.
+data Style { layout: Layout, extra: List<Header> }
+type Layout = headers | http(Address) | curl(Address)
 
 fn style_of(options: Options) -> Style {
+  var extra = List<Header>()
+  for index, given in options.header {
+    header = headers.parse(given.text()) catch problem {
+      fail Refusal { message: "--header number {index + 1} {problem.message}" }
+    }
+
+    extra.push(header)
+  }
+
+  Style { layout: layout_of(options), extra }
+}
+
+fn layout_of(options: Options) -> Layout {
   if options.url is some(url) {
     address = Address.parse(url) else fail Refusal { message: "--url isn't an http or https URL" }
     return if options.curl { :curl(address) } else { :http(address) }
@@ -307,10 +325,10 @@ fn mismatch(folder: Path, checked: Checked, wanted: Checksum) -> Outcome {
 fn ask(options: Options, style: Style, follow_ups: [Request], subject: Str) -> Outcome {
   claim if succeeds { result is :incomplete }
 
-  text = match style {
-    :headers => request_text.headers(follow_ups)
-    :http(address) => request_text.http(follow_ups, address)
-    :curl(address) => request_text.curl(follow_ups, address, Destination {
+  text = match style.layout {
+    :headers => request_text.blocks(follow_ups, style.extra)
+    :http(address) => request_text.http(follow_ups, style.extra, address)
+    :curl(address) => request_text.curl(follow_ups, style.extra, address, Destination {
       folder: options.folder.text(),
       taken_names: Set.of(io.list_names(options.folder.path())),
       keeps_chunks: options.chunked != :decoded,
@@ -318,6 +336,12 @@ fn ask(options: Options, style: Style, follow_ups: [Request], subject: Str) -> O
   }
 
   io.with_stdout(add => add(system.raw_name_bytes(text)))
+  for header in style.extra {
+    if follow_ups.any(request => not request.can_carry(header)) {
+      tell("left out --header {header.name} where it would change which bytes are asked for")
+    }
+  }
+
   goal = if follow_ups == [Request.whole] { "the whole file" } else { "the rest" }
   tell("incomplete: {subject}; {follow_ups.size.with_noun("request", "requests")} for {goal}")
   :incomplete

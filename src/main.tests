@@ -6,6 +6,7 @@ import server/scenarios {
   CommandResult, check_all_or_nothing, check_concurrent, read_file, run_command, write_file,
 }
 import sha256
+import shlex
 import time
 import ./damage { Damage, Shape }
 import ./samples {
@@ -1288,5 +1289,120 @@ test "with a checksum, it does as a model that tries every overruling" (
     } else {
       expect result.exit_code == plain.exit_code and last_line == plain_line
     }
+  })
+}
+
+fn run_with_headers(given: [Text], options: Str = "") -> CommandResult {
+  words = given.map(header => "--header {shlex.quote(header)}").join(" ")
+  run_command("in -o out {words} {options}")
+}
+
+const rest_of_hello = "Range: bytes=5-10\nIf-Range: \"v1\"\nAccept-Encoding: identity\n"
+
+test "my header comes after the request's own, and doesn't change the report" with scenarios {
+  with_saved([start_of_hello("hello")], () => {
+    expect run_with_headers(["Cookie: s=1; t=2"]) == CommandResult {
+      exit_code: 1,
+      stdout: rest_of_hello + "Cookie: s=1; t=2\n",
+      stderr: run_command("in -o out").stderr,
+    }
+
+    expect run_with_headers(["-X: 1"]).stdout == rest_of_hello + "-X: 1\n"
+  })
+}
+
+test "every request has my headers, spelled as I gave them" with scenarios {
+  with_saved([part_of_hello(4, "o w")], () => {
+    result = run_with_headers(
+      ["authorization:Bearer a:b", "Referer: \t https://example.com/get  "],
+      "--max-ranges 1",
+    )
+    others = "If-Range: \"v1\"\nAccept-Encoding: identity\n"
+      + "authorization: Bearer a:b\nReferer: https://example.com/get\n"
+    expect result.stdout == "Range: bytes=0-3\n{others}\nRange: bytes=7-10\n{others}"
+    expect result.exit_code == 1 and result.stderr.contains("2 requests for the rest")
+  })
+}
+
+test "my Host replaces the URL's" with scenarios {
+  with_saved([start_of_hello("hello")], () => {
+    given: List<Text> = ["host: files.example.com", "Cookie: s=1"]
+    result = run_with_headers(given, "--url http://192.0.2.7:8080/f.zip")
+    expect result.exit_code == 1
+    expect result.stdout
+      == "GET /f.zip HTTP/1.1\r\nRange: bytes=5-10\r\nIf-Range: \"v1\"\r\n"
+        + "Accept-Encoding: identity\r\nhost: files.example.com\r\nCookie: s=1\r\n\r\n"
+  })
+}
+
+test "curl gets my header quoted" with scenarios {
+  with_saved([start_of_hello("hello")], () => {
+    result = run_with_headers(["Cookie: s=it's $(id)"], "--url https://example.com/f.zip --curl")
+    expect result.exit_code == 1
+    expect result.stdout
+      == `curl -gisSL --raw -H 'Range: bytes=5-10' -H 'If-Range: "v1"' -H 'Accept-Encoding: identity'`
+        + ` -H 'Cookie: s=it'\''s $(id)' -o in/follow-up-001.http https://example.com/f.zip`
+        + "\n"
+  })
+}
+
+test "a request for the whole file has my headers, repeats included" with scenarios {
+  with_saved([each(without_last(6, whole(weak, "hello world")), "junk")], () => {
+    result = run_with_headers(["X-Api_Key2: one", "X-Api_Key2: two"])
+    expect result.stdout == "Accept-Encoding: identity\nX-Api_Key2: one\nX-Api_Key2: two\n"
+    expect result.exit_code == 1 and result.stderr.contains("1 request for the whole file")
+  })
+}
+
+test "a refused header stops the run, and isn't shown" with scenarios {
+  (refused, problem) = each(
+    ("Cookie: s=1\r\nX-Other: 2", "has a control character in its value"),
+    ("Authorization:  ", "has no value"),
+    ("Bearer secret:1", "needs a name of only ASCII letters, digits, hyphens and underscores"),
+    ("--secret", "has no colon after its name"),
+    ("", "has no colon after its name"),
+  )
+  with_saved([start_of_hello(each("hello", "hello world"))], () => {
+    expect run_with_headers(["Cookie: s=1", refused])
+      == CommandResult { exit_code: 2, stderr: "assemble: --header number 2 {problem}\n" }
+    expect read_file("out") is none
+  })
+}
+
+test "my headers don't affect what's written" with scenarios {
+  with_saved([whole(v1, "hello world")], () => {
+    result = run_with_headers([each("Cookie: s=1", "Range: bytes=0-1", "Accept-Encoding: gzip")])
+    expect result.exit_code == 0 and read_file("out") == "hello world"
+    expect result == run_command("in -o out")
+  })
+}
+
+fn left_out(name: Str) -> Text {
+  "left out --header {name} where it would change which bytes are asked for"
+}
+
+test "my headers can't change which bytes of the rest are asked for" with scenarios {
+  (name, value) = each(("range", "bytes=0-"), ("If-Range", `"v0"`), ("ACCEPT-ENCODING", "gzip, br"))
+  with_saved([start_of_hello("hello")], () => {
+    result = run_with_headers(["{name}: {value}", "Cookie: s=1"])
+    expect result.exit_code == 1 and result.stdout == rest_of_hello + "Cookie: s=1\n"
+    expect result.stderr.lines()[3..]
+      == [left_out(name), `incomplete: version "v1"; 1 request for the rest`]
+  })
+}
+
+test "a header that asks for the same bytes replaces the request's own" with scenarios {
+  with_saved([start_of_hello("hello")], () => {
+    result = run_with_headers([`if-range: "v1"`, "range: bytes=5-10"])
+    expect result.stdout == "Accept-Encoding: identity\nif-range: \"v1\"\nrange: bytes=5-10\n"
+    expect not result.stderr.contains("left out")
+  })
+}
+
+test "the whole file may be asked for in any encoding, but not in part" with scenarios {
+  with_saved(["junk"], () => {
+    result = run_with_headers(["accept-encoding: gzip", "Range: bytes=3-", `If-Range: "v0"`])
+    expect result.stdout == "accept-encoding: gzip\nIf-Range: \"v0\"\n"
+    expect result.stderr.lines().filter(line => line.starts_with("left")) == [left_out("Range")]
   })
 }

@@ -2,6 +2,7 @@
 // the user, only the headers can be written.
 import shlex
 import url
+import ./headers { Header }
 import ./requests { Request }
 
 pub type Address { whole: Text, host: Text, target: Text }
@@ -17,31 +18,42 @@ pub fn Address.parse(text: Str) -> Address? {
   Address { whole: text, host, target }
 }
 
-// A block of lines for each request, with a blank line between them.
-pub fn headers(follow_ups: [Request]) -> Text {
-  follow_ups.map(request => request.headers().join("\n") + "\n").join("\n")
+fn lines(request: Request, host: Str?, extra: [Header]) -> List<Text> {
+  request.headers(host, extra).map(header => header.line())
 }
 
-pub fn http(follow_ups: [Request], address: Address) -> Text {
-  start = "GET {address.target} HTTP/1.1\r\nHost: {address.host}\r\n"
-  follow_ups.map(request => start + request.headers().join("\r\n") + "\r\n\r\n").join("")
+// A block of lines for each request, with a blank line between them.
+pub fn blocks(follow_ups: [Request], extra: [Header]) -> Text {
+  follow_ups.map(request => lines(request, none, extra).join("\n") + "\n").join("\n")
+}
+
+pub fn http(follow_ups: [Request], extra: [Header], address: Address) -> Text {
+  start = "GET {address.target} HTTP/1.1\r\n"
+  follow_ups
+    .map(request => start + lines(request, address.host, extra).join("\r\n") + "\r\n\r\n")
+    .join("")
 }
 
 // Where curl is to save the responses. `keeps_chunks` should match how they will be read.
 pub data Destination { folder: Text, taken_names: Set<Text>, keeps_chunks: Bool }
 
 // A shell command for each request, which saves its response under a name that's free.
-pub fn curl(follow_ups: [Request], address: Address, destination: Destination) -> Text {
+pub fn curl(
+  follow_ups: [Request],
+  extra: [Header],
+  address: Address,
+  destination: Destination,
+) -> Text {
   var script = "", number = 0
   for request in follow_ups {
     number += 1
     while destination.taken_names.has(file_name(number)) { number += 1 }
     var words: List<Text> = ["curl", "-gisSL"]
     if destination.keeps_chunks { words.push("--raw") }
-    for header in request.headers() { words.append(["-H", header]) }
+    for line in lines(request, none, extra) { words.append(["-H", line]) }
     words.append(["-o", "{destination.folder.trim_suffix("/")}/{file_name(number)}", address.whole])
 
-    // The tag comes from the server, and may hold anything that a shell would act on.
+    // The server's tag and the user's headers may hold anything that a shell would act on.
     script.add(words.map(word => shlex.quote(word)).join(" ") + "\n")
   }
 

@@ -1,4 +1,5 @@
 // Decides which follow-up requests would fetch the rest of a version.
+import ./headers { Header }
 import ./plans { Plan }
 import ./spans { Offset, Span }
 import ./versions { Version }
@@ -108,13 +109,28 @@ pub fn Range.text(self) -> Text {
 }
 
 // Ranges count bytes of the encoded form, so the rest has to come in the same encoding.
-pub fn Request.headers(self) -> List<Text> {
+pub fn Request.own_headers(self) -> List<Header> {
   match self {
-    :whole => ["Accept-Encoding: identity"]
+    :whole => [Header { name: "Accept-Encoding", value: "identity" }]
     :rest(tag, encoding, ranges) => [
-      "Range: bytes={ranges.map(range => range.text()).join(",")}",
-      "If-Range: {tag}",
-      "Accept-Encoding: {encoding}",
+      Header { name: "Range", value: "bytes={ranges.map(range => range.text()).join(",")}" },
+      Header { name: "If-Range", value: tag },
+      Header { name: "Accept-Encoding", value: encoding },
     ]
   }
+}
+
+// Returns false for a header of the user's that would change which bytes are asked for. Those of a
+// request for the rest depend on all of its own headers.
+pub fn Request.can_carry(self, header: Header) -> Bool {
+  if self is :whole { return not header.is_named("Range") }
+  @own_headers().all(own => not header.is_named(own.name) or header.value == own.value)
+}
+
+// All that's sent, in order. As with curl's -H, a header in `extra` replaces one of the same name.
+pub fn Request.headers(self, host: Str?, extra: [Header]) -> List<Header> {
+  var own = @own_headers()
+  if host is some(value) { own.insert(0, Header { name: "Host", value }) }
+  carried = extra.filter(header => @can_carry(header))
+  own.filter(header => not carried.any(other => other.is_named(header.name))) + carried
 }

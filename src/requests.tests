@@ -6,7 +6,8 @@ with Fs, Disk, FileInfo, FileControl = FakeDisk.new()
 
 fn headers_for(saved: [Text], max_ranges: RangeLimit = 9) -> List<Text> {
   plan = Plan(versions.group(load_all(saved))[0])
-  for_plan(plan, max_ranges).map(request => request.headers().join("; "))
+  for_plan(plan, max_ranges)
+    .map(request => request.own_headers().map(header => header.line()).join("; "))
 }
 
 const conditions = `If-Range: "v1"; Accept-Encoding: identity`
