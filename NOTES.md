@@ -80,7 +80,8 @@
   that changes while its bytes are needed stops the run with 2.
 - In a `--header`, the control characters are U+0000 to U+001F and U+007F to U+009F, so a tab inside
   the value is one. Bytes that aren't UTF-8 are sent as they are. A name may begin with a hyphen.
-- A refused `--header` is named by its position, since even its name may be part of a secret.
+- A refused `--header` is named by its position, since even its name may be part of a secret. So is
+  an unknown option that comes after a `--header`, or is one that was run together with its header.
 - A `--header` is left out of a request if it's a `Range`, or if the request is for the rest and it's
   an `If-Range` or an `Accept-Encoding`, unless its value is exactly the request's own. The request
   keeps its own, and the report names each such header, just before its last line.

@@ -350,8 +350,24 @@ fn ask(options: Options, style: Style, follow_ups: [Request], subject: Str) -> O
 // Names and tags come from outside, so they mustn't be able to add a line or drive the terminal.
 fn tell(line: Str) { io.print_error(printf.replace_control_chars(line)) }
 
+// cli would show an unknown option, but that may be all or part of a wrongly quoted header.
+fn report_usage(error: cli.Error) -> u8 {
+  if error.reason is :unknown_option
+      and error.position is some(at)
+      and Env.args()[..at + 1].any(word => starts_header(word)) {
+    message = "argument {at + 1} is an unknown option; if it's part of a --header, check the quotes"
+    return io.report(Outcome.failed.exit_code, "assemble: {system.unquoted_line(message)}")
+  }
+
+  cli.report(error)
+}
+
+fn starts_header(word: Str) -> Bool {
+  word == "--header" or word.starts_with("--header") and word.has(':')
+}
+
 fn main() -> u8 {
-  options = cli.read<Options>("assemble") catch e { return cli.report(e) }
+  options = cli.read<Options>("assemble") catch e { return report_usage(e) }
   outcome = run(options) catch e {
     message = match e {
       Refusal(refusal) => refusal.message

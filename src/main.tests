@@ -1406,3 +1406,26 @@ test "the whole file may be asked for in any encoding, but not in part" with sce
     expect result.stderr.lines().filter(line => line.starts_with("left")) == [left_out("Range")]
   })
 }
+
+test "a wrongly quoted header isn't shown as an unknown option" with scenarios {
+  (words, number) = each(
+    ("'--header Cookie: secret'", 4),
+    ("--headerCookie:secret", 4),
+    ("--header=Cookie: --secret", 5),
+    ("--header Authorization: Bearer -secret", 7),
+  )
+  with_saved([], () => {
+    expect run_command("in -o out {words}") == CommandResult {
+      exit_code: 2,
+      stderr: "assemble: argument {number} is an unknown option;"
+        + " if it's part of a --header, check the quotes\n",
+    }
+  })
+}
+
+test "any other unknown option is still shown" with scenarios {
+  option = each("--crul", "--headers")
+  with_saved([], () => {
+    expect run_command("in -o out {option} --header A:b").stderr.contains("unknown option {option}")
+  })
+}
