@@ -30,3 +30,68 @@ test "a tag can't run a command" {
     else panic("its quotes are closed")
   expect words.size == 11 and words[5] == "If-Range: {tag}"
 }
+
+table Name | spelling: Str {
+  cookie   | "Cookie"
+  host     | "hOST"
+  hos      | "Hos"
+  range    | "range"
+  ranges   | "Ranges"
+  if_range | "If-Range"
+  encoding | "accept-encoding"
+}
+
+type Value = range | tag | encoding | shell | other(Text)
+
+fn Value.text(self) -> Text {
+  match self {
+    :range => "bytes=5-"
+    :tag => `"a"`
+    :encoding => "identity"
+    :shell => "';$(x)`y`\\"
+    :other(text) => text
+  }
+}
+
+// The lines that a request should have, given the lines of its own.
+fn slow_lines(own: [Text], extra: [Header], is_whole: Bool) -> List<Text> {
+  var kept: List<Text> = copy own, mine = List<Text>()
+  for header in extra {
+    start = "{header.name.lower_ascii()}: "
+    is_same =
+      own.any(line => line.lower_ascii().starts_with(start) and line[start.size..] == header.value)
+    selects_bytes =
+      start == "range: " or not is_whole and start is "if-range: " | "accept-encoding: "
+    if selects_bytes and not is_same { continue }
+    kept.retain(line => not line.lower_ascii().starts_with(start))
+    mine.push("{header.name}: {header.value}")
+  }
+
+  kept + mine
+}
+
+test "in every form, my headers are a line or a word each, as a simple model has them" (
+  given: List<(Name, Value)>,
+  is_whole: Bool,
+) {
+  var extra = List<Header>()
+  for (name, value) in given {
+    extra.push(headers.parse("{name.spelling}:{value.text()}") catch _ { continue })
+  }
+
+  request = if is_whole { Request.whole } else { rest(`"a"`) }
+  var own: List<Text> = ["Accept-Encoding: identity"]
+  if not is_whole { own = ["Range: bytes=5-", `If-Range: "a"`] + own }
+  expected = slow_lines(own, extra, is_whole)
+  expect blocks([request], extra).lines().map(line => copy line) == expected
+
+  address = address_of("http://example.com/f")
+  expect http([request], extra, address).lines().map(line => copy line)
+    == ["GET /f HTTP/1.1"] + slow_lines(["Host: example.com"] + own, extra, is_whole) + [""]
+
+  destination = Destination { folder: "in", taken_names: Set(), keeps_chunks: false }
+  [command] = curl([request], extra, address, destination).lines() else panic("it's one line")
+  var words: List<Text> = ["curl", "-gisSL"]
+  for line in expected { words.append(["-H", line]) }
+  expect shlex.split(command) == words + ["-o", "in/follow-up-001.http", "http://example.com/f"]
+}

@@ -18,6 +18,11 @@ rng = random.Random(1)
 # The tags hold a quote, shell syntax and a byte that isn't UTF-8, which all have to come back.
 versions = [(f'"\'$(false)\xe9{n}"', rng.randbytes(SIZE)) for n in (1, 2)]
 state = {"version": 0, "multiparts": 0}
+# So does the cookie. It also has the characters that Stet would escape a line feed and a quote with.
+cookie = b"s=it's $(touch ran) `touch ran`; touch ran \\' \xe9" + "\U0010fe0a\U0010fe27".encode()
+mine = [b"Cookie: " + cookie, b"host: files.example.com"]
+# A browser also sends these, which mustn't change what's asked for.
+mine += [b"Range: bytes=0-", b"Accept-Encoding: gzip"]
 
 
 class Handler(http.server.BaseHTTPRequestHandler):
@@ -31,6 +36,9 @@ class Handler(http.server.BaseHTTPRequestHandler):
 
     def do_GET(self):
         self.close_connection = True
+        sent = [self.headers.get_all(name) for name in ("Cookie", "Host")]
+        if sent != [[cookie.decode("latin-1")], ["files.example.com"]]:
+            return self.reply(200, {}, b"Please sign in", may_cut=False)
         if self.path == "/moved":
             return self.reply(302, {"Location": "/file"}, b"moved", may_cut=False)
         tag, data = versions[state["version"]]
@@ -75,9 +83,12 @@ for attempt in range(60):
         state["version"] = 1
         for start in range(70_000, SIZE, 40_000):
             by_hand = ["curl", "-isL", "-r", f"{start}-{start + 999}", "-o", f"the parts/{start}"]
+            by_hand += ["-H", mine[0], "-H", mine[1]]
             subprocess.run(by_hand + [url], timeout=30)
     command = [os.environ["PROGRAM"], "the parts", "-o", "file", "--url", url, "--curl"]
+    command += [word for header in mine for word in ("--header", header)]
     result = subprocess.run(command, capture_output=True, timeout=30)
+    assert b"touch" not in result.stderr and not os.path.exists("ran")
     if result.returncode != 1:
         break
     assert not os.path.exists("file")

@@ -78,6 +78,9 @@ parts = b"".join(
 )
 save("many/parts", "Content-Type: multipart/byteranges; boundary=B", parts + b"--B--\r\n")
 assert run("many", 1).stdout.count("Range: bytes=") == 1000
+mine = [f"X-{n}: {n}" for n in range(100)] + ["Cookie: " + "s" * 20_000]
+printed = run("many", 1, *(f"--header={header}" for header in mine)).stdout
+assert printed.count("\n".join(["Accept-Encoding: identity", *mine, ""])) == 1000
 for at in range(0, len(data), 200):
     save(f"many/{at}", range_header(at, at + 200), data[at : at + 200])
 run("many", 0)
