@@ -16,8 +16,21 @@ pub table Problem | message: Str {
 
 const blanks = ascii_set(" \t")
 
+// The header is what the text says, and nothing in it can end its line.
+pub spec fn Header.is_read_from(self, text: Str) -> Bool {
+  text.cut(':') is (name, some(rest))
+    and @name == name
+    and @value == rest.trim_chars(blanks)
+    and not @name.is_empty()
+    and not @value.is_empty()
+    and (every byte in @name.bytes { byte > ' ' })
+    and every byte in @value.bytes { byte >= ' ' }
+}
+
 // Reads "Name: value".
 pub fn parse(text: Str) -> Header {
+  claim if succeeds { result.is_read_from(text) }
+
   (name, some(rest)) = text.cut(':') else fail Problem.no_colon
   if name.is_empty() or not name.bytes.all(byte => is_name_byte(byte)) { fail Problem.bad_name }
   value = rest.trim_chars(blanks)

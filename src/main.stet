@@ -99,6 +99,13 @@ claim before output.save(folder, _, out, _) {
   io.is_within(out, folder) returned false and is_dangling_link(out) returned false
 }
 
+// Nothing is written or requested unless each of the user's headers was accepted.
+claim before output.save(_, _, _, _) { style_of returned _ }
+
+claim before ask(_, style, _, _) {
+  any style_of(_) returned accepted { style == accepted }
+}
+
 // Rebuilds a file from a folder of saved HTTP responses, or prints requests for what's missing.
 data Options {
   folder: cli.File,
@@ -147,6 +154,11 @@ data Style { layout: Layout, extra: List<Header> }
 type Layout = headers | http(Address) | curl(Address)
 
 fn style_of(options: Options) -> Style {
+  claim if succeeds {
+    result.extra.size == options.header.size
+      and every index, header in result.extra { header.is_read_from(options.header[index].text()) }
+  }
+
   var extra = List<Header>()
   for index, given in options.header {
     header = headers.parse(given.text()) catch problem {
