@@ -108,12 +108,14 @@ pub fn Range.text(self) -> Text {
   }
 }
 
+fn range_value(ranges: [Range]) -> Text { "bytes={ranges.map(range => range.text()).join(",")}" }
+
 // Ranges count bytes of the encoded form, so the rest has to come in the same encoding.
 pub fn Request.own_headers(self) -> List<Header> {
   match self {
     :whole => [Header { name: "Accept-Encoding", value: "identity" }]
     :rest(tag, encoding, ranges) => [
-      Header { name: "Range", value: "bytes={ranges.map(range => range.text()).join(",")}" },
+      Header { name: "Range", value: range_value(ranges) },
       Header { name: "If-Range", value: tag },
       Header { name: "Accept-Encoding", value: encoding },
     ]
@@ -123,8 +125,10 @@ pub fn Request.own_headers(self) -> List<Header> {
 // Returns false for a header of the user's that would change which bytes are asked for. Those of a
 // request for the rest depend on all of its own headers.
 pub fn Request.can_carry(self, header: Header) -> Bool {
-  if self is :whole { return not header.is_named("Range") }
-  @own_headers().all(own => not header.is_named(own.name) or header.value == own.value)
+  :rest(tag, encoding, ranges) = self else return not header.is_named("Range")
+  if header.is_named("Range") { return header.value == range_value(ranges) }
+  if header.is_named("If-Range") { return header.value == tag }
+  not header.is_named("Accept-Encoding") or header.value == encoding
 }
 
 // All that's sent, in order. As with curl's -H, a header in `extra` replaces one of the same name.
