@@ -41,6 +41,7 @@ body holds. Any other 416 is skipped.
 | `-o FILE` | Where to write the finished file, outside the folder. It replaces any that's there. A link to a name that doesn't exist is refused |
 | `--url URL` | Prints whole HTTP/1.1 requests, and not just their headers |
 | `--curl` | With `--url`, prints curl commands that save into the folder under new names |
+| `--header 'Name: value'` | Adds [your own header](#with-a-cookie-or-a-token) to each request. It may be given many times |
 | `--pick NAME` | Uses the version of the response named NAME, and not the newest |
 | `--sha256 HEX` | Writes only a file with this checksum, and uses it to [choose and repair](#with-a-published-checksum) |
 | `--max-ranges N` | The most ranges in a request, 50 by default. Use 1 if the server takes no more |
@@ -79,6 +80,33 @@ A date that's wrong in any other way is believed. A complete version still wins 
 one that has the same date or none.
 
 [NOTES.md](NOTES.md) has the finer rules, such as how a version is chosen.
+
+## With a cookie or a token
+
+If the server wants you signed in, give it the headers that your browser sends:
+
+    $ mkdir private
+    $ printf 'HTTP/1.1 200 OK\r\nETag: "v1"\r\nContent-Length: 11\r\n\r\nhello' > private/a
+    $ assemble private -o greeting --url https://example.com/f --curl --header 'Cookie: s=1; t=2'
+    version "v1": 5 of 11 bytes
+      a: 0-4 (cut off)
+      missing: 5-10
+    curl -gisSL --raw -H 'Range: bytes=5-10' -H 'If-Range: "v1"' -H 'Accept-Encoding: identity' -H 'Cookie: s=1; t=2' -o private/follow-up-001.http https://example.com/f
+    incomplete: version "v1"; 1 request for the rest
+
+**The printed requests then hold your secret,** so don't share them or keep them in a log. The report
+and the error messages never show a value. But your shell's history and the list of running processes
+may, and curl sends most headers on to any host that it's redirected to.
+
+A name is ASCII letters, digits, hyphens and underscores. The value, without the spaces and tabs
+around it, can't be empty or hold a control character. Anything else exits with 2, even if the file
+is complete. Headers don't affect which version is chosen or what's written.
+
+Your headers come after the request's own, in order, and replace any of the same name, ignoring case.
+So you can set `Host` when you fetch from a mirror by its address. But they can't change which bytes
+are asked for. A `Range`, or in a request for the rest an `If-Range` or an `Accept-Encoding`, is left
+out unless its value is the request's own, and the report says so. Don't copy a browser's
+`If-None-Match` or `If-Modified-Since`, since the server may then send nothing.
 
 ## With a published checksum
 
@@ -159,6 +187,11 @@ run. They say nothing of a run that panics.
   they ask for exactly the missing bytes. If no length is stated, they ask for every offset that
   wasn't received, and for the last one that was. Every request but the last has as many ranges as
   `--max-ranges` allows. Any other version gets one request, for the whole file.
+- *Your headers.* Nothing is written or requested unless every `--header` was accepted. An accepted
+  one has the name and value that you gave, with no line break in either. Whatever you give, a request
+  for the rest keeps its ranges, tag and encoding, and one for the whole file has no `Range`. Headers
+  with any other name are all among the request's. Which headers are refused, their order, what they
+  replace, and printing and quoting them are only tested.
 
 **Checked as it runs:** that a response's size, modification time and identity haven't changed since
 it was parsed, on every read of its bytes. With `--sha256`, the bytes are also hashed again as they're
@@ -173,6 +206,8 @@ check, and that the hash is the SHA-256 of the bytes that were read for the file
   their bodies, and have other responses appended.
 - The text of the report and of the requests, and the exit codes. The whole program is compared with
   a model, with and without `--pick`, and run with real curl against a server that keeps hanging up.
+- That a header's value is in no message, and that a shell runs none of it. That server wants a cookie
+  that's full of shell syntax.
 - That a repair is found whenever there is one, that the first match is the one used, and what a run
   does when nothing matches. These are compared with a model that overrules every response in turn.
 - That an abandoned save leaves the output as it was.
