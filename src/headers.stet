@@ -4,7 +4,14 @@
 pub data Header { name: Text, value: Text }
 
 pub fn Header.line(self) -> Text { "{@name}: {@value}" }
-pub fn Header.is_named(self, name: Str) -> Bool { @name.equals_no_case_ascii(name) }
+
+pub fn Header.is_named(self, name: Str) -> Bool {
+  claim result
+    == (@name.size == name.size
+      and every at in 0..name.size { @name[at].lower_ascii() == name[at].lower_ascii() })
+
+  @name.equals_no_case_ascii(name)
+}
 
 // These hold nothing of the header, so they're safe to show.
 pub table Problem | message: Str {
