@@ -145,8 +145,10 @@ So a version that has every byte but can't be repaired still exits with 3, and a
 ## What's proved, and what's tested
 
 The proofs start from what was parsed from each response: its tag, date and length, its ranges, and
-where their bytes lie in the saved file. Those about bytes hold if no response changes during the
-run. They say nothing of a run that panics.
+where their bytes lie in the saved file. A skipped file counts in none of them, even if it's newer or
+states another length. The proofs about bytes hold if no response changes during the run. None covers
+a run that panics, or what's printed: turning a conflict into a line of the report, or a request's
+ranges, tag and encoding into its headers, is only tested.
 
 **Proved**
 
@@ -158,17 +160,17 @@ run. They say nothing of a run that panics.
   older than another version that's complete or has a strong tag. Counting each version's bytes,
   which settles a tie, is only tested.
 - *Conflicts.* A conflict in bytes is found exactly when two pieces of a version differ somewhere.
-  Each has the true first and last offsets at which its pair differs, and the two bytes at the first.
-  Its runs hold only offsets that differ, and when they aren't limited to ten, the runs of a
-  version's conflicts hold them all. The count of differing bytes is only tested.
+  Each conflict has the first and last offsets at which its two pieces differ, and their bytes at the
+  first. It lists only offsets that differ, and without the limit of ten runs, every such offset is
+  listed. That `--all-conflicts` lifts the limit, and the count of differing bytes, are only tested.
 - *Completeness.* A version is written only if it has a stated length that nothing contradicts, every
   byte below that length was received, and no two of the pieces in use differ. Without `--sha256`,
-  such a version, once picked or chosen, is always written, unless it's left undecided as a stray
-  page or for one of the three reasons above, or a read or a write fails.
-- *Repairs.* Bytes are only left out with `--sha256`, and only those of one response. It keeps exactly
-  the offsets that no other response of its version holds, with the bytes that it had there.
-- *The search.* It doesn't come up empty until each complete version that it was given has been
-  hashed, and found to have another checksum.
+  such a version, once picked or chosen, is always written, unless one of the doubts below applies,
+  an option is refused, or a read or a write fails.
+- *Repairs.* A response is overruled only with `--sha256`, and at most one is. It still supplies
+  exactly the offsets that no other response of its version holds, with the bytes that it had there.
+- *Checksums.* A run finds no match for `--sha256` only after it has hashed each complete version that
+  it tries, and found another checksum. That it tries every version is only tested.
 - *The file.* The bytes that are read for the file are as many as the stated length, and each is the
   one that a piece of that version has for that offset. Passing them on to be saved, and the saving
   itself, are only tested.
@@ -186,12 +188,14 @@ run. They say nothing of a run that panics.
 - *Requests.* For a version with a strong tag, each request has that tag and encoding, and together
   they ask for exactly the missing bytes. If no length is stated, they ask for every offset that
   wasn't received, and for the last one that was. Every request but the last has as many ranges as
-  `--max-ranges` allows. Any other version gets one request, for the whole file.
+  the limit allows. If you pick an incomplete version that has no strong tag, there's one request,
+  for the whole file. That `--max-ranges` sets the limit, and what's requested when no version can be
+  resumed, are only tested.
 - *Your headers.* Nothing is written or requested unless every `--header` was accepted. An accepted
-  one has the name and value that you gave, with no line break in either. Whatever you give, a request
-  for the rest keeps its ranges, tag and encoding, and one for the whole file has no `Range`. Headers
-  with any other name are all among the request's. Which headers are refused, their order, what they
-  replace, and printing and quoting them are only tested.
+  one has the name and value that you gave, with no line break in either. Your headers can't change
+  the `Range`, `If-Range` or `Accept-Encoding` of a request for the rest, or add a `Range` to one for
+  the whole file. No other header of yours is left out. Which headers are refused, their order, what
+  they replace, and quoting them are only tested.
 
 **Checked as it runs:** that a response's size, modification time and identity haven't changed since
 it was parsed, on every read of its bytes. With `--sha256`, the bytes are also hashed again as they're
@@ -220,8 +224,9 @@ no `Content-Length`, or a chunk size that grew to take in the next chunk. Unless
 holds those bytes too, the file is then wrong. It can also be wrong in these cases, so give
 `--sha256` if a checksum is published:
 
-- Something was appended to a cut-off response. Another response is noticed by its `Date`, and often
-  by its `ETag`, but other text isn't. Save each response in a file of its own.
-- A cut-off chunked body is taken for the wrong kind: one that was saved without `--raw` happens to
-  read as chunks, as a list of numbers may, or a raw one's first size is garbled. Saying
+- Something was appended to a cut-off response. Another response is noticed if both have a `Date`
+  and the second's is no earlier, and often by its `ETag`. Other text isn't noticed. Save each
+  response in a file of its own.
+- A chunked body is taken for the wrong kind: one that was saved without `--raw` happens to read as
+  chunks, as a list of numbers may, or a cut-off raw one's first size is garbled. Saying
   `--chunked raw` or `--chunked decoded` rules that out.
