@@ -82,3 +82,105 @@ README.md or NOTES.md names each of these. I saw each one, and they could hurt.
   while it saved.
 - 30,000 responses, 200,000 parts, a repair with 100,000 conflicts, and 50 MB in 64-byte chunks. Each
   took at most 3 s, except 30,000 versions with `--sha256` (6 s). 50 MB in one-byte chunks took 13 s.
+
+## 2027-01-07, of a99041d (a second review)
+
+The code is the same as in the review above, so its two bugs and six gaps stand. I looked elsewhere,
+and found three more bugs. Run each example in an empty folder.
+
+### Bug 3: two loops on one folder put zeros in my file, with exit 0
+
+The README's loop runs twice at once, as from a second terminal or an overlapping cron job. The
+server sends only right bytes, but it's slow to answer, and it cuts off the second download.
+
+    cat > server.py <<'END'
+    import socket, time
+    s = socket.create_server(('127.0.0.1', 8765)); s.settimeout(10)
+    a, b = s.accept()[0], s.accept()[0]; a.recv(9999); b.recv(9999)
+    h = b'HTTP/1.1 206 Partial\r\nETag: "v1"\r\nContent-Range: bytes 1-200000/200001\r\n\r\n'
+    a.sendall(h + b'x' * 100000); time.sleep(1)
+    b.sendall(h + b'x' * 5000); b.close(); time.sleep(1)
+    a.sendall(b'x' * 100000); a.close()
+    END
+    python3 server.py & sleep 1
+    mkdir in; printf 'HTTP/1.1 200 OK\r\nETag: "v1"\r\nContent-Length: 200001\r\n\r\nx' > in/a
+    for i in 1 2; do assemble in -o out --url http://127.0.0.1:8765/f --curl | sh & done; wait
+    assemble in -o out; tr -d x < out | wc -c
+
+**Right:** `out` is all `x`, or else the run is incomplete. Every byte is one that the server sent,
+"never … filler" (rule 4), and saved responses are never changed (rule 6). The README says that the
+commands save "under new names", and doesn't warn against a second loop.
+
+**Seen:** both runs print `-o in/follow-up-001.http`, and the second curl overwrites the first one's
+response. The last run exits with 0 and `complete: wrote 200001 bytes`, with no warning, and about
+93,000 of those bytes are zeros.
+
+### Bug 4: a chunked download can need more memory than its own size, and a minute to be skipped
+
+An export whose first line is `0`, or begins with `0;`, is saved with its chunk sizes removed, as by
+`curl -i` without `--raw`.
+
+    mkdir in
+    (printf 'HTTP/1.1 200 OK\r\nETag: "v1"\r\nTransfer-Encoding: chunked\r\n\r\n'; seq 0 60000000) > in/a
+    assemble in -o out
+
+**Right:** it's skipped at once, in little memory. The README says that the program "reads a block at a
+time, so the file needn't fit in memory". With `seq 1 60000000`, it takes under 0.1 s and 13 MB.
+
+**Seen:** 62 s and 2.3 GB for this 529 MB file, only to say `skipped a: its body may or may not still
+have its chunk sizes`. Each round of the loop reads that file again. A 54 MB CSV whose rows begin
+`0;`, `1;` and so on took 5 s and 156 MB.
+
+A sound raw body breaks that promise too, if its chunks are small, as when a server sends a row at a
+time. A 400 MB file in 40-byte chunks was written, but took 18 s and 459 MB.
+
+### Bug 5: a cut-off part isn't salvaged if a line of its data begins like the boundary
+
+    mkdir in
+    printf 'HTTP/1.1 206 Partial\r\nETag: "v1"\r\nContent-Type: multipart/byteranges; boundary=B\r\n\r\n' > in/a
+    printf -- '--B\r\nContent-Range: bytes 0-19/20\r\n\r\nhello\r\n--Bye now' >> in/a
+    assemble in -o out
+
+**Right:** `a: 0-15 (cut off)`, and a request for `bytes=16-19`, as with `--Aye` in place of `--Bye`.
+NOTES.md says that "a part's data may contain the boundary, unless a `Content-Range` line follows",
+and none does. Bytes that I have aren't asked for again (rule 5).
+
+**Seen:** `a: no bytes (the rest is dropped: a part isn't the size of its Content-Range)`, and a
+request for `bytes=0-19`. The same part is accepted when it's whole. This only costs a download.
+
+### More for the owner to decide
+
+I saw each of these. README.md or NOTES.md names or implies all but the last two.
+
+7. **Three everyday commands lead to a wrong file, with exit 0.** Each leaves what looks like a
+   cut-off response, and the follow-up doesn't overlap it, so nothing is compared. Should a follow-up
+   repeat a few bytes that are held, as an exception to rule 5?
+   - `wget --save-headers`, resumed with `-c`, which counts the head as data and so leaves out that
+     many bytes. 27,284 of 34,572 bytes were wrong. The README doesn't mention wget.
+   - `curl -isS --raw URL > in/a 2>&1`, where curl's error message ends up in the file.
+   - `curl -i --compressed`, which the README warns of. The file was part plain text and part gzip.
+8. **A sign-in page with no tag replaces my file, if the download stated no length and stopped early.**
+   With 2000 bytes of `"v1"` held, a later page of 5000 bytes was written, with exit 0.
+9. **With `--pick`, the loop may fetch the whole file forever.** If the picked response is cut off and
+   has a weak tag, no answer to the request can ever finish it. Each round saved another whole copy,
+   and ended with `incomplete`. So too when the picked strong tag has been replaced on the server.
+10. **A 206 that leaves out `Content-Encoding` is taken for another version.** RFC 9110 (15.3.7) tells
+    a server to leave such headers out when it answers `If-Range`. The rest of a gzip download wasn't
+    joined to its start, though the tag was the same. The start was requested again, and the gzip
+    file's last line of the report no longer said `encoded as gzip`.
+11. **A `Date` that ends in `UTC` counts as none, without a word.** A complete `"v1"` was written with
+    exit 0, though a cut-off `"v2"` was dated two days later.
+12. **One misspelled header that doesn't matter makes every response unusable.** With `X-Powered By: x`,
+    which curl accepts, each whole response was skipped, and the loop fetched it again in every
+    round. NOTES.md's list of what's skipped doesn't have this.
+
+### What else I tried, and found sound
+
+- The loop with real curl over HTTP/2 and TLS, against Go's `ServeContent` cut off at random, with
+  multipart answers, redirects and 103s. Also wget's own retries, `curl -C -` and `curl --retry`.
+- 50 MB files of access logs, requests, archived responses and `HTTP/` on every line: 0.4 s at most.
+- A tag and a header that hold the code points with which bytes that aren't UTF-8 are escaped. Headers
+  named like options, and 12 more ways to misspell or misplace `--header`. None showed a value.
+- URLs with IPv6, a user, an empty port, brackets or a line break. One with `é` or a space is refused.
+- An output's mode and owner, a name of 255 bytes, paths through `..` and links, a write that fails
+  midway, full or closed standard streams, and saved files whose times are at the clock's limits.
