@@ -288,7 +288,7 @@ test "a later response doesn't count just if its ETag is identical" with scenari
   })
 }
 
-test "a skipped file doesn't count as later, nor does another encoding" with scenarios {
+test "an error page doesn't count as later, nor does another encoding" with scenarios {
   saved: List<Text> = [
     whole(v1, "old"),
     partial(v1 + dated(9) + "Content-Encoding: gzip\r\n", 0, "x"),
@@ -296,6 +296,41 @@ test "a skipped file doesn't count as later, nor does another encoding" with sce
   ]
   with_saved(saved, () => {
     expect run_command("in -o out").exit_code == 0 and read_file("out") == "old"
+  })
+}
+
+fn too_long_download() -> Text {
+  file = "x".repeat(100)
+  without_last(60, whole(v1 + dated(0), file)) + without_last(10, whole(v1 + dated(1), file))
+}
+
+test "a download that's skipped as too long still contradicts a sign-in page" with scenarios {
+  with_saved([too_long_download(), whole(dated(9), "Sign in")], () => {
+    expect undecided_line()
+      == "undecided: b has no strong tag and states a length of 7, but a states 100;"
+        + " use --pick or remove the wrong one"
+  })
+}
+
+test "a version isn't written while a later one is skipped for its chunks" with scenarios {
+  later = "HTTP/1.1 200 OK\r\n{v2}{dated(9)}{chunked}\r\n5\r\nne"
+  with_saved([whole(v1 + dated(0), "old"), later], () => {
+    expect undecided_line()
+      == "undecided: a is dated earlier than b, of another version;"
+        + " use --pick or remove the wrong one"
+  })
+}
+
+test "a skipped response doesn't dispute the length or the date of its own tag" with scenarios {
+  saved: List<Text> = [
+    whole(v1 + dated(0), "old"),
+    whole(v1 + dated(9), "too l") + "ong",
+    "HTTP/1.1 503 Service Unavailable\r\n{dated(10)}Content-Length: 4\r\n\r\nbusy",
+  ]
+  with_saved(saved, () => {
+    result = run_command("in -o out")
+    expect result.exit_code == 0 and read_file("out") == "old"
+    expect result.stderr.lines().last() == `complete: wrote 3 bytes to out, from version "v1"`
   })
 }
 
