@@ -20,6 +20,16 @@ pub data Head {
   body_start: Offset,
 }
 
+// The length of the whole file, if the head states it. The body may do so where the head doesn't.
+pub fn Head.stated_length(self) -> Offset? {
+  match (@content, @framing) {
+    (:range(range), _) => range.length
+    (:whole, :length(size)) => size
+    (:empty_file, _) => 0
+    else => none
+  }
+}
+
 // Reads header lines, and returns them with the position after the blank line that ends them.
 // Returns none if they're cut off.
 pub fn read_fields(body: Body, start: Offset) -> (Fields, Offset)? {

@@ -7,6 +7,7 @@ import ./checksums { Checksum }
 import ./chunks
 import ./conflicts { Checked }
 import ./headers { Header }
+import ./heads
 import ./output
 import ./report
 import ./request_text { Address, Destination }
@@ -57,6 +58,13 @@ claim before output.save(_, checked, _, wanted) {
   wanted is not none
     or (any cli.read<Options>(_, _, _, _, _) returned options { options.picks(checked) })
     or any survey.read(_, _, _, _) returned found { found.is_up_to_date(checked.plan.version) }
+}
+
+// Both of those hold for every sound head that was read, whatever was made of its body.
+claim before output.save(_, checked, _, wanted) {
+  wanted is not none
+    or (any cli.read<Options>(_, _, _, _, _) returned options { options.picks(checked) })
+    or every heads.read(_, _) returned head { survey.is_allowed_by(checked.plan.version, head) }
 }
 
 // Unless the user picks it, a version from more than a day ahead never hides another, by being

@@ -904,6 +904,58 @@ test "a whole response is refused just if a doubt applies, and the first that do
   })
 }
 
+// Each way to be skipped for a body alone. `length` is what the head states for the file.
+table BadBody   | status: Int | length: Int? | rest: Str {
+  long_file     | 200         | 3            | "Content-Length: 3\r\n\r\nabcd"
+  long_range    | 206         | 3            | "Content-Range: bytes 0-1/3\r\n\r\nabc"
+  long_open     | 206         | none         | "Content-Range: bytes 7-7/*\r\nContent-Length: 1\r\n\r\nab"
+  short_range   | 206         | 3            | "Content-Range: bytes 0-1/3\r\n{chunked}\r\n1\r\na\r\n0\r\n\r\n"
+  broken_chunks | 206         | 3            | "Content-Range: bytes 0-2/3\r\n{chunked}\r\n1\r\na\r\n1\r\nbc\r\n"
+  first_chunk   | 200         | none         | "Content-Length: 9\r\n{chunked}\r\n5\r\nab"
+  rival_parts   | 206         | none         | rival_parts_rest
+}
+
+const rival_parts_rest = "Content-Type: multipart/byteranges; boundary=B\r\n\r\n"
+  + "--B\r\nContent-Range: bytes 0-0/8\r\n\r\na\r\n--B\r\nContent-Range: bytes 1-1/9\r\n\r\nb"
+
+type Second = Int where 0 <= it <= 2
+data Heading { tagging: Tagging, second: Second? }
+
+fn Heading.text(self) -> Text {
+  @tagging.header + (@second.map(second => dated(second)) else "")
+}
+
+test "whatever is wrong with a body, its head casts the two doubts, and no others" (
+  own: Heading,
+  has_three_bytes: Bool,
+  other: Heading,
+  body: BadBody,
+  has_bad_head: Bool,
+) with scenarios {
+  contents = if has_three_bytes { "old" } else { "PAGE" }
+  flaw = if has_bad_head { "Content-Encoding: a b\r\n" } else { "" }
+  skipped = "HTTP/1.1 {body.status} OK\r\n{other.text()}{flaw}{body.rest}"
+  is_stray = own.tagging != :strong and body.length is some(length) and length != contents.size
+  is_outdated = (other.tagging != own.tagging or other.tagging is :absent)
+    and other.second is some(later)
+    and (own.second else -1) < later
+  with_saved([skipped, whole(own.text(), contents)], () => {
+    if has_bad_head or not (is_stray or is_outdated) {
+      result = run_command("in -o out")
+      expect result.exit_code == 0 and read_file("out") == contents
+      expect result.stderr.contains("\nskipped a: ")
+      return
+    }
+
+    reason = if is_stray { "a length of 4, but a states 3;" } else { " a, of another version" }
+    expect undecided_line().contains(reason)
+    expect run_command("in -o out --pick a").exit_code == 2 and read_file("out") == "mine"
+    expect run_command("in -o out --sha256 {sum_of("other")}").exit_code == 4
+    expect run_command("in -o out --pick b").exit_code == 0 and read_file("out") == contents
+    expect run_command("in -o summed --sha256 {sum_of(contents)}").exit_code == 0
+  })
+}
+
 // The sound response shares its tag with the damaged one, so damage to the data has to be noticed.
 test "one damaged byte never panics, and never makes a wrong file" (
   is_chunked: Bool,

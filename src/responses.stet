@@ -59,13 +59,7 @@ fn locate_body(saved: Body, head: Head, saving: chunks.Saving) -> (Layout, Bool)
 // There's no telling where its own bytes end. But its head is sound, and may contradict a stray
 // page.
 fn without_body(head: Head) -> Contents {
-  length: Offset? = match (head.content, head.framing) {
-    (:range(range), _) => range.length
-    (:whole, :length(size)) => size
-    else => none
-  }
-
-  Contents { pieces: [], length, condition: :damaged(:appended) }
+  Contents { pieces: [], length: head.stated_length(), condition: :damaged(:appended) }
 }
 
 fn read_contents(body: Body, head: Head, is_whole: Bool) -> Contents {

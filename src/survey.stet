@@ -4,6 +4,7 @@ import ./chunks
 import ./choice { Choice, Standing }
 import ./conflicts { Checked }
 import ./flaws { Flaw, WrongStatus }
+import ./heads { Head }
 import ./plans { Plan }
 import ./responses { Response }
 import ./spans { Offset }
@@ -103,6 +104,17 @@ pub spec fn Survey.is_up_to_date(self, version: Version) -> Bool {
       }
     }
   }
+}
+
+// The head doesn't contradict the length of a version that has no strong tag, and isn't dated later
+// under another tag.
+pub spec fn is_allowed_by(version: Version, head: Head) -> Bool {
+  (version.first().tag is :strong(_) or every length: Offset {
+    if version.has_length(length) and head.stated_length() is some(stated) { stated == length }
+  })
+    and if head.date is some(seen) and (head.tag is :absent or head.tag != version.first().tag) {
+      any own in version.responses { own.date is some(date) and seen <= date }
+    }
 }
 
 // It's the only version, or none of its responses is dated more than 24 hours after `now`.
