@@ -30,6 +30,8 @@
     anything.
 14. A header's value is never shown in the report or in an error message, even when the header is
     refused.
+15. A bad body never lets a version be written that its head puts in doubt, unless I pick that
+    version or it matches my checksum.
 
 ## Other rules
 - A missing or malformed (such as unquoted) `ETag` counts as weak, and `Last-Modified` is never used
@@ -60,7 +62,8 @@
   are ignored, `Content-Encoding` included, so it joins the first version that has its tag.
 - A file is skipped, with its reason, if it isn't a 200, a 206 or such a 416, its head is cut off or
   contradicts itself, its body is longer than stated, or its chunks are malformed. Skips don't
-  change the exit code.
+  change the exit code, except that the head of one that's skipped for its body counts for rules 7
+  and 9. A length that only its parts or its chunks state doesn't count then.
 - A 200 that says it has only part of the file, by a `Content-Range` or by the type
   `multipart/byteranges`, contradicts itself. So does a head that has both of those.
 - A response that had another appended gives no bytes, but its head's tag, date and length count. That's

@@ -59,13 +59,13 @@ body holds. Any other 416 is skipped.
 
 A server may answer with a stray page, such as a sign-in form, in place of the file. So a response
 without a strong tag isn't written if any other response states a different length, or holds a byte
-at or past its length. The other's tag, date and encoding don't matter, and skipped files don't count.
+at or past its length. The other's tag, date and encoding don't matter.
 Nothing is then written or requested, the exit code is 4, and the report's last line names both:
 
     undecided: b has no strong tag and states a length of 27, but a states 2000000; use --pick or remove the wrong one
 
 `--pick` can choose either. A stray page is still taken for the file if it has a strong tag of its
-own, or if nothing contradicts its size, as when the real download was skipped.
+own, or if nothing contradicts its size, as when the real download was cut off in its head.
 
 A run stops in the same way for three more reasons. A conflict, a tie and a stray page come before
 them, the first that applies is given, and `--pick` overrides them all.
@@ -75,6 +75,9 @@ them, the first that applies is given, and `--pick` overrides them all.
 2. The version would be written or requested, but it's dated more than 24 hours after the time of
    the run, and the folder holds any other version.
 3. The version would be written, but it's empty and has no `ETag`, like a proxy's reply.
+
+A 200 or 206 that's skipped only for its body still counts for a stray page and for the first of
+those reasons, by the length, date and tag in its head. No other skipped file counts for anything.
 
 A date that's wrong in any other way is believed. A complete version still wins over an incomplete
 one that has the same date or none.
@@ -145,8 +148,8 @@ So a version that has every byte but can't be repaired still exits with 3, and a
 ## What's proved, and what's tested
 
 The proofs start from what was parsed from each response: its tag, date and length, its ranges, and
-where their bytes lie in the saved file. A skipped file counts in none of them, even if it's newer or
-states another length. The proofs about bytes hold if no response changes during the run. None covers
+where their bytes lie in the saved file. A skipped file counts in none of them, except as the doubts
+below say. The proofs about bytes hold if no response changes during the run. None covers
 a run that panics, or what's printed: turning a conflict into a line of the report, or a request's
 ranges, tag and encoding into its headers, is only tested.
 
@@ -180,7 +183,8 @@ ranges, tag and encoding into its headers, is only tested.
   - if it's dated more than 24 hours ahead and isn't the only version (nor is it then requested), or
   - if it's empty and has no `ETag`.
 
-  Which reason is given, and which responses are named, is only tested.
+  The first two count every sound head that was read, whatever its body holds. Reading a length from
+  a head is only tested. Which reason is given, and which responses are named, is too.
 - *Refusals.* A run that ends undecided, incomplete, in a conflict or in a mismatch, or that refuses
   an option, writes no file. Before a save, the output is checked to be outside the folder, and not to
   be a link to nothing. That those checks keep it out of the folder is only tested, and they don't see

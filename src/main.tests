@@ -334,6 +334,25 @@ test "a skipped response doesn't dispute the length or the date of its own tag" 
   })
 }
 
+test "a version that casts a doubt is named before a skipped response" with scenarios {
+  other = partial(weak + dated(5), 0, "x", "3")
+  with_saved([whole(v2 + dated(9), "new") + "!", whole(dated(0), "old"), other], () => {
+    expect undecided_line().starts_with("undecided: b is dated earlier than c, ")
+
+    // But a stray page comes before a later date, whichever response shows it.
+    write_file("in/d", too_long_download())
+    expect undecided_line().contains("b has no strong tag and states a length of 3, but d states")
+  })
+}
+
+test "a skipped response isn't another version, and doesn't stop a request" with scenarios {
+  skipped = whole(v2 + dated(9), "new") + "!"
+  with_saved([without_last(2, whole(v1 + each(dated(0), in_2096), "old")), skipped], () => {
+    result = run_command("in -o out")
+    expect result.exit_code == 1 and result.stdout.starts_with("Range: bytes=1-2\n")
+  })
+}
+
 test "the first later version is named, and each by its latest response" with scenarios {
   others = [2, 3, 4].map(second => partial(dated(second), 0, "X"))
   with_saved([whole(v1 + dated(0), alphabet), partial(v1 + dated(2), 0, "a")] + others, () => {

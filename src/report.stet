@@ -122,6 +122,7 @@ fn conflict_line(plan: Plan, conflict: Conflict) -> Text {
 fn skipped_line(skipped: Skipped) -> Text {
   reason: Text = match skipped.reason {
     :flaw(flaw) => flaw.message
+    :bad_body(bad) => bad.flaw.message
     :status(status) => "its status is {status}, not 200 or 206"
     :not_a_file => "it isn't a regular file"
   }

@@ -29,20 +29,53 @@ pub data Response {
   stat: io.Stat,  // As it was when the response was parsed.
 }
 
+// The head is sound, but the body can't be used. `response` has what the head says, and no bytes.
+pub data BadBody { flaw: Flaw, response: Response }
+
+// It has the head's tag and date, and any length that the head states.
+pub spec fn Response.follows(self, head: Head) -> Bool {
+  @tag == head.tag
+    and @date == head.date
+    and (head.stated_length() is none or @contents.length == head.stated_length())
+}
+
 pub fn load(folder: Path, name: Str, saving: chunks.Saving, now: Moment) -> Response {
+  // Once a head has been read, what it says is only lost if the file can't be read.
+  claim every heads.read(_, _) returned head {
+    (succeeds and result.follows(head))
+      or (fails BadBody(bad) and bad.response.follows(head))
+      or fails io.Error(_)
+  }
+
   file = io.open("{folder}/{name}")
   stat = file.stat()
   everything = Layout.between(0, stat.size)
   saved = Body { file, layout: everything }
   head = heads.read(saved, now)
-  (layout, is_whole) = locate_body(saved, head, saving)
-  var contents = read_contents(Body { file, layout }, head, is_whole)
+  (layout, contents) = read_body(saved, head, saving) catch Flaw(flaw) {
+    fail BadBody { flaw, response: head_only(name, stat, head, flaw) }
+  }
+
   if head.content is not :empty_file
       and appended.is_in_body(saved, head, stat.modified.moment(), contents.condition is :intact) {
-    contents = without_body(head)
+    // There's no telling where its own bytes end.
+    return head_only(name, stat, head, :appended)
   }
 
   Response { name, tag: head.tag, encoding: head.encoding, date: head.date, contents, layout, stat }
+}
+
+// A response whose body gives no bytes may still contradict a stray page, or show a newer version.
+fn head_only(name: Str, stat: io.Stat, head: Head, flaw: Flaw) -> Response {
+  contents = Contents { pieces: [], length: head.stated_length(), condition: :damaged(flaw) }
+  layout = Layout.empty()
+  Response { name, tag: head.tag, encoding: head.encoding, date: head.date, contents, layout, stat }
+}
+
+fn read_body(saved: Body, head: Head, saving: chunks.Saving) -> (Layout, Contents) {
+  (layout, is_whole) = locate_body(saved, head, saving)
+  contents = read_contents(Body { file: saved.file, layout }, head, is_whole)
+  (layout, contents)
 }
 
 // Also returns whether the body is known to have arrived in full.
@@ -54,12 +87,6 @@ fn locate_body(saved: Body, head: Head, saving: chunks.Saving) -> (Layout, Bool)
     :connection_close => (rest, false)
     :chunked => chunks.unchunk(saved, head.body_start, saving)
   }
-}
-
-// There's no telling where its own bytes end. But its head is sound, and may contradict a stray
-// page.
-fn without_body(head: Head) -> Contents {
-  Contents { pieces: [], length: head.stated_length(), condition: :damaged(:appended) }
 }
 
 fn read_contents(body: Body, head: Head, is_whole: Bool) -> Contents {

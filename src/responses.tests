@@ -8,7 +8,7 @@ with Fs, Disk, FileInfo, FileControl = FakeDisk.new()
 
 fn response_of(saved: Str, saving: chunks.Saving = :auto) -> Response {
   Fs.files["in/saved"] = saved.bytes
-  load("in", "saved", saving, Moment.epoch())
+  load("in", "saved", saving, Moment.epoch()) catch BadBody(bad) { fail bad.flaw }
 }
 
 // Each piece, as its offset and its bytes.

@@ -3,17 +3,18 @@ import io
 import ./chunks
 import ./choice { Choice, Standing }
 import ./conflicts { Checked }
+import ./fields { Tag }
 import ./flaws { Flaw, WrongStatus }
 import ./heads { Head }
 import ./plans { Plan }
-import ./responses { Response }
+import ./responses { BadBody, Response }
 import ./spans { Offset }
 import ./versions { Version }
 
 // How far past the time of the run a version's date is still believed.
 const max_clock_lead = 24h
 
-pub type SkipReason = flaw(Flaw) | status(Int) | not_a_file
+pub type SkipReason = flaw(Flaw) | bad_body(BadBody) | status(Int) | not_a_file
 pub data Skipped { name: Text, reason: SkipReason }
 pub data Survey { versions: List<Checked>, skipped: List<Skipped> }
 
@@ -37,10 +38,23 @@ pub fn read(folder: Path, saving: chunks.Saving, max_runs: Int?, now: Moment) ->
     }
   }
 
+  // Nor is any head, even if its response is skipped.
+  claim if succeeds {
+    every heads.read(_, _) returned head {
+      (any checked in result.versions {
+        any response in checked.plan.version.responses { response.follows(head) }
+      }) or has_head(result.skipped, head)
+    }
+  }
+
   var loaded = List<Response>(), skipped = List<Skipped>()
   for name in io.list_names(folder) {
     invariant every responses.load(_, _, _, _) returned response {
       any kept in loaded { identical(kept, response) }
+    }
+
+    invariant every heads.read(_, _) returned head {
+      (any kept in loaded { kept.follows(head) }) or has_head(skipped, head)
     }
 
     if io.stat("{folder}/{name}")?.kind != :file {
@@ -51,6 +65,7 @@ pub fn read(folder: Path, saving: chunks.Saving, max_runs: Int?, now: Moment) ->
     response = responses.load(folder, name, saving, now) catch e {
       reason: SkipReason = match e {
         Flaw(flaw) => :flaw(flaw)
+        BadBody(bad) => :bad_body(bad)
         WrongStatus(wrong) => :status(wrong.status)
         io.Error(error) => fail error
       }
@@ -65,6 +80,10 @@ pub fn read(folder: Path, saving: chunks.Saving, max_runs: Int?, now: Moment) ->
   Survey { versions: check_each(folder, versions.group(loaded), max_runs), skipped }
 }
 
+spec fn has_head(skipped: [Skipped], head: Head) -> Bool {
+  any file in skipped { file.reason is :bad_body(bad) and bad.response.follows(head) }
+}
+
 fn check_each(folder: Path, grouped: [Version], max_runs: Int?) -> List<Checked> {
   claim if succeeds {
     result.size == grouped.size and every i, checked in result {
@@ -75,13 +94,17 @@ fn check_each(folder: Path, grouped: [Version], max_runs: Int?) -> List<Checked>
   grouped.map(version => conflicts.check(folder, Plan(version), max_runs))
 }
 
-// Every response that was found fits this version's length, whichever version it's in.
+// Every response that was found fits this version's length, whichever version it's in, and so does
+// each that was skipped for its body.
 pub spec fn Survey.agrees_on_size(self, version: Version) -> Bool {
   every length: Offset {
     if version.has_length(length) {
-      every checked in @versions {
+      (every checked in @versions {
         every response in checked.plan.version.responses { versions.fits(response, length) }
-      }
+      })
+        and every file in @skipped {
+          if file.reason is :bad_body(bad) { versions.fits(bad.response, length) }
+        }
     }
   }
 }
@@ -95,14 +118,22 @@ pub spec fn Survey.has_none_newer(self, version: Version) -> Bool {
   }
 }
 
-// Each dated response that was found has this version's tag, or is no later than one of its own.
+// No response that was found, or skipped for its body, shows that this version was replaced.
 pub spec fn Survey.is_up_to_date(self, version: Version) -> Bool {
-  every checked in @versions {
-    every other in checked.plan.version.responses {
-      if other.date is some(seen) and (other.tag is :absent or other.tag != version.first().tag) {
-        any own in version.responses { own.date is some(date) and seen <= date }
+  (every checked in @versions {
+    every other in checked.plan.version.responses { keeps_up_with(version, other.tag, other.date) }
+  })
+    and every file in @skipped {
+      if file.reason is :bad_body(bad) {
+        keeps_up_with(version, bad.response.tag, bad.response.date)
       }
     }
+}
+
+// A response with this tag and date has the version's tag, or is no later than one of its own.
+spec fn keeps_up_with(version: Version, tag: Tag, sent_at: Moment?) -> Bool {
+  if sent_at is some(seen) and (tag is :absent or tag != version.first().tag) {
+    any own in version.responses { own.date is some(date) and seen <= date }
   }
 }
 
@@ -111,10 +142,7 @@ pub spec fn Survey.is_up_to_date(self, version: Version) -> Bool {
 pub spec fn is_allowed_by(version: Version, head: Head) -> Bool {
   (version.first().tag is :strong(_) or every length: Offset {
     if version.has_length(length) and head.stated_length() is some(stated) { stated == length }
-  })
-    and if head.date is some(seen) and (head.tag is :absent or head.tag != version.first().tag) {
-      any own in version.responses { own.date is some(date) and seen <= date }
-    }
+  }) and keeps_up_with(version, head.tag, head.date)
 }
 
 // It's the only version, or none of its responses is dated more than 24 hours after `now`.
@@ -176,7 +204,8 @@ spec fn Survey.is_beyond_doubt(self, checked: Checked, now: Moment) -> Bool {
     and if checked.is_complete() { @is_up_to_date(version) }
 }
 
-// Returns the latest response of the first version that may have replaced this one.
+// Returns the latest response of the first version that may have replaced this one, or else the
+// first such response that was skipped for its body.
 fn Survey.later_than(self, version: Version) -> read Response? {
   claim (result is none) == @is_up_to_date(version)
 
@@ -184,13 +213,22 @@ fn Survey.later_than(self, version: Version) -> read Response? {
   date = version.date()
   for checked in @versions {
     other = checked.plan.version
-    if tag is not :absent and other.first().tag == tag { continue }
-    seen = other.date() else continue
-    if date is some(own) and seen <= own { continue }
-    return other.latest()
+    if may_replace(other.first().tag, other.date(), tag, date) { return other.latest() }
+  }
+
+  for file in @skipped {
+    :bad_body(bad) = file.reason else continue
+    if may_replace(bad.response.tag, bad.response.date, tag, date) { return bad.response }
   }
 
   none
+}
+
+fn may_replace(tag: Tag, date: Moment?, own_tag: Tag, own_date: Moment?) -> Bool {
+  if tag is not :absent and tag == own_tag { return false }
+  seen = date else return false
+  own = own_date else return true
+  seen > own
 }
 
 // A response without a strong tag may be a stray page, such as a sign-in form, and not the file.
@@ -203,6 +241,11 @@ fn Survey.objection_to(self, version: Version) -> read Response? {
   for checked in @versions {
     other = checked.plan.version
     if other.find_contradicting(length) is some(index) { return other.responses[index] }
+  }
+
+  for file in @skipped {
+    :bad_body(bad) = file.reason else continue
+    if versions.contradicts(bad.response, length) { return bad.response }
   }
 
   none

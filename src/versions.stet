@@ -223,7 +223,7 @@ pub fn Version.find_contradicting(self, length: Offset) -> Size? {
   @responses.find_where(response => contradicts(response, length))
 }
 
-fn contradicts(response: Response, length: Offset) -> Bool {
+pub fn contradicts(response: Response, length: Offset) -> Bool {
   (response.contents.length is some(other) and other != length)
     or response.contents.pieces.any(piece => piece.span.end > length)
 }
