@@ -442,6 +442,18 @@ test "a URL makes whole requests, or curl commands" with scenarios {
   })
 }
 
+test "each curl command is one that the shell refuses if its name is taken" with scenarios {
+  with_saved([], () => {
+    write_file("in/follow-up-001.http", partial(v1, 4, "o w", "11"))
+    result = run_command("in -o out --url 'https://example.com/f?a=1&b=2' --curl --max-ranges 1")
+    rest = `-H 'If-Range: "v1"' -H 'Accept-Encoding: identity' 'https://example.com/f?a=1&b=2'`
+    expect result.stdout
+      == "(set -C; curl -gisSL --raw -H 'Range: bytes=0-3' {rest} > in/follow-up-002.http)\n"
+        + "(set -C; curl -gisSL --raw -H 'Range: bytes=7-10' {rest} > in/follow-up-003.http)\n"
+    expect result.exit_code == 1 and result.stderr.contains("2 requests for the rest")
+  })
+}
+
 test "the output can't replace a response" with scenarios {
   with_saved([whole(v1, alphabet)], () => {
     expect run_command(each("in -o in/a", "in -o in/new", "in -o ./in/../in/a")) == CommandResult {

@@ -1,0 +1,60 @@
+#!/usr/bin/env python3
+# Runs the printed commands in a real shell, after their names have been taken.
+import http.server
+import os
+import pathlib
+import shutil
+import subprocess
+import sys
+import threading
+
+if not shutil.which("curl"):
+    pathlib.Path(os.environ["SKIP_FILE"]).write_text("curl isn't installed")
+    sys.exit(0)
+
+DATA = b"abcdefghijklmnopqrstuvwxyz"
+fetched = []
+
+
+def response(first, last):
+    head = f'HTTP/1.1 206 OK\r\nETag: "v1"\r\nContent-Range: bytes {first}-{last}/26\r\n\r\n'
+    return head.encode() + DATA[first : last + 1]
+
+
+class Handler(http.server.BaseHTTPRequestHandler):
+    def do_GET(self):
+        first, last = map(int, self.headers["Range"].removeprefix("bytes=").split("-"))
+        fetched.append(first)
+        self.wfile.write(response(first, last))
+
+
+server = http.server.ThreadingHTTPServer(("127.0.0.1", int(os.environ["PORT"])), Handler)
+threading.Thread(target=server.serve_forever, daemon=True).start()
+os.environ["no_proxy"] = "127.0.0.1"
+
+
+# Starts a folder that lacks the ranges from 0, 10 and 20, and returns a command for each.
+def start(folder):
+    fetched.clear()
+    os.mkdir(folder)
+    for first in (5, 15):
+        pathlib.Path(folder, str(first)).write_bytes(response(first, first + 4))
+    options = ["--url", f"http://127.0.0.1:{server.server_port}/f", "--curl", "--max-ranges", "1"]
+    command = [os.environ["PROGRAM"], "-o", "file", *options, "--", folder]
+    result = subprocess.run(command, capture_output=True, timeout=30)
+    assert result.returncode == 1, result.stderr
+    return result.stdout
+
+
+def run(commands, shell="sh"):
+    subprocess.run([shell, "-c", commands], capture_output=True, timeout=30)
+
+
+# Two loops print the same commands, and the second comes to run them after the first.
+commands = start("twice")
+run(commands)
+run(commands)
+assert fetched == [0, 10, 20], fetched
+assert pathlib.Path("twice/follow-up-001.http").read_bytes() == response(0, 4)
+
+server.shutdown()
