@@ -3,10 +3,12 @@
 import http.server
 import os
 import pathlib
+import random
 import shutil
 import subprocess
 import sys
 import threading
+from concurrent.futures import ThreadPoolExecutor
 
 if not shutil.which("curl"):
     pathlib.Path(os.environ["SKIP_FILE"]).write_text("curl isn't installed")
@@ -47,7 +49,7 @@ def start(folder):
 
 
 def run(commands, shell="sh"):
-    subprocess.run([shell, "-c", commands], capture_output=True, timeout=30)
+    subprocess.run([shell], input=commands, capture_output=True, timeout=30)
 
 
 # Two loops print the same commands, and the second comes to run them after the first.
@@ -56,5 +58,41 @@ run(commands)
 run(commands)
 assert fetched == [0, 10, 20], fetched
 assert pathlib.Path("twice/follow-up-001.http").read_bytes() == response(0, 4)
+
+# Ways to take a name. An empty file is a download that has only just begun.
+takers = [
+    lambda path: path.write_bytes(response(0, 25)),
+    lambda path: path.write_bytes(b""),
+    lambda path: path.symlink_to("5"),
+    lambda path: path.symlink_to("nothing"),
+    lambda path: path.hardlink_to(path.with_name("15")),
+    lambda path: path.mkdir(),
+]
+
+
+def contents(folder):
+    return {path.name: path.is_file() and path.read_bytes() for path in pathlib.Path(folder).iterdir()}
+
+
+# Whatever takes any of the names, and however many loops run at once, all that was there stays as it
+# was, and each free name is fetched once and gets its own response.
+rng = random.Random(1)
+shells = [shell for shell in ("sh", "bash") if shutil.which(shell)]
+for number in range(60):
+    folder = rng.choice(["", "in ", "-", "~", "&", "it's $(false); *) >"]) + str(number)
+    commands = start(folder)
+    expected, free = {}, []
+    for index, (first, last) in enumerate([(0, 4), (10, 14), (20, 25)]):
+        name = f"follow-up-00{index + 1}.http"
+        if rng.random() < 0.5:
+            rng.choice(takers)(pathlib.Path(folder, name))
+        else:
+            expected[name] = response(first, last)
+            free.append(first)
+    expected |= contents(folder)
+    with ThreadPoolExecutor(4) as pool:
+        list(pool.map(lambda shell: run(commands, shell), rng.choices(shells, k=rng.randint(1, 4))))
+    assert contents(folder) == expected, f"{folder} holds {contents(folder)}"
+    assert sorted(fetched) == free, f"{folder} fetched {fetched}"
 
 server.shutdown()
