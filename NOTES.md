@@ -32,6 +32,7 @@
     refused.
 15. A bad body never lets a version be written that its head puts in doubt, unless I pick that
     version or it matches my checksum.
+16. A printed command never changes a response that's already saved.
 
 ## Other rules
 - A missing or malformed (such as unquoted) `ETag` counts as weak, and `Last-Modified` is never used

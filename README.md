@@ -30,6 +30,9 @@ range includes its last byte, as in HTTP. To fetch the rest, repeat this while i
 
     assemble parts -o file --url "$URL" --curl | sh
 
+A command fetches and changes nothing if its name is taken by the time it runs, as by a second loop.
+One that can't connect leaves an empty file, which is skipped.
+
 The folder is for one URL, and each file in it holds one response with its headers, as
 `curl -i --raw` saves it. Don't use curl's `--compressed`, which changes the bytes. A response may
 be a whole file (200), one range or `multipart/byteranges` (206), and may be cut off anywhere.
@@ -94,7 +97,7 @@ If the server wants you signed in, give it the headers that your browser sends:
     version "v1": 5 of 11 bytes
       a: 0-4 (cut off)
       missing: 5-10
-    curl -gisSL --raw -H 'Range: bytes=5-10' -H 'If-Range: "v1"' -H 'Accept-Encoding: identity' -H 'Cookie: s=1; t=2' -o private/follow-up-001.http https://example.com/f
+    (set -C; curl -gisSL --raw -H 'Range: bytes=5-10' -H 'If-Range: "v1"' -H 'Accept-Encoding: identity' -H 'Cookie: s=1; t=2' https://example.com/f > private/follow-up-001.http)
     incomplete: version "v1"; 1 request for the rest
 
 **The printed requests then hold your secret,** so don't share them or keep them in a log. The report
@@ -216,6 +219,7 @@ check, and that the hash is the SHA-256 of the bytes that were read for the file
   a model, with and without `--pick`, and run with real curl against a server that keeps hanging up.
 - That a header's value is in no message, and that a shell runs none of it. That server wants a cookie
   that's full of shell syntax.
+- That a printed command leaves a taken name alone. Several real shells run the same ones at once.
 - That a repair is found whenever there is one, that the first match is the one used, and what a run
   does when nothing matches. These are compared with a model that overrules every response in turn.
 - That an abandoned save leaves the output as it was.

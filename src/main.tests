@@ -436,8 +436,8 @@ test "a URL makes whole requests, or curl commands" with scenarios {
     expect run_command("in -o out --url http://example.com/f").stdout
       == "GET /f HTTP/1.1\r\nHost: example.com\r\nAccept-Encoding: identity\r\n\r\n"
     expect run_command("in -o out --url http://example.com/f --curl").stdout
-      == "curl -gisSL --raw -H 'Accept-Encoding: identity' -o in/follow-up-002.http"
-        + " http://example.com/f\n"
+      == "(set -C; curl -gisSL --raw -H 'Accept-Encoding: identity' http://example.com/f"
+        + " > in/follow-up-002.http)\n"
     expect run_command("in -o out " + each("--curl", "--url f", "--max-ranges 0")).exit_code == 2
   })
 }
@@ -1458,9 +1458,9 @@ test "curl gets my header quoted" with scenarios {
     result = run_with_headers(["Cookie: s=it's $(id)"], "--url https://example.com/f.zip --curl")
     expect result.exit_code == 1
     expect result.stdout
-      == `curl -gisSL --raw -H 'Range: bytes=5-10' -H 'If-Range: "v1"' -H 'Accept-Encoding: identity'`
-        + ` -H 'Cookie: s=it'\''s $(id)' -o in/follow-up-001.http https://example.com/f.zip`
-        + "\n"
+      == `(set -C; curl -gisSL --raw -H 'Range: bytes=5-10' -H 'If-Range: "v1"'`
+        + ` -H 'Accept-Encoding: identity' -H 'Cookie: s=it'\''s $(id)' https://example.com/f.zip`
+        + " > in/follow-up-001.http)\n"
   })
 }
 

@@ -37,7 +37,9 @@ pub fn http(follow_ups: [Request], extra: [Header], address: Address) -> Text {
 // Where curl is to save the responses. `keeps_chunks` should match how they will be read.
 pub data Destination { folder: Text, taken_names: Set<Text>, keeps_chunks: Bool }
 
-// A shell command for each request, which saves its response under a name that's free.
+// A shell command for each request, which saves its response under a name that's free. Another loop
+// may take the name first, so the shell makes the file, and with `set -C` it only runs curl if the
+// file is new. An old curl has no such option of its own.
 pub fn curl(
   follow_ups: [Request],
   extra: [Header],
@@ -51,10 +53,12 @@ pub fn curl(
     var words: List<Text> = ["curl", "-gisSL"]
     if destination.keeps_chunks { words.push("--raw") }
     for line in lines(request, none, extra) { words.append(["-H", line]) }
-    words.append(["-o", "{destination.folder.trim_suffix("/")}/{file_name(number)}", address.whole])
+    words.push(address.whole)
+    path = "{destination.folder.trim_suffix("/")}/{file_name(number)}"
 
     // The server's tag and the user's headers may hold anything that a shell would act on.
-    script.add(words.map(word => shlex.quote(word)).join(" ") + "\n")
+    command = words.map(word => shlex.quote(word)).join(" ")
+    script.add("(set -C; {command} > {shlex.quote(path)})\n")
   }
 
   script

@@ -18,17 +18,23 @@ test "only a whole http or https URL is an address" {
 test "curl saves each response under a free name" {
   taken_names = Set<Text>.of(["follow-up-001.http", "follow-up-003.http"])
   destination = Destination { folder: "my parts/", taken_names, keeps_chunks: true }
-  start = "curl -gisSL --raw -H 'Accept-Encoding: identity' -o 'my parts/follow-up"
+  start = "(set -C; curl -gisSL --raw -H 'Accept-Encoding: identity' http://example.com/a"
   expect curl([:whole, :whole], [], address_of("http://example.com/a"), destination)
-    == "{start}-002.http' http://example.com/a\n{start}-004.http' http://example.com/a\n"
+    == "{start} > 'my parts/follow-up-002.http')\n{start} > 'my parts/follow-up-004.http')\n"
+}
+
+// The words that curl gets from a script of one command, which saves under the first name in "in".
+fn curl_words(script: Str) -> List<Text>? {
+  [line] = script.lines() else return none
+  shlex.split(try (try line.strip_prefix("(set -C; ")).strip_suffix(" > in/follow-up-001.http)"))
 }
 
 test "a tag can't run a command" {
   tag = "\"';$(x)`y`\\\""
   destination = Destination { folder: "in", taken_names: Set(), keeps_chunks: false }
-  words = shlex.split(curl([rest(tag)], [], address_of("http://example.com/"), destination))
+  words = curl_words(curl([rest(tag)], [], address_of("http://example.com/"), destination))
     else panic("its quotes are closed")
-  expect words.size == 11 and words[5] == "If-Range: {tag}"
+  expect words.size == 9 and words[5] == "If-Range: {tag}"
 }
 
 table Name | spelling: Str {
@@ -90,8 +96,8 @@ test "in every form, my headers are a line or a word each, as a simple model has
     == ["GET /f HTTP/1.1"] + slow_lines(["Host: example.com"] + own, extra, is_whole) + [""]
 
   destination = Destination { folder: "in", taken_names: Set(), keeps_chunks: false }
-  [command] = curl([request], extra, address, destination).lines() else panic("it's one line")
   var words: List<Text> = ["curl", "-gisSL"]
   for line in expected { words.append(["-H", line]) }
-  expect shlex.split(command) == words + ["-o", "in/follow-up-001.http", "http://example.com/f"]
+  expect curl_words(curl([request], extra, address, destination))
+    == words + ["http://example.com/f"]
 }
