@@ -1525,6 +1525,30 @@ test "the whole file may be asked for in any encoding, but not in part" with sce
   })
 }
 
+test "my browser's encodings don't get me the whole file compressed" with scenarios {
+  with_saved([without_last(6, whole(weak, "hello world"))], () => {
+    result = run_with_headers([
+      "Accept-Encoding: gzip, deflate, br, zstd",
+      "Cookie: s=1",
+      `If-None-Match: W/"v1"`,
+    ])
+    expect result.exit_code == 1 and result.stdout == "Accept-Encoding: identity\nCookie: s=1\n"
+    expect result.stderr.lines()[3..5] == [left_out("Accept-Encoding"), left_out("If-None-Match")]
+  })
+}
+
+test "my browser's conditions don't get me a 304" with scenarios {
+  with_saved([start_of_hello("hello")], () => {
+    result = run_with_headers([
+      `IF-NONE-MATCH: "v1"`,
+      "Cookie: s=1",
+      "if-modified-since: Tue, 14 Nov 2023 22:13:20 GMT",
+    ])
+    expect result.exit_code == 1 and result.stdout == rest_of_hello + "Cookie: s=1\n"
+    expect result.stderr.lines()[3..5] == [left_out("IF-NONE-MATCH"), left_out("if-modified-since")]
+  })
+}
+
 test "a wrongly quoted header isn't shown as an unknown option" with scenarios {
   (words, number) = each(
     ("'--header Cookie: secret'", 4),
