@@ -45,6 +45,8 @@ table Name | spelling: Str {
   ranges   | "Ranges"
   if_range | "If-Range"
   encoding | "accept-encoding"
+  no_match | "IF-none-match"
+  modified | "If-Modified-Since"
 }
 
 type Value = range | tag | encoding | shell | other(Text)
@@ -57,6 +59,15 @@ fn Value.text(self) -> Text {
     :shell => "';$(x)`y`\\"
     :other(text) => text
   }
+}
+
+fn accepted(given: [(Name, Value)]) -> List<Header> {
+  var extra = List<Header>()
+  for (name, value) in given {
+    extra.push(headers.parse("{name.spelling}:{value.text()}") catch _ { continue })
+  }
+
+  extra
 }
 
 // The lines that a request should have, given the lines of its own.
@@ -80,11 +91,7 @@ test "in every form, my headers are a line or a word each, as a simple model has
   given: List<(Name, Value)>,
   is_whole: Bool,
 ) {
-  var extra = List<Header>()
-  for (name, value) in given {
-    extra.push(headers.parse("{name.spelling}:{value.text()}") catch _ { continue })
-  }
-
+  extra = accepted(given)
   request = if is_whole { Request.whole } else { rest(`"a"`) }
   var own: List<Text> = ["Accept-Encoding: identity"]
   if not is_whole { own = ["Range: bytes=5-", `If-Range: "a"`] + own }
@@ -100,4 +107,35 @@ test "in every form, my headers are a line or a word each, as a simple model has
   for line in expected { words.append(["-H", line]) }
   expect curl_words(curl([request], extra, address, destination))
     == words + ["http://example.com/f"]
+}
+
+// What a server sends for a request with these lines. That's its status, and the ranges and
+// encodings that it may choose from. It takes any cached copy for current.
+fn answer_to(request: [Str]) -> (Int, Set<Text>, Set<Text>) {
+  if not (values_of(request, "if-none-match").is_empty()
+      and values_of(request, "if-modified-since").is_empty()) {
+    return (304, Set(), Set())
+  }
+
+  ranges = values_of(request, "range")
+  encodings = values_of(request, "accept-encoding")
+  if ranges.is_empty() or values_of(request, "if-range").any(tag => tag != `"a"`) {
+    return (200, Set(), encodings)
+  }
+
+  (206, ranges, encodings)
+}
+
+fn values_of(request: [Str], name: Str) -> Set<Text> {
+  named = request.filter(line => line.lower_ascii().starts_with("{name}: "))
+  Set.of(named.map(line => Text(line[name.size + 2..])))
+}
+
+test "whatever my headers are, a server sends the same bytes in the same encoding" (
+  given: List<(Name, Value)>,
+  is_whole: Bool,
+) {
+  request = if is_whole { Request.whole } else { rest(`"a"`) }
+  expect answer_to(blocks([request], accepted(given)).lines())
+    == answer_to(blocks([request], []).lines())
 }

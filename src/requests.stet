@@ -133,18 +133,21 @@ pub fn Request.can_carry(self, header: Header) -> Bool {
 
 // All that's sent, in order. As with curl's -H, a header in `extra` replaces one of the same name.
 pub fn Request.headers(self, host: Str?, extra: [Header]) -> List<Header> {
-  // Whatever the user gives, a request for the rest still has each of its own headers' values,
-  // and no other under that name. One for the whole file has no range.
-  claim if self is :rest(_, _, _) {
-    every needed in @own_headers() {
-      (any sent in result { sent.is_named(needed.name) }) and every sent in result {
-        if sent.is_named(needed.name) { sent.value == needed.value }
-      }
+  // Whatever the user gives, a request still has each of its own headers' values, and no other
+  // under that name. One for the whole file has no range.
+  claim every needed in @own_headers() {
+    (any sent in result { sent.is_named(needed.name) }) and every sent in result {
+      if sent.is_named(needed.name) { sent.value == needed.value }
     }
   }
 
   claim if self is :whole {
     every sent in result { not sent.is_named("Range") }
+  }
+
+  // None lets the server answer that I have the file already.
+  claim every sent in result {
+    not sent.is_named("If-None-Match") and not sent.is_named("If-Modified-Since")
   }
 
   // Any other header of the user's is sent.
