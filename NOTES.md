@@ -1,11 +1,9 @@
 # Notes
 
 ## Open questions
-- Should `--header` be able to change which bytes are asked for? Its ticket lets a header replace
-  any of the request's own, but for `Range`, `If-Range` and `Accept-Encoding` that can break rule 5.
-  For now the rule wins: such a header is left out, as the last lines below say.
-- Should a browser's `If-None-Match` and `If-Modified-Since` be left out too? They don't change which
-  bytes are asked for, so they're sent as given, but the server may then answer 304 every time.
+- Should any other `--header` be left out? An `If-Match` or an `If-Unmodified-Since` may get a 412 in
+  every round, and a `TE` a transfer coding that's skipped. That stalls the loop but can't spoil the
+  file, and a browser doesn't ask for those in a download, so they're sent as given.
 
 ## Rules that must always hold
 1. My file is never a mix of versions: responses are only combined if they carry the same strong tag.
@@ -33,6 +31,7 @@
 15. A bad body never lets a version be written that its head puts in doubt, unless I pick that
     version or it matches my checksum.
 16. A printed command never changes a response that's already saved.
+17. A header of mine never changes which bytes are asked for, or in which encoding.
 
 ## Other rules
 - A missing or malformed (such as unquoted) `ETag` counts as weak, and `Last-Modified` is never used
@@ -86,6 +85,6 @@
   the value is one. Bytes that aren't UTF-8 are sent as they are. A name may begin with a hyphen.
 - A refused `--header` is named by its position, since even its name may be part of a secret. So is
   an unknown option that comes after a `--header`, or is one that was run together with its header.
-- A `--header` is left out of a request if it's a `Range`, or if the request is for the rest and it's
-  an `If-Range` or an `Accept-Encoding`, unless its value is exactly the request's own. The request
-  keeps its own, and the report names each such header, just before its last line.
+- A `--header` is left out of a request for the rest if it's an `If-Range` with another value, but a
+  request for the whole file carries it. Values are compared exactly, and names in any case. The
+  report names each header that's left out, just before its last line.

@@ -110,9 +110,9 @@ is complete. Headers don't affect which version is chosen or what's written.
 
 Your headers come after the request's own, in order, and replace any of the same name, ignoring case.
 So you can set `Host` when you fetch from a mirror by its address. But they can't change which bytes
-are asked for. A `Range`, or in a request for the rest an `If-Range` or an `Accept-Encoding`, is left
-out unless its value is the request's own, and the report says so. Don't copy a browser's
-`If-None-Match` or `If-Modified-Since`, since the server may then send nothing.
+are asked for, or in which encoding. A `Range`, an `Accept-Encoding`, or in a request for the rest an
+`If-Range`, is left out unless its value is the request's own. An `If-None-Match` or an
+`If-Modified-Since` is always left out. The report names each one.
 
 ## With a published checksum
 
@@ -200,9 +200,10 @@ ranges, tag and encoding into its headers, is only tested.
   resumed, are only tested.
 - *Your headers.* Nothing is written or requested unless every `--header` was accepted. An accepted
   one has the name and value that you gave, with no line break in either. Your headers can't change
-  the `Range`, `If-Range` or `Accept-Encoding` of a request for the rest, or add a `Range` to one for
-  the whole file. No other header of yours is left out. Which headers are refused, their order, what
-  they replace, and quoting them are only tested.
+  any request's `Accept-Encoding`, or the `Range` or `If-Range` of one for the rest. They can't add a
+  `Range` to one for the whole file, or an `If-None-Match` or `If-Modified-Since` to any. No other
+  header of yours is left out. Which headers are refused, their order, what they replace, and quoting
+  them are only tested.
 
 **Checked as it runs:** that a response's size, modification time and identity haven't changed since
 it was parsed, on every read of its bytes. With `--sha256`, the bytes are also hashed again as they're

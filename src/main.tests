@@ -1517,11 +1517,17 @@ test "a header that asks for the same bytes replaces the request's own" with sce
   })
 }
 
-test "the whole file may be asked for in any encoding, but not in part" with scenarios {
+test "the whole file isn't asked for in another encoding, or in part" with scenarios {
   with_saved(["junk"], () => {
-    result = run_with_headers(["accept-encoding: gzip", "Range: bytes=3-", `If-Range: "v0"`])
-    expect result.stdout == "accept-encoding: gzip\nIf-Range: \"v0\"\n"
-    expect result.stderr.lines().filter(line => line.starts_with("left")) == [left_out("Range")]
+    result = run_with_headers([
+      "accept-encoding: gzip",
+      "Range: bytes=3-",
+      `If-Range: "v0"`,
+      "ACCEPT-ENCODING: identity",
+    ])
+    expect result.stdout == "If-Range: \"v0\"\nACCEPT-ENCODING: identity\n"
+    expect result.stderr.lines().filter(line => line.starts_with("left"))
+      == [left_out("accept-encoding"), left_out("Range")]
   })
 }
 

@@ -78,8 +78,9 @@ fn slow_lines(own: [Text], extra: [Header], is_whole: Bool) -> List<Text> {
     is_same =
       own.any(line => line.lower_ascii().starts_with(start) and line[start.size..] == header.value)
     selects_bytes =
-      start == "range: " or not is_whole and start is "if-range: " | "accept-encoding: "
+      start is "range: " | "accept-encoding: " or not is_whole and start == "if-range: "
     if selects_bytes and not is_same { continue }
+    if start is "if-none-match: " | "if-modified-since: " { continue }
     kept.retain(line => not line.lower_ascii().starts_with(start))
     mine.push("{header.name}: {header.value}")
   }

@@ -111,24 +111,32 @@ pub fn Range.text(self) -> Text {
 fn range_value(ranges: [Range]) -> Text { "bytes={ranges.map(range => range.text()).join(",")}" }
 
 // Ranges count bytes of the encoded form, so the rest has to come in the same encoding.
+fn Request.encoding(self) -> Str {
+  match self {
+    :whole => "identity"
+    :rest(_, encoding, _) => encoding
+  }
+}
+
 pub fn Request.own_headers(self) -> List<Header> {
   match self {
-    :whole => [Header { name: "Accept-Encoding", value: "identity" }]
-    :rest(tag, encoding, ranges) => [
+    :whole => [Header { name: "Accept-Encoding", value: @encoding() }]
+    :rest(tag, _, ranges) => [
       Header { name: "Range", value: range_value(ranges) },
       Header { name: "If-Range", value: tag },
-      Header { name: "Accept-Encoding", value: encoding },
+      Header { name: "Accept-Encoding", value: @encoding() },
     ]
   }
 }
 
-// Returns false for a header of the user's that would change which bytes are asked for. Those of a
-// request for the rest depend on all of its own headers.
+// Returns false for a header of the user's that would change which bytes are asked for, or in which
+// encoding. Without a range, a server ignores an If-Range.
 pub fn Request.can_carry(self, header: Header) -> Bool {
-  :rest(tag, encoding, ranges) = self else return not header.is_named("Range")
+  if header.is_named("If-None-Match") or header.is_named("If-Modified-Since") { return false }
+  if header.is_named("Accept-Encoding") { return header.value == @encoding() }
+  :rest(tag, _, ranges) = self else return not header.is_named("Range")
   if header.is_named("Range") { return header.value == range_value(ranges) }
-  if header.is_named("If-Range") { return header.value == tag }
-  not header.is_named("Accept-Encoding") or header.value == encoding
+  not header.is_named("If-Range") or header.value == tag
 }
 
 // All that's sent, in order. As with curl's -H, a header in `extra` replaces one of the same name.
@@ -154,7 +162,10 @@ pub fn Request.headers(self, host: Str?, extra: [Header]) -> List<Header> {
   claim every header in extra {
     result.has(header)
       or header.is_named("Range")
-      or self is not :whole and (header.is_named("If-Range") or header.is_named("Accept-Encoding"))
+      or header.is_named("If-None-Match")
+      or header.is_named("If-Modified-Since")
+      or header.is_named("Accept-Encoding") and header.value != @encoding()
+      or self is not :whole and header.is_named("If-Range")
   }
 
   var own = @own_headers()
