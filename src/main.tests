@@ -1273,6 +1273,45 @@ test "a conflict that no longer stops the run doesn't hide a wrong clock" with s
   })
 }
 
+// A log of HTTP traffic, whose entry is dated after any response that `dated` gives.
+const log = "HTTP/1.1 200 OK\r\nDate: Wed, 06 Jan 2027 10:02:00 GMT\r\n\r\nhi"
+
+test "a file that looks like an appended response is written if it matches" with scenarios {
+  with_saved([whole(v1 + dated(0), log)], () => {
+    expect run_command("in -o out --sha256 {sum_of(log)}" + each("", " --pick a"))
+      == CommandResult {
+        stderr: """
+          version "v1": 58 of 58 bytes, dated Wed, 06 Jan 2027 10:00:00 GMT
+            a: 0-57
+          complete: wrote 58 bytes to out, from version "v1"; sha256 matches
+
+          """,
+      }
+
+    expect read_file("out") == log
+  })
+}
+
+test "without a match, it's still taken for an appended response" with scenarios {
+  with_saved([whole(v1 + dated(0), log)], () => {
+    result = run_command("in -o out" + each("", " --pick a") + each("", " --sha256 {sum_of("")}"))
+    expect result == run_command("in -o out") and read_file("out") is none
+    expect result.exit_code == 1 and result.stdout.starts_with("Range: bytes=0-57\n")
+  })
+}
+
+test "a checksum doesn't let an appended response pass for data" with scenarios {
+  file = "x".repeat(200)
+  saved =
+    without_last(99, whole(v1 + dated(0), file)) + without_last(190, whole(v1 + dated(9), file))
+  with_saved([saved], () => {
+    result = run_command("in -o out --sha256 {sum_of(file)}")
+    expect result.exit_code == 1 and read_file("out") is none
+    expect result.stdout == "Range: bytes=0-199\nIf-Range: \"v1\"\nAccept-Encoding: identity\n"
+    expect result.stderr.contains("another response was appended to it")
+  })
+}
+
 type Spot = Int where 0 <= it <= 3
 
 // The bytes of "abcd" from `start` on, less the last `lost`. The one at `flaw` is in upper case.
