@@ -1312,6 +1312,57 @@ test "a checksum doesn't let an appended response pass for data" with scenarios 
   })
 }
 
+table Entry | text: Str {
+  later     | log
+  tagged    | "HTTP/1.1 200 OK\r\nETag: \"v1\"\r\n\r\n"
+  earlier   | "HTTP/1.1 200 OK\r\nDate: Tue, 05 Jan 2027 10:00:00 GMT\r\n\r\n"
+  plain     | "GET / HTTP/1.1\r\n\r\n"
+}
+
+type Entries = List<Entry> where 1 <= it.size <= 3
+type Delivery = sized | cut_off | unsized | chunked | multipart
+
+// A response with the file's first `held` bytes.
+fn Delivery.saved(self, headers: Str, file: Str, held: Int) -> Text {
+  start = file[..held]
+  match self {
+    :sized => partial(headers, 0, start, "{file.size}")
+    :cut_off => without_last(file.size - held, whole(headers, file))
+    :unsized => "HTTP/1.1 200 OK\r\n{headers}\r\n{start}"
+    :chunked => "HTTP/1.1 200 OK\r\n{headers}{chunked}\r\n{without_last(5, in_chunks(start, 99))}"
+    :multipart => multipart_head(headers) + part_of(0, start).replace("/26", "/*") + "--B--"
+  }
+}
+
+test "whatever my file holds, and however it came, its checksum gets it written" (
+  entries: Entries,
+  is_dated: Bool,
+  delivery: Delivery,
+  split: u8,
+  has_faulty: Bool,
+  is_picked: Bool,
+) with scenarios {
+  file = entries.map(entry => entry.text).join("") + "end"
+  held = file.size - 1 - Int(split) % (file.size - 1)
+  headers = v1 + if is_dated { dated(0) } else { "" }
+  var saved: List<Text> = [
+    whole(v2 + dated(1), log + "of another version"),
+    delivery.saved(headers, file, held),
+    partial(headers, held, file[held..], "{file.size}"),
+  ]
+  if has_faulty { saved.push(partial(headers, 0, "#", "*")) }
+  with_saved(saved, () => {
+    option = if is_picked { "--pick b" } else { "" }
+    result = run_command("in -o out --sha256 {sum_of(file)} {option}")
+    expect result.exit_code == 0 and read_file("out") == file
+    expect result.stderr.contains("\n  a: no bytes (")
+    expect result.stderr.contains("\n  b: 0-{held - 1}")
+    expect result.stderr.contains("\n  c: {held}-{file.size - 1}\n")
+    expect result.stderr.contains("conflict at offset 0: ") == has_faulty
+    expect result.stderr.ends_with(" with d overruled\n") == has_faulty
+  })
+}
+
 type Spot = Int where 0 <= it <= 3
 
 // The bytes of "abcd" from `start` on, less the last `lost`. The one at `flaw` is in upper case.
