@@ -23,7 +23,8 @@
 11. When I give a checksum, nothing with another checksum ever becomes my file, even briefly, and a
     mismatch leaves my existing file untouched.
 12. If one version has the file with my checksum, with at most one response overruled, I get it,
-    unless I pick another or its length is unstated or disputed.
+    unless I pick another or its length is unstated or disputed. Responses that seem to have had
+    another appended are either all left out for this, or all taken as they stand.
 13. A header of mine never becomes more than one line of a request, and never makes my shell run
     anything.
 14. A header's value is never shown in the report or in an error message, even when the header is
@@ -42,7 +43,8 @@
   has a strong tag, even if an older one is complete. Where dates are missing or equal, a complete
   one comes first, and then the one with the most bytes.
 - Of several versions that match `--sha256`, the first in the report is written, even if it needs a
-  repair and a later one doesn't.
+  repair and a later one doesn't. But one that needs bytes that seemed appended comes after all
+  that don't. The report gives every other version without such bytes.
 - All the parts of a multipart response are overruled together. Where they disagree with each other,
   they're only repaired if another response holds those offsets.
 - With `--sha256`, a conflict in bytes doesn't stop a version that lacks bytes or a stated length.

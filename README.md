@@ -138,7 +138,12 @@ Only one faulty response in a version can be overruled, and only where another h
 A conflict in length is never repaired. At most two responses are worth trying, so a repair reads
 the version a few times, however many responses it has.
 
-If nothing matches, the run goes on as it would without the option, except in two ways:
+A file that holds a recent HTTP head, as a log of traffic may, is taken for a response that had another
+appended, and its bytes are dropped. So if no version matches, each is tried once more with all such
+responses taken as they stand, and the report lists those bytes for the one that then matches.
+**Without its checksum, such a file can't be finished,** even with `--pick`. It's requested again.
+
+If still nothing matches, the run goes on as it would without the option, except in two ways:
 
 1. Where it would write a file or stop at a tie, it writes and requests nothing, and exits with 5.
    The last line is `mismatch: VERSION has sha256 FOUND, not WANTED`, for a tie with the first of the
@@ -176,7 +181,9 @@ ranges, tag and encoding into its headers, is only tested.
 - *Repairs.* A response is overruled only with `--sha256`, and at most one is. It still supplies
   exactly the offsets that no other response of its version holds, with the bytes that it had there.
 - *Checksums.* A run finds no match for `--sha256` only after it has hashed each complete version that
-  it tries, and found another checksum. That it tries every version is only tested.
+  it tries, and found another checksum. Bytes that were dropped as appended are used only after that
+  too, and never without `--sha256`. That it tries every version, and tries again with those bytes,
+  is only tested.
 - *The file.* The bytes that are read for the file are as many as the stated length, and each is the
   one that a piece of that version has for that offset. Passing them on to be saved, and the saving
   itself, are only tested.

@@ -12,8 +12,8 @@ import ./output
 import ./report
 import ./request_text { Address, Destination }
 import ./requests { RangeLimit, Request }
-import ./search
-import ./survey
+import ./search { Match }
+import ./survey { Survey }
 
 // The only file that's ever written is a version with no conflict and every byte of its length.
 claim never uses files except [files.read, output.save]
@@ -28,7 +28,7 @@ claim before output.save(folder, checked, _, _) {
 }
 
 // What's written is a version that was found, and the one that was picked if any was. Only with a
-// checksum may one of its responses be overruled.
+// checksum may one of its responses be overruled, or bytes that seemed appended be used.
 claim before output.save(_, checked, _, wanted) {
   any survey.read(_, _, _, _) returned found {
     any original in found.versions {
@@ -36,8 +36,8 @@ claim before output.save(_, checked, _, wanted) {
         options.pick is none or options.picks(original)
       })
         and (identical(checked, original)
-          or wanted is not none and any index in 0..original.plan.version.responses.size {
-            checked.plan.version.overrules(original.plan.version, index)
+          or wanted is not none and any search.find_match(_, _, _, _) returned some(matched) {
+            identical(checked, matched.checked) and matched.comes_from(original)
           })
     }
   }
@@ -251,27 +251,25 @@ fn run(options: Options) -> Outcome {
   max_runs: Int? = if options.all_conflicts { none } else { 10 }
   now = Clock.now()
   found = survey.read(folder, options.chunked, max_runs, now)
-  for line in report.lines(found) { tell(line) }
-  var picked: Int? = none
+
+  // The report waits for the search, which may find that some bytes weren't appended after all.
+  matching = search_for_checksum(options, found, max_runs) catch e {
+    for line in report.lines(found, none) { tell(line) }
+    fail e
+  }
+
+  for line in report.lines(found, matching?.restored) { tell(line) }
+  if matching is some(matched) {
+    repair = if matched.overruled is some(name) { " with {name} overruled" } else { "" }
+    return write(options, matched.checked, "; sha256 matches{repair}")
+  }
+
   if options.pick is some(name) {
-    picked = found.find_version(name)
+    index = found.find_version(name)
       else fail Refusal { message: "--pick: the folder has no usable response named {name}" }
+    return finish(options, style, found.versions[index])
   }
 
-  if options.sha256 is some(wanted) {
-    tried = if picked is some(index) {
-      found.versions[index..index + 1]
-    } else {
-      found.versions[..]
-    }
-
-    if search.find_match(folder, tried, wanted) is some(matching) {
-      repair = if matching.overruled is some(name) { " with {name} overruled" } else { "" }
-      return write(options, matching.checked, "; sha256 matches{repair}")
-    }
-  }
-
-  if picked is some(index) { return finish(options, style, found.versions[index]) }
   match found.choose() {
     :version(index) => {
       checked = found.versions[index]
@@ -290,6 +288,19 @@ fn run(options: Options) -> Outcome {
       :undecided
     }
   }
+}
+
+// Tries the version that was picked, or else all of them.
+fn search_for_checksum(options: Options, found: Survey, max_runs: Int?) -> Match? {
+  wanted = try options.sha256
+  tried = if options.pick is some(name) {
+    index = try found.find_version(name)
+    found.versions[index..index + 1]
+  } else {
+    found.versions[..]
+  }
+
+  search.find_match(options.folder.path(), tried, wanted, max_runs)
 }
 
 // Acts on a version that no checksum has matched.

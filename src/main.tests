@@ -1312,6 +1312,23 @@ test "a checksum doesn't let an appended response pass for data" with scenarios 
   })
 }
 
+test "a version that matches as it is comes before one that only does as it stands" with scenarios {
+  with_saved([whole(v1 + dated(0), log), whole(v2, log)], () => {
+    result = run_command("in -o out --sha256 {sum_of(log)}")
+    expect result.stderr.ends_with("from version \"v2\"; sha256 matches\n")
+    expect result.stderr.contains("\n  a: no bytes (")
+    expect run_command("in -o out --sha256 {sum_of(log)} --pick a").stderr
+      .ends_with("from version \"v1\"; sha256 matches\n")
+  })
+}
+
+test "only the version that's picked is taken as it stands" with scenarios {
+  with_saved([whole(v1 + dated(0), log), whole(v2, "other")], () => {
+    expect run_command("in -o out --sha256 {sum_of(log)} --pick b").exit_code == 5
+    expect read_file("out") is none
+  })
+}
+
 table Entry | text: Str {
   later     | log
   tagged    | "HTTP/1.1 200 OK\r\nETag: \"v1\"\r\n\r\n"

@@ -25,6 +25,7 @@ pub data Response {
   encoding: Text?,  // A 416 doesn't say how the file is encoded.
   date: Moment?,
   contents: Contents,
+  dropped: Contents?,  // What its body holds as it stands, if another seems to be appended.
   layout: Layout,
   stat: io.Stat,  // As it was when the response was parsed.
 }
@@ -58,18 +59,19 @@ pub fn load(folder: Path, name: Str, saving: chunks.Saving, now: Moment) -> Resp
 
   if head.content is not :empty_file
       and appended.is_in_body(saved, head, stat.modified.moment(), contents.condition is :intact) {
-    // There's no telling where its own bytes end.
-    return head_only(name, stat, head, :appended)
+    // There's no telling where its own bytes end. Only a checksum can vouch for them.
+    return Response { ..head_only(name, stat, head, :appended), dropped: contents, layout }
   }
 
-  Response { name, tag: head.tag, encoding: head.encoding, date: head.date, contents, layout, stat }
+  Head { tag, encoding, date, .. } = head
+  Response { name, tag, encoding, date, contents, dropped: none, layout, stat }
 }
 
 // A response whose body gives no bytes may still contradict a stray page, or show a newer version.
 fn head_only(name: Str, stat: io.Stat, head: Head, flaw: Flaw) -> Response {
   contents = Contents { pieces: [], length: head.stated_length(), condition: :damaged(flaw) }
-  layout = Layout.empty()
-  Response { name, tag: head.tag, encoding: head.encoding, date: head.date, contents, layout, stat }
+  Head { tag, encoding, date, .. } = head
+  Response { name, tag, encoding, date, contents, dropped: none, layout: Layout.empty(), stat }
 }
 
 fn read_body(saved: Body, head: Head, saving: chunks.Saving) -> (Layout, Contents) {

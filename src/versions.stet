@@ -134,6 +134,26 @@ pub fn Version.limit(edit self, index: Size, kept: [Span]) {
   @responses[index].contents = @responses[index].contents.limited_to(kept)
 }
 
+pub fn Version.has_dropped_bytes(self) -> Bool {
+  @responses.any(response => response.dropped is not none)
+}
+
+// It's `original`, except that each response has whatever was dropped from it as appended.
+pub spec fn Version.restores(self, original: Version) -> Bool {
+  @responses.size == original.responses.size and every i, response in @responses {
+    was = original.responses[i]
+    identical(response, Response { ..was, contents: was.dropped else was.contents })
+  }
+}
+
+// Takes each response that seems to have had another appended as it stands.
+pub fn Version.restored(self) -> Version {
+  claim result.restores(self)
+
+  responses = @responses.map(was => Response { ..was, contents: was.dropped else was.contents })
+  Version { responses, stated_encoding: @stated_encoding }
+}
+
 // The latest time at which the server is known to have had this version.
 pub fn Version.date(self) -> Moment? {
   claim if result is some(latest) {
