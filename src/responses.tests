@@ -329,3 +329,10 @@ test "the number of reads doesn't grow with how often the data resembles what's 
   )
   expect reads_to_load(without_last(each(0, 1, 20), saved)) < 100
 }
+
+test "a list that begins with 0 is skipped without being read a line at a time" {
+  ending = each("\n", "\r\n", ";x\r\n")
+  list = List.filled_by(2000, number => "{number}{ending}").join("")
+  expect response_of(chunked_whole + list) fails Flaw.unsure_chunks
+  expect Disk.read_at.calls.size < 100
+}
