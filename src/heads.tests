@@ -113,3 +113,44 @@ test "a 416 is used only with a strong tag and the range of an empty file" {
     expect head_of(saved) fails WrongStatus { .. }
   }
 }
+
+table Scrap | text: Str {
+  header    | "A: b\r\n"
+  feed      | "\n"
+  carriage  | "\r"
+  name      | "a"
+  colon     | ":"
+  space     | " "
+  tab       | "\t"
+  other     | "é"
+}
+
+// Keeps each line up to the first blank one, and then parses them.
+fn slow_fields(text: Str) -> (Fields, Int)? {
+  var lines = List<Text>(), at = 0
+  loop {
+    (line, some(_)) = text[at..].cut('\n') else return none
+    at += line.size + 1
+    if line is "" | "\r" { return (Fields.parse(lines), at) }
+    lines.push(line.trim_suffix("\r"))
+  }
+}
+
+test "header lines are read, refused or cut off as a simple model has them" (
+  padding: u8?,
+  scraps: List<Scrap>,
+  is_ended: Bool,
+) {
+  first = padding.map(size => "X: {"x".repeat(Int(size))}\n") else ""
+  text = first + scraps.map(scrap => scrap.text).join("") + if is_ended { "\n\r\n" } else { "" }
+  Fs.files["saved"] = text.bytes
+  file = io.open("saved")
+  layout = Layout.between(0, text.size)
+  expected = slow_fields(text) catch Flaw(_) {
+    expect read_fields(Body { file, layout }, 0) fails Flaw.bad_header
+    return
+  }
+
+  found = read_fields(Body { file, layout }, 0)
+  expect found?.0 == expected?.0 and found.map(((_, end)) => Int(end)) == expected?.1
+}

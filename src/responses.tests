@@ -1,5 +1,6 @@
 import io
 import system { FakeDisk }
+import ./bodies { block_size }
 import ./samples {
   alphabet, chunked, in_chunks, multipart_head, part_of, partial, v1, v2, whole, without_last,
 }
@@ -335,4 +336,42 @@ test "a list that begins with 0 is skipped without being read a line at a time" 
   list = List.filled_by(2000, number => "{number}{ending}").join("")
   expect response_of(chunked_whole + list) fails Flaw.unsure_chunks
   expect Disk.read_at.calls.size < 100
+}
+
+// Each place where a body, or what's taken for one, is read by lines.
+fn each_opening() -> Text {
+  each(
+    Text(chunked_whole + "0\r\n"),
+    chunked_whole + "0\n",
+    chunked_whole + "0;",
+    chunked_whole + "1;",
+    chunked_whole + "1\r\nx\r\n0\r\n",
+    chunked_whole + "1\r\nx\r\n1;",
+    multipart_head(v1) + "--B",
+    multipart_head(v1) + "--B\r\nnot a header",
+    multipart_head(v1) + part_of(0, "ab") + "--B",
+    "HTTP/1.1 200 OK\r\nnot a header",
+  )
+}
+
+// The size of each read that it takes to load the response, or to skip it.
+fn sizes_read(saved: Str, saving: chunks.Saving) -> List<Int> {
+  _ = response_of(saved, saving) catch Flaw(_) {}
+  Disk.read_at.calls.filter_map(call => if call.result is :ok(size) { size } else { none })
+}
+
+test "however many lines give no bytes, they aren't read one at a time" {
+  lines = each("12\n", "12\r\n", "0;2\r\n", "a: b\r\n", "a: b\n c\n").repeat(2000)
+  saved = each_opening() + lines + each("", "\r\n")
+  expect sizes_read(saved, each(:auto, :raw)).size < 100
+}
+
+test "nor is a list that's skipped for its bare line feeds" {
+  expect sizes_read(chunked_whole + each("1\n", "2\n12\n").repeat(2000), :auto).size < 100
+}
+
+test "however long a line that gives no bytes is, it isn't read all at once" {
+  line = each("1", " ").repeat(2 * block_size)
+  saved = each_opening() + line + each("", "\r\n", "\r\n\r\n")
+  expect sizes_read(saved, :raw).all(size => size < line.size)
 }
