@@ -142,14 +142,13 @@ pub fn Body.any_block(
   false
 }
 
-// `bytes` is without the line's ending, and `next` is where the following line starts.
-pub data Line { bytes: List<u8>, ends_in_crlf: Bool, next: Offset }
+// `end` is where the line's ending starts, and `next` is where the following line does. A line may
+// be as long as the download, so this doesn't hold its bytes.
+pub data Line { end: Offset, ends_in_crlf: Bool, next: Offset }
 
 // Returns none if the body ends before the line does.
 pub fn Body.line(self, at: Offset) -> Line? {
-  end = try @find("\n", at)
-  var bytes = @read(at, end - at)
-  ends_in_crlf = bytes.ends_with("\r")
-  if ends_in_crlf { _ = bytes.pop() }
-  Line { bytes, ends_in_crlf, next: end + 1 }
+  feed = try @find("\n", at)
+  ends_in_crlf = feed > at and @read(feed - 1, 1)[0] == '\r'
+  Line { end: if ends_in_crlf { feed - 1 } else { feed }, ends_in_crlf, next: feed + 1 }
 }

@@ -45,8 +45,9 @@ test "a stretch that straddles two blocks is whole in one of them" {
 
 test "a line ends in LF or CR LF" {
   with_body("a\r\nb\nc\r", Layout.between(0, 7), body => {
-    expect body.line(0) == Line { bytes: "a", ends_in_crlf: true, next: 3 }
-    expect body.line(3) == Line { bytes: "b", ends_in_crlf: false, next: 5 }
+    expect body.line(0) == Line { end: 1, ends_in_crlf: true, next: 3 }
+    expect body.line(3) == Line { end: 4, ends_in_crlf: false, next: 5 }
+    expect body.line(2) == Line { end: 2, ends_in_crlf: false, next: 3 }
     expect body.line(5) is none
   })
 }

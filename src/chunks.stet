@@ -16,12 +16,13 @@ pub fn unchunk(saved: Body, start: Offset, saving: Saving) -> (Layout, Bool) {
   first = read_size(saved, start)
   if saving is :auto and first is :invalid { return as_is }
 
-  scan = scan_chunks(saved, start)
-  is_confirmed = scan.end is :last_chunk or (scan.end is :cut_off and scan.has_whole_chunk)
-
   // With bare line feeds, an ordinary list of numbers could pass for chunks.
   has_bare_feed = first is :size(_, line) and not line.ends_in_crlf
-  if saving is :auto and (has_bare_feed or not is_confirmed) { fail Flaw.unsure_chunks }
+  if saving is :auto and has_bare_feed { fail Flaw.unsure_chunks }
+
+  scan = scan_chunks(saved, start)
+  is_confirmed = scan.end is :last_chunk or (scan.end is :cut_off and scan.has_whole_chunk)
+  if saving is :auto and not is_confirmed { fail Flaw.unsure_chunks }
   if scan.end is :broken { fail Flaw.bad_chunk }
   (scan.layout, scan.end is :last_chunk)
 }
@@ -58,8 +59,8 @@ fn scan_chunks(saved: Body, start: Offset) -> Scan {
 }
 
 fn scan_trailers(saved: Body, at: Offset) -> ScanEnd {
-  trailers = heads.read_fields(saved, at) catch Flaw(_) { return :broken }
-  (_, end) = trailers else return :cut_off
+  trailers_end = heads.find_fields_end(saved, at) catch Flaw(_) { return :broken }
+  end = trailers_end else return :cut_off
   if end == saved.size() { :last_chunk } else { :broken }
 }
 

@@ -3,7 +3,7 @@ import system
 import ./flaws { Flaw }
 import ./spans { Offset, Span }
 
-const token_chars =
+pub const token_chars =
   ascii_set("!#$%&'*+-.^_`|~0123456789ABCDEFGHIJKLMNOPQRSTUVWXYZabcdefghijklmnopqrstuvwxyz")
 
 pub fn is_token(text: Str) -> Bool {

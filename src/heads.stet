@@ -1,6 +1,6 @@
 // Reads a saved response's status line and headers, and decides what they say about its body.
 import time
-import ./bodies { Body }
+import ./bodies { Body, block_size }
 import ./fields { ContentRange, Fields, Tag }
 import ./flaws { Flaw, WrongStatus }
 import ./spans { Offset }
@@ -33,13 +33,51 @@ pub fn Head.stated_length(self) -> Offset? {
 // Reads header lines, and returns them with the position after the blank line that ends them.
 // Returns none if they're cut off.
 pub fn read_fields(body: Body, start: Offset) -> (Fields, Offset)? {
-  var lines = List<Text>(), at = start
-  loop {
-    line = try body.line(at)
-    at = line.next
-    if line.bytes.is_empty() { return (Fields.parse(lines), at) }
-    lines.push(fields.decode(line.bytes))
+  end = try find_fields_end(body, start)
+  var lines = List<Text>()
+  for line in body.read(start, end - start).split('\n') {
+    bytes = line.strip_suffix("\r") else line
+    if not bytes.is_empty() { lines.push(fields.decode(bytes)) }
   }
+
+  (Fields.parse(lines), end)
+}
+
+// Where a byte comes among header lines.
+type Place = first_line | next_line | name | value | blank_line | end | malformed
+
+fn Place.after(self, byte: u8) -> Place {
+  match (self, byte) {
+    (:first_line | :next_line | :blank_line, '\n') => :end
+    (:first_line | :next_line, '\r') => :blank_line
+    (:next_line, ' ' | '\t') | (:name, ':') => :value
+    (:first_line | :next_line | :name, _) if fields.token_chars.has(byte) => :name
+    (:value, '\n') => :next_line
+    (:value, _) => :value
+    else => :malformed
+  }
+}
+
+// Like `read_fields`, but keeps no line, since what's taken for headers may be a whole download.
+// Lines that no blank one ends are cut off, even if they're malformed too.
+pub fn find_fields_end(body: Body, start: Offset) -> Offset? {
+  var place = Place.first_line, at = start, step = 256
+  while at < body.size() {
+    for byte in body.peek(at, step) {
+      place = place.after(byte)
+      if place is :end { return at + 1 }
+      if place is :malformed {
+        if body.find("\n\n", at) is none and body.find("\n\r\n", at) is none { return none }
+        fail Flaw.bad_header
+      }
+
+      at += 1
+    }
+
+    step = min(step * 2, block_size)
+  }
+
+  none
 }
 
 // `now` only settles the century of a date with a two-digit year.
@@ -49,7 +87,7 @@ pub fn read(saved: Body, now: Moment) -> Head {
   var at = 0
   loop {
     line = saved.line(at) else fail Flaw.cut_in_head
-    status = parse_status(line.bytes) else fail Flaw.not_http
+    status = parse_status(saved.read(at, line.end - at)) else fail Flaw.not_http
     (headers, end) = read_fields(saved, line.next) else fail Flaw.cut_in_head
     if not (may_precede_another(status, headers) and is_head_at(saved, end)) {
       if status.announces_tunnel() { fail Flaw.only_tunnel }

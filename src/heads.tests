@@ -148,6 +148,7 @@ test "header lines are read, refused or cut off as a simple model has them" (
   layout = Layout.between(0, text.size)
   expected = slow_fields(text) catch Flaw(_) {
     expect read_fields(Body { file, layout }, 0) fails Flaw.bad_header
+    expect find_fields_end(Body { file, layout }, 0) fails Flaw.bad_header
     return
   }
 

@@ -30,7 +30,8 @@ fn read_parts(body: Body, boundary: Str, is_whole: Bool, edit contents: Contents
   var at = first + marker.size
   while not body.peek(at, 2).starts_with("--") {
     padding = body.line(at) else return early_end
-    if not padding.bytes.trim().is_empty() { fail Flaw.bad_boundary }
+    has_text = body.any_block(at, padding.end, 0, block => not block.trim().is_empty())
+    if has_text { fail Flaw.bad_boundary }
     (headers, body_at) = heads.read_fields(body, padding.next) else return early_end
     value = headers.single("content-range") else fail Flaw.bad_range
     range = fields.parse_content_range(value) else fail Flaw.bad_range

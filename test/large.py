@@ -88,6 +88,14 @@ assert pathlib.Path("file").read_bytes() == data
 save("many/faulty", range_header(0, len(data)), flipped(data, 500_005))
 expect_repair("many", "faulty")
 
+# A decoded list of 96 MB, whose first line passes for the last chunk.
+rows = b"".join(b"%d\n" % number for number in range(1, 1_000_000)) * 14
+os.mkdir("list")
+for first, ending in [(b"0\n", b"\n"), (b"0\n", b"\r\n"), (b"0;", b";")]:
+    head = b'HTTP/1.1 200 OK\r\nETag: "a"\r\nTransfer-Encoding: chunked\r\n\r\n'
+    pathlib.Path("list/a").write_bytes(head + (first + rows).replace(b"\n", ending) + b".\r\n")
+    assert "skipped a: its body may or may not still have its chunk sizes" in run("list", 1).stderr
+
 # Offsets past 32 bits, in a file that's far too long to hold.
 save("far/1", f"Content-Range: bytes {2**62}-{2**62}/{2**63 - 1}", b"x")
 assert f"Range: bytes=0-{2**62 - 1},{2**62 + 1}-{2**63 - 2}\n" in run("far", 1).stdout
