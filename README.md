@@ -4,6 +4,10 @@ Rebuilds a file from a folder of saved HTTP responses. It groups them by their `
 cut-off bodies and compares overlaps. Then it writes the finished file, or prints requests for what's
 missing. It reads a block at a time, so the file needn't fit in memory, and it never uses the network.
 
+Memory does grow with the number of chunks in bodies that were saved raw, by about 24 bytes for each.
+So 100 MB in 40-byte chunks takes about 60 MB, and in chunks of 4 KB under 1 MB more than usual. Saving
+without `--raw`, and saying `--chunked decoded`, avoids that. A head is read whole.
+
 Build it with `stet release -o out/assemble`, and put `out` on your PATH.
 
 ## Using it

@@ -25,9 +25,9 @@ pub data Response {
   encoding: Text?,  // A 416 doesn't say how the file is encoded.
   date: Moment?,
   contents: Contents,
-  dropped: Contents?,  // What its body holds as it stands, if another seems to be appended.
-  layout: Layout,
-  stat: io.Stat,  // As it was when the response was parsed.
+  dropped: Contents?,      // What its body holds as it stands, if another seems to be appended.
+  layout: Frozen<Layout>,  // It grows with the number of chunks, so copies share it.
+  stat: io.Stat,           // As it was when the response was parsed.
 }
 
 // The head is sound, but the body can't be used. `response` has what the head says, and no bytes.
@@ -60,18 +60,31 @@ pub fn load(folder: Path, name: Str, saving: chunks.Saving, now: Moment) -> Resp
   if head.content is not :empty_file
       and appended.is_in_body(saved, head, stat.modified.moment(), contents.condition is :intact) {
     // There's no telling where its own bytes end. Only a checksum can vouch for them.
-    return Response { ..head_only(name, stat, head, :appended), dropped: contents, layout }
+    return Response {
+      ..head_only(name, stat, head, :appended),
+      dropped: contents,
+      layout: Frozen.of(layout),
+    }
   }
 
   Head { tag, encoding, date, .. } = head
-  Response { name, tag, encoding, date, contents, dropped: none, layout, stat }
+  Response { name, tag, encoding, date, contents, dropped: none, layout: Frozen.of(layout), stat }
 }
 
 // A response whose body gives no bytes may still contradict a stray page, or show a newer version.
 fn head_only(name: Str, stat: io.Stat, head: Head, flaw: Flaw) -> Response {
   contents = Contents { pieces: [], length: head.stated_length(), condition: :damaged(flaw) }
   Head { tag, encoding, date, .. } = head
-  Response { name, tag, encoding, date, contents, dropped: none, layout: Layout.empty(), stat }
+  Response {
+    name,
+    tag,
+    encoding,
+    date,
+    contents,
+    dropped: none,
+    layout: Frozen.of(Layout.empty()),
+    stat,
+  }
 }
 
 fn read_body(saved: Body, head: Head, saving: chunks.Saving) -> (Layout, Contents) {
@@ -188,7 +201,7 @@ pub fn Response.read(self, folder: Path, piece: Piece, span: Span) -> List<u8> {
   }
 
   file = io.open(@path(folder))
-  body = Body { file, layout: @layout }
+  body = Body { file, layout: @layout.value }
   bytes = body.read(piece.body_at + (span.start - piece.span.start), span.size())
   if file.stat() != @stat { fail file.error(:changed) }
   bytes
