@@ -23,8 +23,7 @@
 11. When I give a checksum, nothing with another checksum ever becomes my file, even briefly, and a
     mismatch leaves my existing file untouched.
 12. If one version has the file with my checksum, with at most one response overruled, I get it,
-    unless I pick another or its length is unstated or disputed. Responses that seem to have had
-    another appended are either all left out for this, or all taken as they stand.
+    unless I pick another or its length is unstated or disputed.
 13. A header of mine never becomes more than one line of a request, and never makes my shell run
     anything.
 14. A header's value is never shown in the report or in an error message, even when the header is
@@ -68,10 +67,11 @@
   and 9. A length that only its parts or its chunks state doesn't count then.
 - A 200 that says it has only part of the file, by a `Content-Range` or by the type
   `multipart/byteranges`, contradicts itself. So does a head that has both of those.
-- A response that had another appended gives no bytes, but its head's tag, date and length count. That's
-  noticed by a head in its body whose `Date` is no earlier than its own, and at most a day after
-  both that and the saved file's time. Unless the body looks intact, it's also noticed by a head with
-  its own strong `ETag`, or with any `ETag` if it has no `Date` itself.
+- A response that had another appended gives no bytes, unless `--sha256` matches with them, but its
+  head's tag, date and length count. That's noticed by a head in its body whose `Date` is no earlier
+  than its own, and at most a day after both that and the saved file's time. Unless the body looks
+  intact, it's also noticed by a head with its own strong `ETag`, or with any `ETag` if it has no
+  `Date` itself.
 - A multipart body is used up to its first damaged part. A part's data may contain the boundary,
   unless a `Content-Range` line follows that inside the part.
 - By default, a chunked body is taken as already decoded if it doesn't begin with a chunk size, and

@@ -5,8 +5,9 @@ cut-off bodies and compares overlaps. Then it writes the finished file, or print
 missing. It reads a block at a time, so the file needn't fit in memory, and it never uses the network.
 
 Memory does grow with the number of chunks in bodies that were saved raw, by about 24 bytes for each.
-So 100 MB in 40-byte chunks takes about 60 MB, and in chunks of 4 KB under 1 MB more than usual. Saving
-without `--raw`, and saying `--chunked decoded`, avoids that. A head is read whole.
+So 100 MB takes an extra 60 MB in 40-byte chunks, and under 1 MB in chunks of 4 KB. Saving without
+`--raw`, and saying `--chunked decoded`, avoids that. A response's headers are held whole, and so are
+a part's.
 
 Build it with `stet release -o out/assemble`, and put `out` on your PATH.
 
@@ -66,8 +67,8 @@ body holds. Any other 416 is skipped.
 
 A server may answer with a stray page, such as a sign-in form, in place of the file. So a response
 without a strong tag isn't written if any other response states a different length, or holds a byte
-at or past its length. The other's tag, date and encoding don't matter.
-Nothing is then written or requested, the exit code is 4, and the report's last line names both:
+at or past its length. The other's tag, date and encoding don't matter. Nothing is then written or
+requested, the exit code is 4, and the report's last line names both:
 
     undecided: b has no strong tag and states a length of 27, but a states 2000000; use --pick or remove the wrong one
 
@@ -83,11 +84,12 @@ them, the first that applies is given, and `--pick` overrides them all.
    the run, and the folder holds any other version.
 3. The version would be written, but it's empty and has no `ETag`, like a proxy's reply.
 
-A 200 or 206 that's skipped only for its body still counts for a stray page and for the first of
-those reasons, by the length, date and tag in its head. No other skipped file counts for anything.
-
 A date that's wrong in any other way is believed. A complete version still wins over an incomplete
 one that has the same date or none.
+
+A 200 or 206 that's skipped only for its body still counts for a stray page and for the first of
+those three reasons, by the length, date and tag in its head. It can't be picked. No other skipped
+file counts for anything.
 
 [NOTES.md](NOTES.md) has the finer rules, such as how a version is chosen.
 

@@ -93,6 +93,8 @@ pub fn Body.read(self, at: Offset, size: Offset) -> List<u8> {
   for index, extent in extents {
     invariant at + bytes.size
       == if index == 0 { at } else { min(extents[index - 1].end(), at + size) }
+
+    // Each byte so far was taken from its own place in the file.
     invariant every i, byte in bytes {
       @layout.position_of(at + i) is some(position) and stored.get(position - start) == byte
     }
