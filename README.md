@@ -91,7 +91,13 @@ A 200 or 206 that's skipped only for its body still counts for a stray page and 
 those three reasons, by the length, date and tag in its head. It can't be picked. No other skipped
 file counts for anything.
 
-[NOTES.md](NOTES.md) has the finer rules, such as how a version is chosen.
+Unless one is picked or matches `--sha256`, the version chosen is the newest by its `Date` that's
+complete or has a strong tag, even if an older one is complete. Where dates are missing or equal, a
+complete one comes first, and then the one with the most bytes. If no version can be finished, or the
+folder is empty, the request is for the whole file. The same tag with another `Content-Encoding` is
+another version, and the file is written still encoded.
+
+[NOTES.md](NOTES.md) has the finer rules.
 
 ## With a cookie or a token
 
@@ -118,7 +124,8 @@ Your headers come after the request's own, in order, and replace any of the same
 So you can set `Host` when you fetch from a mirror by its address. But they can't change which bytes
 are asked for, or in which encoding. A `Range`, an `Accept-Encoding`, or in a request for the rest an
 `If-Range`, is left out unless its value is the request's own. An `If-None-Match` or an
-`If-Modified-Since` is always left out. The report names each one.
+`If-Modified-Since` is always left out. The report names each one. An `If-Match`, an
+`If-Unmodified-Since` and a `TE` are sent as given, and can stall the loop.
 
 ## With a published checksum
 
@@ -173,7 +180,7 @@ ranges, tag and encoding into its headers, is only tested.
   and no two versions share those. A 416 states no encoding, and goes by its tag alone. No response
   that was parsed is left out.
 - *The choice.* A run works on the version that `--pick` names, or else, unless one matches
-  `--sha256`, on the one that the rule in NOTES.md chooses. By their dates, the rule's choice is never
+  `--sha256`, on the one that the rule above chooses. By their dates, the rule's choice is never
   older than another version that's complete or has a strong tag. Counting each version's bytes,
   which settles a tie, is only tested.
 - *Conflicts.* A conflict in bytes is found exactly when two pieces of a version differ somewhere.
