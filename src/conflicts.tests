@@ -1,11 +1,10 @@
 import system { FakeDisk }
-import ./samples { alphabet, load_all, multipart_head, part_of, partial, v1, whole }
-import ./versions
+import ./samples { alphabet, multipart_head, part_of, partial, plan_of, v1, whole }
 
 with Fs, Disk, FileInfo, FileControl = FakeDisk.new()
 
 fn checked(saved: [Text], max_runs: Int? = none) -> Checked {
-  check("in", Plan(versions.group(load_all(saved))[0]), max_runs)
+  check("in", plan_of(saved), max_runs)
 }
 
 fn Checked.runs(self) -> List<Text> {

@@ -7,11 +7,10 @@ import server/scenarios {
 }
 import sha256
 import shlex
-import time
 import ./damage { Damage, Shape }
 import ./samples {
-  alphabet, chunked, in_chunks, multipart_head, part_of, partial, unsatisfiable, v1, v2, weak,
-  whole, without_last,
+  alphabet, chunked, date_header, dated, in_chunks, multipart_head, part_of, partial, unsatisfiable,
+  v1, v2, weak, whole, without_last,
 }
 
 // Runs the scene with these responses in the folder "in", named a, b, c and so on.
@@ -152,8 +151,6 @@ test "a tie between complete versions is left to the user" with scenarios {
     expect run_command("in -o out --pick b").exit_code == 0 and read_file("out") == "two"
   })
 }
-
-fn dated(second: Int) -> Text { "Date: Wed, 06 Jan 2027 10:00:{second.zero_pad(2)} GMT\r\n" }
 
 const sign_in = "<html>Please sign in</html>"
 const forty_bytes = "abcdefghijklmnopqrstuvwxyz0123456789ABCD"
@@ -384,7 +381,7 @@ test "a version from a wrong clock is used if it's picked, or alone" with scenar
 
 test "a date is believed up to 24 hours after the time of the run" with scenarios {
   with_saved([whole(v1 + dated(0), "old")], () => {
-    write_file("in/b", whole(v2 + "Date: {time.format_http(Clock.now() + 24h + 2s)}\r\n", "new"))
+    write_file("in/b", whole(v2 + date_header(Clock.now() + 24h + 2s), "new"))
     expect undecided_line().starts_with("undecided: b is dated more than 24 hours ahead, so a, ")
     scenarios.move_clock(2s)
     expect run_command("in -o out").exit_code == 0 and read_file("out") == "new"
@@ -1168,9 +1165,7 @@ fn part_of_hello(start: Int, body: Str) -> Text { partial(v1, start, body, "11")
 fn start_of_hello(body: Str) -> Text { "HTTP/1.1 200 OK\r\n{v1}Content-Length: 11\r\n\r\n{body}" }
 
 fn parts_of_hello(parts: [(Int, Str)]) -> Text {
-  multipart_head(v1)
-    + parts.map(((at, body)) => part_of(at, body)).join("").replace("/26", "/11")
-    + "--B--\r\n"
+  multipart_head(v1) + parts.map(((at, body)) => part_of(at, body, "11")).join("") + "--B--\r\n"
 }
 
 test "a repair names the overruled response, and still reports the conflict" with scenarios {
@@ -1347,7 +1342,7 @@ fn Delivery.saved(self, headers: Str, file: Str, held: Int) -> Text {
     :cut_off => without_last(file.size - held, whole(headers, file))
     :unsized => "HTTP/1.1 200 OK\r\n{headers}\r\n{start}"
     :chunked => "HTTP/1.1 200 OK\r\n{headers}{chunked}\r\n{without_last(5, in_chunks(start, 99))}"
-    :multipart => multipart_head(headers) + part_of(0, start).replace("/26", "/*") + "--B--"
+    :multipart => multipart_head(headers) + part_of(0, start, "*") + "--B--"
   }
 }
 
@@ -1404,10 +1399,8 @@ type Parts = List<Stretch> where 1 <= it.size <= 2
 type Replies = List<Reply> where 1 <= it.size <= 5
 
 fn Reply.saved(self, is_mended: Bool = false) -> Text {
-  parts = @parts.map(stretch => part_of(stretch.start, stretch.body(is_mended))).join("")
-  multipart_head(@label.header() + (@day?.header else ""))
-    + parts.replace("/26", "/{@stating.length}")
-    + "--B--\r\n"
+  parts = @parts.map(stretch => part_of(stretch.start, stretch.body(is_mended), @stating.length))
+  multipart_head(@label.header() + (@day?.header else "")) + parts.join("") + "--B--\r\n"
 }
 
 fn Reply.bytes_at(self, at: Int) -> List<u8> {

@@ -1,11 +1,10 @@
 import system { FakeDisk }
-import ./samples { load_all, v1, whole }
+import ./samples { plan_of, v1, whole }
 
 with Fs, Disk, FileInfo, FileControl = FakeDisk.new()
 
 test "bytes that no longer have the checksum leave the old file alone" {
-  plan = Plan(versions.group(load_all([whole(v1, "changed")]))[0])
-  checked = conflicts.check("in", plan, none)
+  checked = conflicts.check("in", plan_of([whole(v1, "changed")]), none)
   wanted = Checksum { bytes: copy sha256.sha256("as tried")[..] }
   io.save("out", "mine")
   if not checked.is_complete() { panic("one whole response is complete") }

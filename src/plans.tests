@@ -1,9 +1,7 @@
 import system { FakeDisk }
-import ./samples { alphabet, load_all, partial, v1, whole, without_last }
+import ./samples { alphabet, partial, plan_of, v1, whole, without_last }
 
 with Fs, Disk, FileInfo, FileControl = FakeDisk.new()
-
-fn plan_of(saved: [Text]) -> Plan { Plan(versions.group(load_all(saved))[0]) }
 
 fn Plan.gap_texts(self) -> List<Text> { @gaps().map(gap => gap.text()) }
 

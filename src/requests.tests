@@ -1,12 +1,10 @@
 import system { FakeDisk }
-import ./samples { alphabet, load_all, partial, v1, weak }
-import ./versions
+import ./samples { alphabet, partial, plan_of, v1, weak }
 
 with Fs, Disk, FileInfo, FileControl = FakeDisk.new()
 
 fn headers_for(saved: [Text], max_ranges: RangeLimit = 9) -> List<Text> {
-  plan = Plan(versions.group(load_all(saved))[0])
-  for_plan(plan, max_ranges)
+  for_plan(plan_of(saved), max_ranges)
     .map(request => request.own_headers().map(header => header.line()).join("; "))
 }
 

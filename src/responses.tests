@@ -2,7 +2,8 @@ import io
 import system { FakeDisk }
 import ./bodies { block_size }
 import ./samples {
-  alphabet, chunked, in_chunks, multipart_head, part_of, partial, v1, v2, whole, without_last,
+  alphabet, chunked, dated, in_chunks, multipart_head, part_of, partial, v1, v2, whole,
+  without_last,
 }
 
 with Fs, Disk, FileInfo, FileControl = FakeDisk.new()
@@ -58,11 +59,9 @@ test "an appended retry is noticed however its ETag header is spaced" {
   expect response_of(first + "\nX-ETag: \"v1\"").contents.condition == :cut_off
 }
 
-fn dated(second: Int) -> Text { "Date: Wed, 06 Jan 2027 10:00:0{second} GMT\r\n" }
-
 // A response of each kind for a file of 260 bytes, which leaves room for another inside it.
 fn each_kind(headers: Str, file: Str) -> Text {
-  parts = (part_of(0, file[..200]) + part_of(250, file[250..])).replace("/26", "/260") + "--B--"
+  parts = part_of(0, file[..200], "260") + part_of(250, file[250..], "260") + "--B--"
   each(
     whole(headers, file),
     "HTTP/2 200 \r\n{headers}\r\n{file}",
@@ -160,8 +159,8 @@ test "a part of the wrong size is dropped, so that a boundary never passes for d
 }
 
 test "a short part can't make up its size with the next part" {
-  swallowed = "ab\r\n" + without_last(2, part_of(20, "uv"))
-  response = parts_response(part_of(0, swallowed).replace("/26", "/99") + "--B--")
+  swallowed = "ab\r\n" + without_last(2, part_of(20, "uv", "99"))
+  response = parts_response(part_of(0, swallowed, "99") + "--B--")
   expect response.texts().is_empty()
   expect response.contents.condition == :damaged(:wrong_part_size)
 }
@@ -179,7 +178,7 @@ test "the parts before a damaged header are kept" {
 }
 
 test "parts that disagree about the length are all distrusted" {
-  body = part_of(0, "ab") + part_of(2, "cd").replace("/26", "/27") + "--B--"
+  body = part_of(0, "ab") + part_of(2, "cd", "27") + "--B--"
   expect parts_response(body) fails Flaw.contradictory_parts
 }
 
@@ -326,7 +325,7 @@ test "the number of reads doesn't grow with how often the data resembles what's 
   saved = each(
     whole(v1, data),
     partial(v1, 0, data, "*"),
-    multipart_head(v1) + part_of(0, data).replace("/26", "/*") + "--B--",
+    multipart_head(v1) + part_of(0, data, "*") + "--B--",
   )
   expect reads_to_load(without_last(each(0, 1, 20), saved)) < 100
 }

@@ -1,6 +1,9 @@
 // Saved responses for the tests.
 import io
+import time
+import ./plans { Plan }
 import ./responses { Response }
+import ./versions
 
 pub const alphabet = "abcdefghijklmnopqrstuvwxyz"
 
@@ -23,8 +26,8 @@ pub fn multipart_head(headers: Str) -> Text {
   "HTTP/1.1 206 Partial Content\r\n{headers}Content-Type: multipart/byteranges; boundary=B\r\n\r\n"
 }
 
-pub fn part_of(start: Int, body: Str) -> Text {
-  "--B\r\nContent-Range: bytes {start}-{start + body.size - 1}/26\r\n\r\n{body}\r\n"
+pub fn part_of(start: Int, body: Str, length: Str = "26") -> Text {
+  "--B\r\nContent-Range: bytes {start}-{start + body.size - 1}/{length}\r\n\r\n{body}\r\n"
 }
 
 pub const chunked = "Transfer-Encoding: chunked\r\n"
@@ -44,6 +47,11 @@ pub const v1 = "ETag: \"v1\"\r\n"
 pub const v2 = "ETag: \"v2\"\r\n"
 pub const weak = "ETag: W/\"v1\"\r\n"
 
+pub fn date_header(moment: Moment) -> Text { "Date: {time.format_http(moment)}\r\n" }
+
+// A Date header for this many seconds after 10:00:00 on Wednesday, 6 January 2027.
+pub fn dated(second: Int) -> Text { date_header(Moment.from_seconds(1_799_229_600 + second)) }
+
 // Saves the responses in the folder "in", with their indexes as names, and reads them back.
 pub fn load_all(saved: [Text]) -> List<Response> {
   io.make_folders("in")
@@ -55,3 +63,6 @@ pub fn load_all(saved: [Text]) -> List<Response> {
 
   loaded
 }
+
+// The plan for the version that the first of these responses is in.
+pub fn plan_of(saved: [Text]) -> Plan { Plan(versions.group(load_all(saved))[0]) }
