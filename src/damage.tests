@@ -2,7 +2,9 @@
 // rescue. A server then answers the requests, and the file that results is judged.
 import io
 import system { FakeDisk }
+import ./fake_server
 import ./output
+import ./request_text
 import ./requests
 import ./samples { alphabet, chunked, in_chunks, multipart_head, part_of, partial, v1, whole }
 import ./survey
@@ -85,7 +87,7 @@ fn finished(saved: Str, file: Str) -> Text? {
   for _ in 0..2 {
     found = survey.read("in", :auto, none, Moment.epoch())
     :version(index) = found.choose() else {
-      answer(:whole, file)
+      save_answers([:whole], file)
       continue
     }
 
@@ -96,27 +98,15 @@ fn finished(saved: Str, file: Str) -> Text? {
       return io.read_text("out")
     }
 
-    for request in requests.for_plan(checked.plan, 50) { answer(request, file) }
+    save_answers(requests.for_plan(checked.plan, 50), file)
   }
 
   none
 }
 
-fn answer(request: requests.Request, file: Str) {
-  :rest(`"v1"`, _, ranges) = request else {
-    Fs.files["in/whole"] = whole(v1, file).bytes
-    return
-  }
-
-  for range in ranges {
-    (start, end) = match range {
-      :bytes(span) => (span.start, min(span.end, 26))
-      :onward(start) => (start, 26)
-    }
-
-    if start < end {
-      Fs.files["in/{start}"] = partial(v1, start, file[start..end]).bytes
-    }
+fn save_answers(follow_ups: [requests.Request], file: Str) {
+  for answer in fake_server.answers_to(request_text.blocks(follow_ups, []), file) {
+    Fs.files["in/{answer.name}"] = answer.saved.bytes
   }
 }
 

@@ -8,6 +8,7 @@ import server/scenarios {
 import sha256
 import shlex
 import ./damage { Damage, Shape }
+import ./fake_server
 import ./samples {
   alphabet, chunked, date_header, dated, in_chunks, multipart_head, part_of, partial, unsatisfiable,
   v1, v2, weak, whole, without_last,
@@ -595,37 +596,26 @@ test "matches a simple model, and its requests finish the download" (attempts: A
     }
 
     tag = picked.label.header()
-    expect result.stdout.contains(tag.replace("ETag", "If-Range").trim())
-    for ranges in result.stdout.lines().filter_map(line => line.strip_prefix("Range: bytes=")) {
-      for range in ranges.split(',') {
-        [first, last] =
-          range.split('-').filter_map(digits => digits.to_int()) else panic("a range has two ends")
-        for at in first..=last {
-          expect not held.has(at)
-          held.add(at)
-        }
-
-        write_file("in/reply-{first}", partial(tag, first, contents[first..last + 1]))
+    expect result.stdout.contains(fake_server.if_range(tag))
+    for range in fake_server.ranges_in(result.stdout) {
+      last = range.last else panic("a range has two ends")
+      for at in range.first..=last {
+        expect at < 26 and not held.has(at)
+        held.add(at)
       }
     }
 
+    expect held.size == 26
+    serve(result.stdout, contents, tag)
     expect run_command("in -o out --pick a").exit_code == 0 and read_file("out") == contents
   })
 }
 
-// Saves what a server would reply to the printed requests, if it had `contents` under the tag "v1".
-fn serve(printed: Str, contents: Str) {
-  ranges = printed.lines().filter_map(line => line.strip_prefix("Range: bytes=")).first()
-  if ranges is none or not printed.contains(`If-Range: "v1"`) {
-    write_file("in/reply", whole(v1, contents))
-    return
-  }
-
-  for range in (ranges else "").split(',') {
-    ends = range.split('-').filter_map(digits => digits.to_int())
-    if ends[0] >= contents.size { continue }
-    body = contents[ends[0]..min(ends.get(1) else contents.size, contents.size - 1) + 1]
-    write_file("in/reply-{ends[0]}", partial(v1, ends[0], body, "{contents.size}"))
+// Saves what a server would reply to the printed requests, if it had `file` under the header
+// `etag`.
+fn serve(printed: Str, file: Str, etag: Str = v1) {
+  for answer in fake_server.answers_to(printed, file, etag) {
+    write_file("in/{answer.name}", answer.saved)
   }
 }
 
@@ -825,13 +815,9 @@ test "without --pick, it chooses as a simple model does, and then finishes that 
     } else {
       tag = chosen.label.header()
       ranges = chosen.missing().map(((first, last)) => "{first}-{last}").join(",")
-      condition = tag.replace("ETag", "If-Range").trim()
+      condition = fake_server.if_range(tag)
       expect seen == (1, "Range: bytes={ranges}\n{condition}\nAccept-Encoding: identity\n", "old")
-      for (first, last) in chosen.missing() {
-        reply = partial(tag, first, chosen.label.contents()[first..last + 1])
-        write_file("in/reply-{first}", reply)
-      }
-
+      serve(result.stdout, chosen.label.contents(), tag)
       expect run_command("in -o out").exit_code == final_code and read_file("out") == final_file
     }
   })
