@@ -17,7 +17,7 @@ import ./samples {
 // Runs the scene with these responses in the folder "in", named a, b, c and so on.
 fn with_saved(saved: [Text], scene: fn()) {
   var names = List<Text>()
-  for index in 0..saved.size { names.push("in/{alphabet[index..index + 1]}") }
+  for index in 0..saved.size { names.push("in/{name_at(index)}") }
   var files = List<(Str, [u8])>()
   for index, text in saved { files.push((names[index], text.bytes)) }
   scenarios.run(main, autostart: false, files: files, scene)
@@ -248,12 +248,25 @@ test "a download that had a retry appended still contradicts a sign-in page" wit
   })
 }
 
+// How a run ended. `file` is what the output then held, which was "mine" before the run.
+data Ending { exit_code: Int, requests: Text = "", last_line: Text, file: Text = "mine" }
+
+fn ending_of(options: Str = "") -> Ending {
+  write_file("out", "mine")
+  result = run_command("in -o out {options}")
+  Ending {
+    exit_code: result.exit_code,
+    requests: result.stdout,
+    last_line: result.stderr.lines().last() else "",
+    file: read_file("out") else "",
+  }
+}
+
 // Checks that a run stops as undecided, and returns the report's last line.
 fn undecided_line() -> Text {
-  write_file("out", "mine")
-  result = run_command("in -o out")
-  expect result.exit_code == 4 and result.stdout == "" and read_file("out") == "mine"
-  result.stderr.lines().last() else ""
+  ending = ending_of()
+  expect ending.exit_code == 4 and ending.requests == "" and ending.file == "mine"
+  ending.last_line
 }
 
 test "a version with no date isn't written while another has one" with scenarios {
@@ -905,11 +918,10 @@ test "a whole response is refused just if a doubt applies, and the first that do
     expect last_line.starts_with("undecided: {name} ")
     if may_be_stray {
       expect any index in 0..rivals.size {
-        rivals[index].contradicts(size)
-          and last_line.contains(", but {alphabet[index..index + 1]} ")
+        rivals[index].contradicts(size) and last_line.contains(", but {name_at(index)} ")
       }
     } else if later is some(index) {
-      expect last_line.contains(" is dated earlier than {alphabet[index..index + 1]}, ")
+      expect last_line.contains(" is dated earlier than {name_at(index)}, ")
     } else {
       expect last_line.contains(" is empty and has no ETag")
     }
@@ -1027,25 +1039,22 @@ const hello_there_sum = "12998c017066eb0d2a70b94e6ed3192985855ce390f321bbdb83202
 
 fn sum_of(contents: Str) -> Text { codec.hex(sha256.sha256(contents)) }
 
-// Asks for "hello world" in place of a file that holds "mine". Returns the exit code, the requests,
-// the report's last line and what the file then holds.
-fn ask_for_hello(options: Str = "") -> (Int, Text, Text, Text) {
-  write_file("out", "mine")
-  result = run_command("in -o out --sha256 {hello_world_sum} {options}")
-  (result.exit_code, result.stdout, result.stderr.lines().last() else "", read_file("out") else "")
+// Runs with the checksum of "hello world".
+fn ask_for_hello(options: Str = "") -> Ending { ending_of("--sha256 {hello_world_sum} {options}") }
+
+fn matched(name: Str, repair: Str = "") -> Ending {
+  last_line = "complete: wrote 11 bytes to out, from {name}; sha256 matches{repair}"
+  Ending { exit_code: 0, last_line, file: "hello world" }
 }
 
-fn matched(name: Str, repair: Str = "") -> (Int, Text, Text, Text) {
-  (0, "", "complete: wrote 11 bytes to out, from {name}; sha256 matches{repair}", "hello world")
+fn requested(range: Str) -> Ending {
+  requests = "Range: bytes={range}\nIf-Range: \"v1\"\nAccept-Encoding: identity\n"
+  Ending { exit_code: 1, requests, last_line: `incomplete: version "v1"; 1 request for the rest` }
 }
 
-fn requested(range: Str) -> (Int, Text, Text, Text) {
-  request = "Range: bytes={range}\nIf-Range: \"v1\"\nAccept-Encoding: identity\n"
-  (1, request, `incomplete: version "v1"; 1 request for the rest`, "mine")
-}
-
-fn found_hello_there(name: Str) -> (Int, Text, Text, Text) {
-  (5, "", "mismatch: {name} has sha256 {hello_there_sum}, not {hello_world_sum}", "mine")
+fn found_hello_there(name: Str) -> Ending {
+  last_line = "mismatch: {name} has sha256 {hello_there_sum}, not {hello_world_sum}"
+  Ending { exit_code: 5, last_line }
 }
 
 test "a checksum is 64 hex digits" with scenarios {
@@ -1066,7 +1075,7 @@ test "a file that has the checksum is written, as it's encoded" with scenarios {
 
 test "an empty file has a checksum too" with scenarios {
   with_saved([whole(v1, "")], () => {
-    expect ask_for_hello().0 == 5
+    expect ask_for_hello().exit_code == 5
     expect run_command("in -o out --sha256 {sum_of("")}").exit_code == 0 and read_file("out") == ""
   })
 }
@@ -1080,7 +1089,7 @@ test "a file with another checksum isn't written, even if it's picked" with scen
 test "a mismatch gives both checksums in lower case" with scenarios {
   with_saved([whole(weak, "hello there")], () => {
     result = run_command("in -o out --sha256 {hello_world_sum.upper_ascii()}")
-    expect result.stderr.lines().last() == found_hello_there(`a alone (weak tag W/"v1")`).2
+    expect result.stderr.lines().last() == found_hello_there(`a alone (weak tag W/"v1")`).last_line
   })
 }
 
@@ -1095,7 +1104,7 @@ test "a tie is a mismatch, of the first of the tied versions" with scenarios {
 
 test "a doubt comes before a mismatch" with scenarios {
   with_saved([first_five_of_forty(v1), whole(dated(9), sign_in)], () => {
-    expect ask_for_hello() == (4, "", undecided_line(), "mine")
+    expect ask_for_hello() == Ending { exit_code: 4, last_line: undecided_line() }
   })
 }
 
@@ -1107,7 +1116,7 @@ test "a checksum doesn't stand in for a stated length" with scenarios {
 
 test "nor for a strong tag" with scenarios {
   with_saved([partial(weak, 0, "hello", "11"), partial(weak, 5, " world", "11")], () => {
-    expect ask_for_hello().0 == 1 and read_file("out") == "mine"
+    expect ask_for_hello().exit_code == 1 and read_file("out") == "mine"
   })
 }
 
@@ -1115,7 +1124,7 @@ test "the checksum chooses an older version, and may be in capitals" with scenar
   with_saved([whole(v1 + dated(0), "hello world"), whole(v2 + dated(9), "hello there")], () => {
     result = run_command("in -o out --sha256 {hello_world_sum.upper_ascii()}")
     expect result.exit_code == 0 and result.stdout == "" and read_file("out") == "hello world"
-    expect result.stderr.lines().last() == matched(`version "v1"`).2
+    expect result.stderr.lines().last() == matched(`version "v1"`).last_line
   })
 }
 
@@ -1143,7 +1152,7 @@ test "of several matches, the first in the report is used unless one is picked" 
   with_saved([whole(v2 + dated(0), "hello world"), whole(v1 + dated(9), "hello world")], () => {
     expect ask_for_hello() == matched(`version "v2"`)
     expect ask_for_hello("--pick b") == matched(`version "v1"`)
-    expect ask_for_hello("--pick c").0 == 2 and read_file("out") == "mine"
+    expect ask_for_hello("--pick c").exit_code == 2 and read_file("out") == "mine"
   })
 }
 
@@ -1179,8 +1188,10 @@ test "an overruled response still supplies what no other holds" with scenarios {
   })
 }
 
-const unrepaired =
-  `conflict: nothing was written from version "v1"; remove the faulty response, and run again`
+const unrepaired = Ending {
+  exit_code: 3,
+  last_line: `conflict: nothing was written from version "v1"; remove the faulty response, and run again`,
+}
 
 test "a version that no one overruling repairs is still a conflict" with scenarios {
   other = each(
@@ -1188,20 +1199,18 @@ test "a version that no one overruling repairs is still a conflict" with scenari
     part_of_hello(7, "Yrld"),     // Nothing else holds offset 6.
     partial(v1, 4, "o world", "12"),
   )
-  with_saved([start_of_hello("hello Xo"), other], () => {
-    expect ask_for_hello() == (3, "", unrepaired, "mine")
-  })
+  with_saved([start_of_hello("hello Xo"), other], () => { expect ask_for_hello() == unrepaired })
 }
 
 test "a try doesn't count if other responses disagree, even where it would match" with scenarios {
   saved = [start_of_hello("hello Xorld"), part_of_hello(5, " wo"), part_of_hello(6, "X")]
-  with_saved(saved, () => { expect ask_for_hello() == (3, "", unrepaired, "mine") })
+  with_saved(saved, () => { expect ask_for_hello() == unrepaired })
 }
 
 test "a response whose own parts disagree is repaired only where another holds them"
     with scenarios {
   with_saved([parts_of_hello([(0, "hello world"), (6, "X")])], () => {
-    expect ask_for_hello() == (3, "", unrepaired, "mine")
+    expect ask_for_hello() == unrepaired
     write_file("in/b", part_of_hello(6, "w"))
     expect ask_for_hello() == matched(`version "v1"`, " with a overruled")
   })
@@ -1241,16 +1250,16 @@ test "a conflict doesn't stop the request for a length that isn't stated" with s
 
 test "a conflict in length still stops a version that lacks bytes" with scenarios {
   with_saved([start_of_hello(each("hello", "helXo")), partial(v1, 3, "l", "12")], () => {
-    expect ask_for_hello() == (3, "", unrepaired, "mine")
+    expect ask_for_hello() == unrepaired
   })
 }
 
 test "a conflict that no longer stops the run doesn't hide a wrong clock" with scenarios {
   saved = [start_of_hello("helXo"), partial(v1 + in_2096, 3, "l", "11"), partial(v2, 0, "h", "11")]
   with_saved(saved, () => {
-    (code, requests, last_line, file) = ask_for_hello()
-    expect code == 4 and requests == "" and file == "mine"
-    expect last_line.starts_with("undecided: b is dated more than 24 hours ahead")
+    ending = ask_for_hello()
+    expect ending.exit_code == 4 and ending.requests == "" and ending.file == "mine"
+    expect ending.last_line.starts_with("undecided: b is dated more than 24 hours ahead")
   })
 }
 
