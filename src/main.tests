@@ -1,35 +1,21 @@
 // These tests run the real main on a simulated machine.
-import codec
 import file_details
 import io
+import shlex
 import server/scenarios {
   CommandResult, check_all_or_nothing, check_concurrent, read_file, run_command, write_file,
 }
-import sha256
-import shlex
 import ./damage { Damage, Shape }
 import ./fake_server
 import ./samples {
   alphabet, chunked, date_header, dated, in_chunks, multipart_head, part_of, partial, unsatisfiable,
   v1, v2, weak, whole, without_last,
 }
-
-// Runs the scene with these responses in the folder "in", named a, b, c and so on.
-fn with_saved(saved: [Text], scene: fn()) {
-  var names = List<Text>()
-  for index in 0..saved.size { names.push("in/{name_at(index)}") }
-  var files = List<(Str, [u8])>()
-  for index, text in saved { files.push((names[index], text.bytes)) }
-  scenarios.run(main, autostart: false, files: files, scene)
+import ./scenes/downloads {
+  Day, Label, Position, Tagging, first_five_of_forty, forty_bytes, in_2096, part_of_hello,
+  parts_of_hello, pieces_of_alphabet, sign_in, start_of_hello,
 }
-
-fn pieces_of_alphabet() -> List<Text> {
-  [
-    without_last(20, whole(v1, alphabet)),
-    multipart_head(v1) + part_of(4, "efghij") + part_of(20, "uvwxyz") + "--B--\r\n",
-    partial(v1, 10, "klmnopqrst"),
-  ]
-}
+import ./scenes/helpers { Ending, ending_of, name_at, serve, sum_of, undecided_line, with_saved }
 
 test "pieces of every kind make the file" with scenarios {
   with_saved(pieces_of_alphabet(), () => {
@@ -153,11 +139,6 @@ test "a tie between complete versions is left to the user" with scenarios {
   })
 }
 
-const sign_in = "<html>Please sign in</html>"
-const forty_bytes = "abcdefghijklmnopqrstuvwxyz0123456789ABCD"
-
-fn first_five_of_forty(tag: Str) -> Text { without_last(35, whole(tag + dated(1), forty_bytes)) }
-
 test "a sign-in page isn't written as the finished download" with scenarios {
   redirect = each("", "HTTP/1.1 302 Found\r\nLocation: /sign-in\r\n\r\n")
   with_saved([first_five_of_forty(v1), redirect + whole(dated(9), sign_in)], () => {
@@ -194,7 +175,7 @@ test "a whole download contradicts a page, and so does a byte past its end" with
   })
 }
 
-test "the user can pick the download or the page" with scenarios {
+test "the user can pick the download or the sign-in page" with scenarios {
   with_saved([first_five_of_forty(v1), whole(dated(9), sign_in)], () => {
     result = run_command("in -o out --pick a")
     expect result.exit_code == 1 and read_file("out") is none
@@ -248,27 +229,6 @@ test "a download that had a retry appended still contradicts a sign-in page" wit
   })
 }
 
-// How a run ended. `file` is what the output then held, which was "mine" before the run.
-data Ending { exit_code: Int, requests: Text = "", last_line: Text, file: Text = "mine" }
-
-fn ending_of(options: Str = "") -> Ending {
-  write_file("out", "mine")
-  result = run_command("in -o out {options}")
-  Ending {
-    exit_code: result.exit_code,
-    requests: result.stdout,
-    last_line: result.stderr.lines().last() else "",
-    file: read_file("out") else "",
-  }
-}
-
-// Checks that a run stops as undecided, and returns the report's last line.
-fn undecided_line() -> Text {
-  ending = ending_of()
-  expect ending.exit_code == 4 and ending.requests == "" and ending.file == "mine"
-  ending.last_line
-}
-
 test "a version with no date isn't written while another has one" with scenarios {
   with_saved([whole(v1, "old"), without_last(3, whole(v2 + dated(0), "newer"))], () => {
     expect undecided_line()
@@ -299,7 +259,7 @@ test "a later response doesn't count just if its ETag is identical" with scenari
   })
 }
 
-test "an error page doesn't count as later, nor does another encoding" with scenarios {
+test "neither an error page nor another encoding counts as a later version" with scenarios {
   saved: List<Text> = [
     whole(v1, "old"),
     partial(v1 + dated(9) + "Content-Encoding: gzip\r\n", 0, "x"),
@@ -370,8 +330,6 @@ test "the first later version is named, and each by its latest response" with sc
     expect undecided_line().starts_with("undecided: b is dated earlier than d, ")
   })
 }
-
-const in_2096 = "Date: Tue, 02 Oct 2096 07:06:40 GMT\r\n"
 
 test "a version from a wrong clock isn't written or requested in place of another" with scenarios {
   ahead = without_last(each(0, 2), whole(v1 + in_2096, "old"))
@@ -534,26 +492,11 @@ test "two runs at once act as if one ran after the other" with scenarios {
   with_saved(pieces_of_alphabet(), () => check_concurrent("in -o out", "in -o out"))
 }
 
-type Position = Int where 0 <= it <= 25
 type Form = restart | one_range | two_ranges | chunked_range
-type Label = first | second | weak
 
 // One attempt at the download, of which the last `lost` bytes of data never arrived.
 data Attempt { label: Label, form: Form, from: Position, to: Position, lost: Position }
 type Attempts = List<Attempt> where 1 <= it.size <= 8
-
-// Each version has its own contents, so that any mixing shows.
-table Label.contents(self) -> Str {
-  :first  => "abcdefghijklmnopqrstuvwxyz"
-  :second => "ABCDEFGHIJKLMNOPQRSTUVWXYZ"
-  :weak   => "01234567890123456789012345"
-}
-
-table Label.header(self) -> Str {
-  :first  => v1
-  :second => v2
-  :weak   => weak
-}
 
 fn Attempt.saved(self) -> (Text, Set<Int>) { @saved_with(@label.header(), @label.contents()) }
 
@@ -584,10 +527,9 @@ fn Attempt.saved_with(self, headers: Str, contents: Str) -> (Text, Set<Int>) {
   (text, held)
 }
 
-// The model marks each offset that a version has received. The requests are then answered, as a
-// server would, which has to finish the file.
-test "matches a simple model, and its requests finish the download" (attempts: Attempts)
-    with scenarios {
+test "a picked version is requested as a model has it, and the answers finish it" (
+  attempts: Attempts,
+) with scenarios {
   picked = attempts[0]
   var held = picked.saved().1
   for attempt in attempts {
@@ -622,14 +564,6 @@ test "matches a simple model, and its requests finish the download" (attempts: A
     serve(result.stdout, contents, tag)
     expect run_command("in -o out --pick a").exit_code == 0 and read_file("out") == contents
   })
-}
-
-// Saves what a server would reply to the printed requests, if it had `file` under the header
-// `etag`.
-fn serve(printed: Str, file: Str, etag: Str = v1) {
-  for answer in fake_server.answers_to(printed, file, etag) {
-    write_file("in/{answer.name}", answer.saved)
-  }
 }
 
 type Stretches = List<(Position, Position)> where 1 <= it.size <= 4
@@ -718,13 +652,6 @@ test "however short a file with no stated length is, one answer finishes it" (
   })
 }
 
-// In the order of time, which isn't the order of their text.
-table Day   | header: Str {
-  yesterday | "Date: Tue, 05 Jan 2027 23:59:59 GMT\r\n"
-  today     | "Date: Wed, 06 Jan 2027 00:00:00 GMT\r\n"
-  far_ahead | "Date: Fri, 31 Dec 9999 23:59:59 GMT\r\n"
-}
-
 // `full` stands for an attempt that got the whole file, which chance would seldom make.
 // A `garbled` attempt has the wrong byte at every offset.
 type Luck = as_drawn | full | garbled
@@ -795,7 +722,7 @@ fn Candidate.finished(self) -> Text {
   file.utf8_lossy()
 }
 
-test "without --pick, it chooses as a simple model does, and then finishes that version" (
+test "without --pick, a version is chosen as a model has it, and the answers finish it" (
   visits: Visits,
 ) with scenarios {
   candidates = candidates_of(visits)
@@ -837,13 +764,6 @@ test "without --pick, it chooses as a simple model does, and then finishes that 
 }
 
 type SmallSize = Int where 0 <= it <= 4
-
-table Tagging | header: Str {
-  strong      | "ETag: \"v1\"\r\n"
-  weak        | "ETag: W/\"v1\"\r\n"
-  malformed   | "ETag: v1\r\n"
-  absent      | ""
-}
 
 // A response that holds `held` bytes. With `start`, they're a range. `lacking` is how many more
 // the file is stated to have after them, or none if no length is stated.
@@ -951,7 +871,7 @@ fn Heading.text(self) -> Text {
   @tagging.header + (@second.map(second => dated(second)) else "")
 }
 
-test "whatever is wrong with a body, its head casts the two doubts, and no others" (
+test "whatever is wrong with a body, its head can only show a stray page or a later date" (
   own: Heading,
   has_three_bytes: Bool,
   other: Heading,
@@ -1037,8 +957,6 @@ test "damage to bytes that only one response holds makes a wrong file only if it
 const hello_world_sum = "b94d27b9934d3e08a52e52d7da7dabfac484efe37a5380ee9088f7ace2efcde9"
 const hello_there_sum = "12998c017066eb0d2a70b94e6ed3192985855ce390f321bbdb832022888bd251"
 
-fn sum_of(contents: Str) -> Text { codec.hex(sha256.sha256(contents)) }
-
 // Runs with the checksum of "hello world".
 fn ask_for_hello(options: Str = "") -> Ending { ending_of("--sha256 {hello_world_sum} {options}") }
 
@@ -1093,7 +1011,7 @@ test "a mismatch gives both checksums in lower case" with scenarios {
   })
 }
 
-test "a tie is a mismatch, of the first of the tied versions" with scenarios {
+test "if no version matches, a tie is a mismatch of the first tied version" with scenarios {
   saved: List<Text> = [
     whole(v1 + dated(0), "stale"),
     whole(v2 + dated(1), "hello there"),
@@ -1114,7 +1032,7 @@ test "a checksum doesn't stand in for a stated length" with scenarios {
   })
 }
 
-test "nor for a strong tag" with scenarios {
+test "a checksum doesn't stand in for a strong tag" with scenarios {
   with_saved([partial(weak, 0, "hello", "11"), partial(weak, 5, " world", "11")], () => {
     expect ask_for_hello().exit_code == 1 and read_file("out") == "mine"
   })
@@ -1156,13 +1074,6 @@ test "of several matches, the first in the report is used unless one is picked" 
   })
 }
 
-fn part_of_hello(start: Int, body: Str) -> Text { partial(v1, start, body, "11") }
-fn start_of_hello(body: Str) -> Text { "HTTP/1.1 200 OK\r\n{v1}Content-Length: 11\r\n\r\n{body}" }
-
-fn parts_of_hello(parts: [(Int, Str)]) -> Text {
-  multipart_head(v1) + parts.map(((at, body)) => part_of(at, body, "11")).join("") + "--B--\r\n"
-}
-
 test "a repair names the overruled response, and still reports the conflict" with scenarios {
   with_saved([start_of_hello("hello Xo"), part_of_hello(4, "o world")], () => {
     expect run_command("in -o out --sha256 {hello_world_sum}" + each("", " --pick a", " --pick b"))
@@ -1202,7 +1113,8 @@ test "a version that no one overruling repairs is still a conflict" with scenari
   with_saved([start_of_hello("hello Xo"), other], () => { expect ask_for_hello() == unrepaired })
 }
 
-test "a try doesn't count if other responses disagree, even where it would match" with scenarios {
+test "an overruling doesn't count if other responses disagree, even where it would match"
+    with scenarios {
   saved = [start_of_hello("hello Xorld"), part_of_hello(5, " wo"), part_of_hello(6, "X")]
   with_saved(saved, () => { expect ask_for_hello() == unrepaired })
 }
@@ -1242,19 +1154,20 @@ test "with a checksum, the rest is requested despite a conflict, and then it's r
   })
 }
 
-test "a conflict doesn't stop the request for a length that isn't stated" with scenarios {
+test "with a checksum, a conflict doesn't stop the request for an unstated length" with scenarios {
   with_saved([partial(v1, 0, "helXo world", "*"), partial(v1, 3, "l", "*")], () => {
     expect ask_for_hello() == requested("10-")
   })
 }
 
-test "a conflict in length still stops a version that lacks bytes" with scenarios {
+test "with a checksum, a conflict in length still stops a version that lacks bytes" with scenarios {
   with_saved([start_of_hello(each("hello", "helXo")), partial(v1, 3, "l", "12")], () => {
     expect ask_for_hello() == unrepaired
   })
 }
 
-test "a conflict that no longer stops the run doesn't hide a wrong clock" with scenarios {
+test "with a checksum, a conflict in an incomplete version doesn't hide a wrong clock"
+    with scenarios {
   saved = [start_of_hello("helXo"), partial(v1 + in_2096, 3, "l", "11"), partial(v2, 0, "h", "11")]
   with_saved(saved, () => {
     ending = ask_for_hello()
@@ -1282,7 +1195,8 @@ test "a file that looks like an appended response is written if it matches" with
   })
 }
 
-test "without a match, it's still taken for an appended response" with scenarios {
+test "without a match, a file that holds a recent head is taken for an appended response"
+    with scenarios {
   with_saved([whole(v1 + dated(0), log)], () => {
     result = run_command("in -o out" + each("", " --pick a") + each("", " --sha256 {sum_of("")}"))
     expect result == run_command("in -o out") and read_file("out") is none
@@ -1302,7 +1216,8 @@ test "a checksum doesn't let an appended response pass for data" with scenarios 
   })
 }
 
-test "a version that matches as it is comes before one that only does as it stands" with scenarios {
+test "a version that matches at the first try comes before one that needs the second"
+    with scenarios {
   with_saved([whole(v1 + dated(0), log), whole(v2, log)], () => {
     result = run_command("in -o out --sha256 {sum_of(log)}")
     expect result.stderr.ends_with("from version \"v2\"; sha256 matches\n")
@@ -1312,7 +1227,7 @@ test "a version that matches as it is comes before one that only does as it stan
   })
 }
 
-test "only the version that's picked is taken as it stands" with scenarios {
+test "with --pick, no other version gets a second try for the checksum" with scenarios {
   with_saved([whole(v1 + dated(0), log), whole(v2, "other")], () => {
     expect run_command("in -o out --sha256 {sum_of(log)} --pick b").exit_code == 5
     expect read_file("out") is none
@@ -1433,8 +1348,6 @@ fn file_of(members: [Reply], overruled: Int?) -> Text? {
   file.utf8_lossy()
 }
 
-fn name_at(index: Int) -> Text { alphabet[index..index + 1] }
-
 fn version_name(replies: [Reply], index: Int) -> Text {
   match replies[index].label {
     :first => `version "v1"`
@@ -1461,7 +1374,7 @@ fn slow_match(replies: [Reply], tried: [Int], wanted: Str) -> Text? {
 
 // With no match, the model is a run with no checksum, on a folder in which the versions that
 // aren't full have had their flaws mended.
-test "with a checksum, it does as a model that tries every overruling" (
+test "a run with a checksum ends as a model that tries every overruling has it" (
   replies: Replies,
   pick: Spot?,
   wanted_flaw: Spot?,
@@ -1666,7 +1579,7 @@ test "a wrongly quoted header isn't shown as an unknown option" with scenarios {
   })
 }
 
-test "any other unknown option is still shown" with scenarios {
+test "an unknown option that can't be part of a header is shown" with scenarios {
   option = each("--crul", "--headers")
   with_saved([], () => {
     expect run_command("in -o out {option} --header A:b").stderr.contains("unknown option {option}")
