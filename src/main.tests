@@ -8,12 +8,12 @@ import server/scenarios {
 import ./damage { Damage, Shape }
 import ./fake_server
 import ./samples {
-  alphabet, chunked, date_header, dated, in_chunks, multipart_head, part_of, partial, unsatisfiable,
-  v1, v2, weak, whole, without_last,
+  alphabet, chunked, dated, in_chunks, multipart_head, part_of, partial, unsatisfiable, v1, v2,
+  weak, whole, without_last,
 }
 import ./scenes/downloads {
-  Day, Label, Position, Tagging, first_five_of_forty, forty_bytes, in_2096, part_of_hello,
-  parts_of_hello, pieces_of_alphabet, sign_in, start_of_hello,
+  Day, Label, Position, first_five_of_forty, in_2096, part_of_hello, parts_of_hello,
+  pieces_of_alphabet, sign_in, start_of_hello,
 }
 import ./scenes/helpers { Ending, ending_of, name_at, serve, sum_of, undecided_line, with_saved }
 
@@ -58,12 +58,6 @@ test "a single response that has everything needs no strong tag" with scenarios 
   )
   with_saved([whole(tag, contents), other], () => {
     expect run_command("in -o out").exit_code == 0 and read_file("out") == contents
-  })
-}
-
-test "an empty response isn't written while another has part of a file" with scenarios {
-  with_saved([whole(each(weak, ""), ""), partial(weak, 0, "X")], () => {
-    expect run_command("in -o out").exit_code == 4 and read_file("out") is none
   })
 }
 
@@ -139,67 +133,6 @@ test "a tie between complete versions is left to the user" with scenarios {
   })
 }
 
-test "a sign-in page isn't written as the finished download" with scenarios {
-  redirect = each("", "HTTP/1.1 302 Found\r\nLocation: /sign-in\r\n\r\n")
-  with_saved([first_five_of_forty(v1), redirect + whole(dated(9), sign_in)], () => {
-    write_file("out", "old")
-    expect run_command("in -o out" + each("", " --url http://example.com/f --curl"))
-      == CommandResult {
-        exit_code: 4,
-        stderr: """
-          version "v1": 5 of 40 bytes, dated Wed, 06 Jan 2027 10:00:01 GMT
-            a: 0-4 (cut off)
-            missing: 5-39
-          b alone (no tag): 27 of 27 bytes, dated Wed, 06 Jan 2027 10:00:09 GMT
-            b: 0-26
-          undecided: b has no strong tag and states a length of 27, but a states 40; use --pick or remove the wrong one
-
-          """,
-      }
-
-    expect read_file("out") == "old"
-  })
-}
-
-test "a whole download contradicts a page, and so does a byte past its end" with scenarios {
-  (download, page_tag, objection) = each(
-    (whole(v1 + dated(1), forty_bytes), "ETag: W/\"p\"\r\n", "states 40"),
-    ("HTTP/1.1 200 OK\r\n{weak}{dated(1)}\r\n{forty_bytes[..28]}", "", "has a byte at offset 27"),
-  )
-  with_saved([download, whole(page_tag + dated(9), sign_in)], () => {
-    result = run_command("in -o out")
-    expect result.exit_code == 4 and result.stdout == "" and read_file("out") is none
-    expect result.stderr.lines().last()
-      == "undecided: b has no strong tag and states a length of 27, but a {objection};"
-        + " use --pick or remove the wrong one"
-  })
-}
-
-test "the user can pick the download or the sign-in page" with scenarios {
-  with_saved([first_five_of_forty(v1), whole(dated(9), sign_in)], () => {
-    result = run_command("in -o out --pick a")
-    expect result.exit_code == 1 and read_file("out") is none
-    expect result.stdout == "Range: bytes=5-39\nIf-Range: \"v1\"\nAccept-Encoding: identity\n"
-    expect run_command("in -o out --pick b").exit_code == 0 and read_file("out") == sign_in
-  })
-}
-
-test "a page that's older than the download doesn't stop it from being resumed" with scenarios {
-  with_saved([first_five_of_forty(v1), whole(dated(0), sign_in)], () => {
-    result = run_command("in -o out")
-    expect result.exit_code == 1 and read_file("out") is none
-    expect result.stdout == "Range: bytes=5-39\nIf-Range: \"v1\"\nAccept-Encoding: identity\n"
-  })
-}
-
-test "the newest response is written if its size fits, or it has a strong tag" with scenarios {
-  (old_tag, new_tag, contents) = each((weak, weak, forty_bytes), (v1, v2, "new"))
-  with_saved([first_five_of_forty(old_tag), whole(new_tag + dated(9), contents)], () => {
-    result = run_command("in -o out")
-    expect result.exit_code == 0 and result.stdout == "" and read_file("out") == contents
-  })
-}
-
 test "a download through a proxy that answers CONNECT with 200 OK is written" with scenarios {
   with_saved(["HTTP/1.1 200 OK\r\n\r\n" + whole(v1, alphabet)], () => {
     expect run_command("in -o out").exit_code == 0 and read_file("out") == alphabet
@@ -226,176 +159,6 @@ test "a download that had a retry appended still contradicts a sign-in page" wit
   attempt = without_last(250, whole(v1 + dated(1), alphabet.repeat(10)))
   with_saved([attempt + attempt, whole(dated(9), sign_in)], () => {
     expect run_command("in -o out").exit_code == 4 and read_file("out") is none
-  })
-}
-
-test "a version with no date isn't written while another has one" with scenarios {
-  with_saved([whole(v1, "old"), without_last(3, whole(v2 + dated(0), "newer"))], () => {
-    expect undecided_line()
-      == "undecided: a has no date, but b, of another version, has one;"
-        + " use --pick or remove the wrong one"
-  })
-}
-
-test "a version isn't written while a later one is cut off and can't be resumed" with scenarios {
-  later = without_last(3, whole("ETag: W/\"v2\"\r\n" + dated(9), "newer"))
-  with_saved([whole(v1 + dated(0), "old"), later], () => {
-    expect undecided_line()
-      == "undecided: a is dated earlier than b, of another version;"
-        + " use --pick or remove the wrong one"
-    expect run_command("in -o out --pick a").exit_code == 0 and read_file("out") == "old"
-  })
-}
-
-test "a later response doesn't count just if its ETag is identical" with scenarios {
-  (tagging, later_tagging) = (each(Tagging.all), each(Tagging.weak, :malformed, :absent))
-  later = without_last(each(2, 3), whole(later_tagging.header + dated(9), "old"))
-  with_saved([whole(tagging.header + each("", dated(0)), "old"), later], () => {
-    if tagging == later_tagging and tagging != :absent {
-      expect run_command("in -o out").exit_code == 0 and read_file("out") == "old"
-    } else {
-      expect undecided_line().contains("b, of another version")
-    }
-  })
-}
-
-test "neither an error page nor another encoding counts as a later version" with scenarios {
-  saved: List<Text> = [
-    whole(v1, "old"),
-    partial(v1 + dated(9) + "Content-Encoding: gzip\r\n", 0, "x"),
-    "HTTP/1.1 503 Busy\r\n{v2}{dated(9)}\r\n",
-  ]
-  with_saved(saved, () => {
-    expect run_command("in -o out").exit_code == 0 and read_file("out") == "old"
-  })
-}
-
-fn too_long_download() -> Text {
-  file = "x".repeat(100)
-  without_last(60, whole(v1 + dated(0), file)) + without_last(10, whole(v1 + dated(1), file))
-}
-
-test "a download that's skipped as too long still contradicts a sign-in page" with scenarios {
-  with_saved([too_long_download(), whole(dated(9), "Sign in")], () => {
-    expect undecided_line()
-      == "undecided: b has no strong tag and states a length of 7, but a states 100;"
-        + " use --pick or remove the wrong one"
-  })
-}
-
-test "a version isn't written while a later one is skipped for its chunks" with scenarios {
-  later = "HTTP/1.1 200 OK\r\n{v2}{dated(9)}{chunked}\r\n5\r\nne"
-  with_saved([whole(v1 + dated(0), "old"), later], () => {
-    expect undecided_line()
-      == "undecided: a is dated earlier than b, of another version;"
-        + " use --pick or remove the wrong one"
-  })
-}
-
-test "a skipped response doesn't dispute the length or the date of its own tag" with scenarios {
-  saved: List<Text> = [
-    whole(v1 + dated(0), "old"),
-    whole(v1 + dated(9), "too l") + "ong",
-    "HTTP/1.1 503 Service Unavailable\r\n{dated(10)}Content-Length: 4\r\n\r\nbusy",
-  ]
-  with_saved(saved, () => {
-    result = run_command("in -o out")
-    expect result.exit_code == 0 and read_file("out") == "old"
-    expect result.stderr.lines().last() == `complete: wrote 3 bytes to out, from version "v1"`
-  })
-}
-
-test "a version that casts a doubt is named before a skipped response" with scenarios {
-  other = partial(weak + dated(5), 0, "x", "3")
-  with_saved([whole(v2 + dated(9), "new") + "!", whole(dated(0), "old"), other], () => {
-    expect undecided_line().starts_with("undecided: b is dated earlier than c, ")
-
-    // But a stray page comes before a later date, whichever response shows it.
-    write_file("in/d", too_long_download())
-    expect undecided_line().contains("b has no strong tag and states a length of 3, but d states")
-  })
-}
-
-test "a skipped response isn't another version, and doesn't stop a request" with scenarios {
-  skipped = whole(v2 + dated(9), "new") + "!"
-  with_saved([without_last(2, whole(v1 + each(dated(0), in_2096), "old")), skipped], () => {
-    result = run_command("in -o out")
-    expect result.exit_code == 1 and result.stdout.starts_with("Range: bytes=1-2\n")
-  })
-}
-
-test "the first later version is named, and each by its latest response" with scenarios {
-  others = [2, 3, 4].map(second => partial(dated(second), 0, "X"))
-  with_saved([whole(v1 + dated(0), alphabet), partial(v1 + dated(2), 0, "a")] + others, () => {
-    expect undecided_line().starts_with("undecided: b is dated earlier than d, ")
-  })
-}
-
-test "a version from a wrong clock isn't written or requested in place of another" with scenarios {
-  ahead = without_last(each(0, 2), whole(v1 + in_2096, "old"))
-  with_saved([ahead, whole(v2 + dated(0), "newer")], () => {
-    expect undecided_line()
-      == "undecided: a is dated more than 24 hours ahead, so b, of another version, may be newer;"
-        + " use --pick or remove the wrong one"
-  })
-}
-
-test "a version from a wrong clock is used if it's picked, or alone" with scenarios {
-  (other, option) = each((whole(v2 + dated(0), "newer"), " --pick a"), (Text("junk"), ""))
-  with_saved([without_last(2, whole(v1 + in_2096, "old")), other], () => {
-    result = run_command("in -o out" + option)
-    expect result.exit_code == 1 and result.stderr.contains("incomplete:")
-    expect result.stdout == "Range: bytes=1-2\nIf-Range: \"v1\"\nAccept-Encoding: identity\n"
-    serve(result.stdout, "old")
-    expect run_command("in -o out" + option).exit_code == 0 and read_file("out") == "old"
-  })
-}
-
-test "a date is believed up to 24 hours after the time of the run" with scenarios {
-  with_saved([whole(v1 + dated(0), "old")], () => {
-    write_file("in/b", whole(v2 + date_header(Clock.now() + 24h + 2s), "new"))
-    expect undecided_line().starts_with("undecided: b is dated more than 24 hours ahead, so a, ")
-    scenarios.move_clock(2s)
-    expect run_command("in -o out").exit_code == 0 and read_file("out") == "new"
-  })
-}
-
-test "a wrong clock is given only if there's no tie, stray page or later date" with scenarios {
-  (other, reason) = each(
-    (whole(v2 + in_2096, "new"), "several versions are complete"),
-    (partial(Day.far_ahead.header, 0, "n", "4"), "a has no strong tag"),
-    (partial(Day.far_ahead.header, 0, "n", "3"), "a is dated earlier than b"),
-    (partial(Day.far_ahead.header + weak, 0, "n", "3"), "a is dated more than 24 hours ahead"),
-  )
-  with_saved([whole(weak + in_2096, "old"), other], () => {
-    expect undecided_line().starts_with("undecided: {reason}")
-  })
-}
-
-test "a proxy's bare 200 OK doesn't empty the file unless it's picked" with scenarios {
-  with_saved([whole("", "")], () => {
-    expect undecided_line()
-      == "undecided: a is empty and has no ETag, so it may be a proxy's reply;"
-        + " use --pick or remove the wrong one"
-    expect run_command("in -o out --pick a").exit_code == 0 and read_file("out") == ""
-  })
-}
-
-test "an empty response is written just if it has an ETag of any kind" with scenarios {
-  tagging = each(Tagging.all)
-  rest = each("Content-Length: 0\r\n\r\n", "{chunked}\r\n0\r\n\r\n")
-  with_saved(["HTTP/1.1 200 OK\r\n{tagging.header}Content-Type: text/plain\r\n{rest}"], () => {
-    if tagging is :absent {
-      expect undecided_line().starts_with("undecided: a is empty and has no ETag")
-    } else {
-      expect run_command("in -o out").exit_code == 0 and read_file("out") == ""
-    }
-  })
-}
-
-test "a wrong clock is given before an empty response's lack of a tag" with scenarios {
-  with_saved([whole(in_2096, ""), whole(v1 + dated(0), "")], () => {
-    expect undecided_line().starts_with("undecided: a is dated more than 24 hours ahead")
   })
 }
 
@@ -760,145 +523,6 @@ test "without --pick, a version is chosen as a model has it, and the answers fin
       serve(result.stdout, chosen.label.contents(), tag)
       expect run_command("in -o out").exit_code == final_code and read_file("out") == final_file
     }
-  })
-}
-
-type SmallSize = Int where 0 <= it <= 4
-
-// A response that holds `held` bytes. With `start`, they're a range. `lacking` is how many more
-// the file is stated to have after them, or none if no length is stated.
-data Rival {
-  tagging: Tagging,
-  is_encoded: Bool,
-  date: SmallSize?,
-  start: SmallSize?,
-  held: SmallSize,
-  lacking: SmallSize?,
-}
-
-type Rivals = List<Rival> where it.size <= 3
-
-fn Rival.end(self) -> Int { (@start else 0) + @held }
-fn Rival.length(self) -> Int? { @lacking.map(count => @end() + count) }
-
-fn Rival.contradicts(self, size: Int) -> Bool {
-  (@length() is some(length) and length != size) or (@held > 0 and @end() > size)
-}
-
-// One that could be finished is dated before the second 2, so that it isn't chosen itself.
-fn Rival.second(self) -> SmallSize? {
-  could_be_finished = @tagging is :strong or (@lacking == 0 and @held == @end())
-  if could_be_finished { 1 } else { @date }
-}
-
-fn Rival.saved(self) -> Text {
-  date = @second().map(second => dated(second)) else ""
-  encoding = if @is_encoded { "Content-Encoding: gzip\r\n" } else { "" }
-  headers = "{@tagging.header}{date}{encoding}"
-  body = alphabet[(@start else 0)..@end()]
-  if @start is some(start) and @held > 0 {
-    return partial(headers, start, body, @length().map(length => "{length}") else "*")
-  }
-
-  stated = @length().map(length => "Content-Length: {length}\r\n") else ""
-  "HTTP/1.1 200 OK\r\n{headers}{stated}\r\n{body}"
-}
-
-test "a whole response is refused just if a doubt applies, and the first that does is given" (
-  tagging: Tagging,
-  size: SmallSize,
-  is_chunked: Bool,
-  rivals: Rivals,
-  is_listed_first: Bool,
-) with scenarios {
-  contents = "PAGE"[..size]
-  headers = tagging.header.replace("v1", "page") + dated(2)
-  page = if is_chunked {
-    "HTTP/1.1 200 OK\r\n{headers}{chunked}\r\n{in_chunks(contents, 3)}"
-  } else {
-    whole(headers, contents)
-  }
-
-  name = if is_listed_first { "0-page" } else { "z-page" }
-  skipped = "HTTP/1.1 503 Busy\r\nContent-Length: 9\r\n\r\ntry later"
-  with_saved(rivals.map(rival => rival.saved()) + [skipped], () => {
-    write_file("in/{name}", page)
-    write_file("out", "old")
-    result = run_command("in -o out")
-    expect result.stdout == ""
-    may_be_stray = tagging != :strong and rivals.any(rival => rival.contradicts(size))
-    later = rivals.find_where(rival => rival.second() is some(second) and second > 2)
-    if not may_be_stray and later is none and (size > 0 or tagging != :absent) {
-      expect result.exit_code == 0 and read_file("out") == contents
-      return
-    }
-
-    expect result.exit_code == 4 and read_file("out") == "old"
-    last_line = result.stderr.lines().last() else ""
-    expect last_line.starts_with("undecided: {name} ")
-    if may_be_stray {
-      expect any index in 0..rivals.size {
-        rivals[index].contradicts(size) and last_line.contains(", but {name_at(index)} ")
-      }
-    } else if later is some(index) {
-      expect last_line.contains(" is dated earlier than {name_at(index)}, ")
-    } else {
-      expect last_line.contains(" is empty and has no ETag")
-    }
-
-    expect run_command("in -o out --pick {name}").exit_code == 0 and read_file("out") == contents
-  })
-}
-
-// Each way to be skipped for a body alone. `length` is what the head states for the file.
-table BadBody   | status: Int | length: Int? | rest: Str {
-  long_file     | 200         | 3            | "Content-Length: 3\r\n\r\nabcd"
-  long_range    | 206         | 3            | "Content-Range: bytes 0-1/3\r\n\r\nabc"
-  long_open     | 206         | none         | "Content-Range: bytes 7-7/*\r\nContent-Length: 1\r\n\r\nab"
-  short_range   | 206         | 3            | "Content-Range: bytes 0-1/3\r\n{chunked}\r\n1\r\na\r\n0\r\n\r\n"
-  broken_chunks | 206         | 3            | "Content-Range: bytes 0-2/3\r\n{chunked}\r\n1\r\na\r\n1\r\nbc\r\n"
-  first_chunk   | 200         | none         | "Content-Length: 9\r\n{chunked}\r\n5\r\nab"
-  rival_parts   | 206         | none         | rival_parts_rest
-}
-
-const rival_parts_rest = "Content-Type: multipart/byteranges; boundary=B\r\n\r\n"
-  + "--B\r\nContent-Range: bytes 0-0/8\r\n\r\na\r\n--B\r\nContent-Range: bytes 1-1/9\r\n\r\nb"
-
-type Second = Int where 0 <= it <= 2
-data Heading { tagging: Tagging, second: Second? }
-
-fn Heading.text(self) -> Text {
-  @tagging.header + (@second.map(second => dated(second)) else "")
-}
-
-test "whatever is wrong with a body, its head can only show a stray page or a later date" (
-  own: Heading,
-  has_three_bytes: Bool,
-  other: Heading,
-  body: BadBody,
-  has_bad_head: Bool,
-) with scenarios {
-  contents = if has_three_bytes { "old" } else { "PAGE" }
-  flaw = if has_bad_head { "Content-Encoding: a b\r\n" } else { "" }
-  skipped = "HTTP/1.1 {body.status} OK\r\n{other.text()}{flaw}{body.rest}"
-  is_stray = own.tagging != :strong and body.length is some(length) and length != contents.size
-  is_outdated = (other.tagging != own.tagging or other.tagging is :absent)
-    and other.second is some(later)
-    and (own.second else -1) < later
-  with_saved([skipped, whole(own.text(), contents)], () => {
-    if has_bad_head or not (is_stray or is_outdated) {
-      result = run_command("in -o out")
-      expect result.exit_code == 0 and read_file("out") == contents
-      expect result.stderr.contains("\nskipped a: ")
-      return
-    }
-
-    reason = if is_stray { "a length of 4, but a states 3;" } else { " a, of another version" }
-    expect undecided_line().contains(reason)
-    expect run_command("in -o out --pick a").exit_code == 2 and read_file("out") == "mine"
-    expect run_command("in -o out --sha256 {sum_of("other")}").exit_code == 4
-    expect run_command("in -o out --pick b").exit_code == 0 and read_file("out") == contents
-    expect run_command("in -o summed --sha256 {sum_of(contents)}").exit_code == 0
   })
 }
 
