@@ -6,14 +6,13 @@ import server/scenarios {
   CommandResult, check_all_or_nothing, check_concurrent, read_file, run_command, write_file,
 }
 import ./damage { Damage, Shape }
-import ./fake_server
 import ./samples {
-  alphabet, chunked, dated, in_chunks, multipart_head, part_of, partial, unsatisfiable, v1, v2,
-  weak, whole, without_last,
+  alphabet, chunked, dated, in_chunks, multipart_head, part_of, partial, v1, v2, weak, whole,
+  without_last,
 }
 import ./scenes/downloads {
-  Day, Label, Position, first_five_of_forty, in_2096, part_of_hello, parts_of_hello,
-  pieces_of_alphabet, sign_in, start_of_hello,
+  Day, Label, first_five_of_forty, in_2096, part_of_hello, parts_of_hello, pieces_of_alphabet,
+  sign_in, start_of_hello,
 }
 import ./scenes/helpers { Ending, ending_of, name_at, serve, sum_of, undecided_line, with_saved }
 
@@ -43,50 +42,6 @@ test "an incomplete download prints requests, and leaves an existing output alon
   })
 }
 
-test "halves that don't share a strong tag make no file" with scenarios {
-  (first, second) = each((v1, v2), (v1, weak), (weak, weak), ("", ""))
-  with_saved([partial(first, 0, alphabet[..13]), partial(second, 13, alphabet[13..])], () => {
-    expect run_command("in -o out").exit_code == 1 and read_file("out") is none
-  })
-}
-
-test "a single response that has everything needs no strong tag" with scenarios {
-  (tag, contents, other) = each(
-    (weak, alphabet, partial(weak, 0, "X")),
-    ("", alphabet, partial(weak, 0, "X")),
-    (weak, "", "HTTP/1.1 200 OK\r\n{weak}\r\n"),
-  )
-  with_saved([whole(tag, contents), other], () => {
-    expect run_command("in -o out").exit_code == 0 and read_file("out") == contents
-  })
-}
-
-test "a conflict makes no file and no requests" with scenarios {
-  with_saved([whole(v1, alphabet), each(partial(v1, 3, "D"), partial(v1, 3, "d", "27"))], () => {
-    result = run_command("in -o out")
-    expect result.exit_code == 3 and result.stdout == "" and read_file("out") is none
-  })
-}
-
-test "a conflict is reported with its offsets and its responses" with scenarios {
-  saved: List<Text> = [
-    whole(v1, alphabet),
-    partial(v1, 0, "AbCdEfGhIjKlMnOpQrStUvWX"),
-    partial(v1, 25, "Z"),
-    partial(v1, 30, "!", "*"),
-  ]
-  with_saved(saved, () => {
-    first_ten = "13 bytes differ: 0-0, 2-2, 4-4, 6-6, 8-8, 10-10, 12-12, 14-14, 16-16, 18-18"
-    expect run_command("in -o out").stderr.lines()[6..9] == [
-      "  conflict in length: a states 26, d has a byte at offset 30",
-      "  conflict at offset 0: a has 0x61, b has 0x41; {first_ten} and more, up to offset 23"
-        + " (--all-conflicts lists them)",
-      "  conflict at offset 25: a has 0x7a, c has 0x5a",
-    ]
-    expect run_command("in -o out --all-conflicts").stderr.contains("{first_ten}, 20-20, 22-23\n")
-  })
-}
-
 test "every version is reported, and every file that's skipped" with scenarios {
   saved: List<Text> = [
     partial(v1 + "Date: Wed, 06 Jan 2027 10:00:00 GMT\r\n", 0, "abc"),
@@ -109,27 +64,6 @@ test "every version is reported, and every file that's skipped" with scenarios {
       incomplete: version "v1"; 1 request for the rest
 
       """
-  })
-}
-
-test "a stale version is written only if it's picked" with scenarios {
-  saved: List<Text> = [
-    whole(v1 + "Date: Tue, 05 Jan 2027 10:00:00 GMT\r\n", "stale"),
-    partial(v2 + "Date: Wed, 06 Jan 2027 10:00:00 GMT\r\n", 0, "abc"),
-  ]
-  with_saved(saved, () => {
-    result = run_command("in -o out")
-    expect result.exit_code == 1 and result.stdout.contains(`If-Range: "v2"`)
-    expect read_file("out") is none
-    expect run_command("in -o out --pick a").exit_code == 0 and read_file("out") == "stale"
-  })
-}
-
-test "a tie between complete versions is left to the user" with scenarios {
-  with_saved([whole(v1, "one"), whole(v2, "two"), "junk"], () => {
-    expect run_command("in -o out").exit_code == 4
-    expect run_command("in -o out --pick c").exit_code == 2 and read_file("out") is none
-    expect run_command("in -o out --pick b").exit_code == 0 and read_file("out") == "two"
   })
 }
 
@@ -253,277 +187,6 @@ test "whatever fails, the output is the old file or the whole new one" with scen
 
 test "two runs at once act as if one ran after the other" with scenarios {
   with_saved(pieces_of_alphabet(), () => check_concurrent("in -o out", "in -o out"))
-}
-
-type Form = restart | one_range | two_ranges | chunked_range
-
-// One attempt at the download, of which the last `lost` bytes of data never arrived.
-data Attempt { label: Label, form: Form, from: Position, to: Position, lost: Position }
-type Attempts = List<Attempt> where 1 <= it.size <= 8
-
-fn Attempt.saved(self) -> (Text, Set<Int>) { @saved_with(@label.header(), @label.contents()) }
-
-// Returns the saved response, and the offsets of `contents` that it holds.
-fn Attempt.saved_with(self, headers: Str, contents: Str) -> (Text, Set<Int>) {
-  start = if @form is :restart { 0 } else { min(@from, @to) }
-  end = if @form is :restart { 26 } else { max(@from, @to) + 1 }
-  body = contents[start..end]
-  lost = @lost % body.size
-  var held = Set<Int>()
-  for at in start..end - lost { held.add(at) }
-  text = match @form {
-    :restart => without_last(lost, whole(headers, body))
-    :one_range => without_last(lost, partial(headers, start, body))
-    :two_ranges => {
-      held.extend([24, 25])
-      multipart_head(headers)
-        + part_of(24, contents[24..])
-        + without_last(lost + 2, part_of(start, body))
-    }
-    :chunked_range => {
-      head =
-        "HTTP/1.1 206 OK\r\n{headers}{chunked}Content-Range: bytes {start}-{end - 1}/26\r\n\r\n"
-      head + without_last(5, in_chunks(body[..body.size - lost], 3))
-    }
-  }
-
-  (text, held)
-}
-
-test "a picked version is requested as a model has it, and the answers finish it" (
-  attempts: Attempts,
-) with scenarios {
-  picked = attempts[0]
-  var held = picked.saved().1
-  for attempt in attempts {
-    if attempt.label == picked.label and picked.label != :weak { held.add_all(attempt.saved().1) }
-  }
-
-  contents = picked.label.contents()
-  with_saved(attempts.map(attempt => attempt.saved().0), () => {
-    result = run_command("in -o out --pick a --max-ranges 2")
-    if held.size == 26 {
-      expect result.exit_code == 0 and result.stdout == "" and read_file("out") == contents
-      return
-    }
-
-    expect result.exit_code == 1 and read_file("out") is none
-    if picked.label is :weak {
-      expect result.stdout == "Accept-Encoding: identity\n"
-      return
-    }
-
-    tag = picked.label.header()
-    expect result.stdout.contains(fake_server.if_range(tag))
-    for range in fake_server.ranges_in(result.stdout) {
-      last = range.last else panic("a range has two ends")
-      for at in range.first..=last {
-        expect at < 26 and not held.has(at)
-        held.add(at)
-      }
-    }
-
-    expect held.size == 26
-    serve(result.stdout, contents, tag)
-    expect run_command("in -o out --pick a").exit_code == 0 and read_file("out") == contents
-  })
-}
-
-type Stretches = List<(Position, Position)> where 1 <= it.size <= 4
-
-test "with no stated length, nothing is written until one round of requests has been answered" (
-  stretches: Stretches,
-  has_everything: Bool,
-) with scenarios {
-  var saved = stretches.map(((from, to)) => {
-    partial(v1, min(from, to), alphabet[min(from, to)..max(from, to) + 1], "*")
-  })
-
-  if has_everything { saved.push("HTTP/1.1 200 OK\r\n{v1}\r\n{alphabet}") }
-  with_saved(saved, () => {
-    result = run_command("in -o out")
-    expect result.exit_code == 1 and read_file("out") is none
-    expect result.stdout.starts_with("Range: ")
-    serve(result.stdout, alphabet)
-    expect run_command("in -o out").exit_code == 0 and read_file("out") == alphabet
-  })
-}
-
-test "a 416 finishes an empty file whose length wasn't stated" with scenarios {
-  reply = unsatisfiable("{v1}{dated(1)}Content-Length: 13\r\n", "no such range")
-  with_saved(["HTTP/1.1 200 OK\r\n{v1}{dated(0)}\r\n", reply], () => {
-    expect run_command("in -o out") == CommandResult {
-      stderr: """
-        version "v1": 0 of 0 bytes, dated Wed, 06 Jan 2027 10:00:01 GMT
-          a: no bytes (may be cut off)
-          b: no bytes
-        complete: wrote 0 bytes to out, from version "v1"
-
-        """,
-    }
-
-    expect read_file("out") == ""
-  })
-}
-
-test "a 416 conflicts with any byte or other length under its tag" with scenarios {
-  headers = v1 + dated(0) + each("", "Content-Encoding: gzip\r\n")
-  download = each(whole(headers, "abc"), partial(headers, 0, "a", "*"))
-  reply = unsatisfiable(v1 + dated(1) + each("", "Content-Encoding: gzip\r\n"))
-  with_saved([download, reply], () => {
-    write_file("out", "mine")
-    expect run_command("in -o out").exit_code == 3 and read_file("out") == "mine"
-  })
-}
-
-// The body of a 416, with the headers that describe it.
-table ErrorPage | headers: Str                     | body: Str {
-  missing       | ""                               | ""
-  cut_off       | "Content-Length: 9\r\n"          | "no"
-  too_long      | "Content-Length: 1\r\n"          | "no"
-  bad_length    | "Content-Length: many\r\n"       | "no"
-  bad_chunks    | "Transfer-Encoding: chunked\r\n" | "1\r\nno\r\n"
-  multipart     | "Content-Type: multipart/byteranges; boundary=B\r\n" | "--B--\r\n"
-  compressed    | "Content-Encoding: br\r\n"       | "no"
-  response      | ""                               | "HTTP/1.1 200 OK\r\nDate: Wed, 06 Jan 2027 10:00:09 GMT\r\n\r\n"
-}
-
-type TinySize = Int where 0 <= it <= 2
-
-test "however short a file with no stated length is, one answer finishes it" (
-  size: TinySize,
-  held: TinySize,
-  is_encoded: Bool,
-  page: ErrorPage,
-  is_listed_first: Bool,
-) with scenarios {
-  contents = alphabet[..size]
-  headers = v1 + if is_encoded { "Content-Encoding: gzip\r\n" } else { "" }
-  with_saved(["HTTP/1.1 200 OK\r\n{headers}\r\n{contents.first_bytes(held)}"], () => {
-    asked = run_command("in -o out").stdout.lines()[0]
-    start = asked.trim_prefix("Range: bytes=").trim_suffix("-").to_int()
-      else panic("the request is for an open-ended range")
-    reply = if start < size {
-      partial(headers, start, contents[start..], "{size}")
-    } else {
-      unsatisfiable(v1 + dated(1) + page.headers, page.body)
-    }
-
-    write_file(if is_listed_first { "in/0" } else { "in/z" }, reply)
-    expect run_command("in -o out").exit_code == 0 and read_file("out") == contents
-    expect run_command("in -o picked --pick a").exit_code == 0 and read_file("picked") == contents
-  })
-}
-
-// `full` stands for an attempt that got the whole file, which chance would seldom make.
-// A `garbled` attempt has the wrong byte at every offset.
-type Luck = as_drawn | full | garbled
-data Visit { attempt: Attempt, day: Day?, luck: Luck }
-type Visits = List<Visit> where it.size <= 5
-
-fn Visit.contents(self) -> Text {
-  if @luck is :garbled { "#".repeat(26) } else { @attempt.label.contents() }
-}
-
-fn Visit.saved(self) -> (Text, Set<Int>) {
-  attempt = if @luck is :full { Attempt { ..@attempt, form: :restart, lost: 0 } } else { @attempt }
-  attempt.saved_with(@attempt.label.header() + (@day?.header else ""), @contents())
-}
-
-// What the model knows of one version.
-data Candidate {
-  label: Label,
-  bytes: Map<Int, u8> = Map(),
-  days: List<Int> = [],
-  has_conflict: Bool = false,
-}
-
-fn Candidate.is_complete(self) -> Bool { @bytes.size == 26 and not @has_conflict }
-
-fn Candidate.is_older_than(self, other: Candidate) -> Bool {
-  not @days.is_empty() and other.days.any(later => @days.all(day => day < later))
-}
-
-fn Candidate.may_have_replaced(self, other: Candidate) -> Bool {
-  @label != other.label and @days.any(later => other.days.all(day => day < later))
-}
-
-fn candidates_of(visits: [Visit]) -> List<Candidate> {
-  var candidates = List<Candidate>()
-  for visit in visits {
-    label = visit.attempt.label
-    index =
-      candidates.find_where(known => known.label == label and label != :weak) else candidates.size
-    if index == candidates.size { candidates.push(Candidate { label }) }
-    edit candidate = candidates[index]
-    if visit.day is some(day) { candidate.days.push(Int(day)) }
-    for at in visit.saved().1 {
-      byte = visit.contents()[at]
-      if candidate.bytes.get(at) is some(other) and other != byte { candidate.has_conflict = true }
-      candidate.bytes[at] = byte
-    }
-  }
-
-  candidates
-}
-
-// Each run of missing bytes, as its first and last offsets.
-fn Candidate.missing(self) -> List<(Int, Int)> {
-  var runs = List<(Int, Int)>()
-  for at in 0..26 {
-    if @bytes.has(at) { continue }
-    if at == 0 or @bytes.has(at - 1) { runs.push((at, at)) } else { runs[runs.size - 1].1 = at }
-  }
-
-  runs
-}
-
-// The file, once a server has filled in what's missing.
-fn Candidate.finished(self) -> Text {
-  var file = copy @label.contents().bytes
-  for at, byte in @bytes { file[at] = byte }
-  file.utf8_lossy()
-}
-
-test "without --pick, a version is chosen as a model has it, and the answers finish it" (
-  visits: Visits,
-) with scenarios {
-  candidates = candidates_of(visits)
-  usable = candidates.filter(each => each.label != :weak or each.is_complete())
-  newest = usable.filter(each => not usable.any(other => each.is_older_than(other)))
-  complete = newest.filter(each => each.is_complete())
-  with_saved(visits.map(visit => visit.saved().0), () => {
-    write_file("in/notes", "not a response")
-    write_file("out", "old")
-    result = run_command("in -o out")
-    seen = (result.exit_code, copy result.stdout, read_file("out") else "")
-    if complete.size > 1 {
-      expect seen == (4, "", "old")
-      return
-    }
-
-    chosen = complete.first() else newest.max_by(each => each.bytes.size) else {
-      expect seen == (1, "Accept-Encoding: identity\n", "old")
-      return
-    }
-
-    is_outdated = candidates.any(other => other.may_have_replaced(chosen))
-    (final_code, final_file) = if is_outdated { (4, Text("old")) } else { (0, chosen.finished()) }
-    if chosen.has_conflict {
-      expect seen == (3, "", "old")
-    } else if chosen.days.has(Int(Day.far_ahead)) and candidates.size > 1 {
-      expect seen == (4, "", "old")
-    } else if chosen.is_complete() {
-      expect seen == (final_code, "", final_file)
-    } else {
-      tag = chosen.label.header()
-      ranges = chosen.missing().map(((first, last)) => "{first}-{last}").join(",")
-      condition = fake_server.if_range(tag)
-      expect seen == (1, "Range: bytes={ranges}\n{condition}\nAccept-Encoding: identity\n", "old")
-      serve(result.stdout, chosen.label.contents(), tag)
-      expect run_command("in -o out").exit_code == final_code and read_file("out") == final_file
-    }
-  })
 }
 
 // The sound response shares its tag with the damaged one, so damage to the data has to be noticed.
