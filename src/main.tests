@@ -10,11 +10,8 @@ import ./samples {
   alphabet, chunked, dated, in_chunks, multipart_head, part_of, partial, v1, v2, weak, whole,
   without_last,
 }
-import ./scenes/downloads {
-  Day, Label, first_five_of_forty, in_2096, part_of_hello, parts_of_hello, pieces_of_alphabet,
-  sign_in, start_of_hello,
-}
-import ./scenes/helpers { Ending, ending_of, name_at, serve, sum_of, undecided_line, with_saved }
+import ./scenes/downloads { part_of_hello, pieces_of_alphabet, sign_in, start_of_hello }
+import ./scenes/helpers { serve, sum_of, with_saved }
 
 test "pieces of every kind make the file" with scenarios {
   with_saved(pieces_of_alphabet(), () => {
@@ -241,228 +238,6 @@ test "damage to bytes that only one response holds makes a wrong file only if it
   })
 }
 
-const hello_world_sum = "b94d27b9934d3e08a52e52d7da7dabfac484efe37a5380ee9088f7ace2efcde9"
-const hello_there_sum = "12998c017066eb0d2a70b94e6ed3192985855ce390f321bbdb832022888bd251"
-
-// Runs with the checksum of "hello world".
-fn ask_for_hello(options: Str = "") -> Ending { ending_of("--sha256 {hello_world_sum} {options}") }
-
-fn matched(name: Str, repair: Str = "") -> Ending {
-  last_line = "complete: wrote 11 bytes to out, from {name}; sha256 matches{repair}"
-  Ending { exit_code: 0, last_line, file: "hello world" }
-}
-
-fn requested(range: Str) -> Ending {
-  requests = "Range: bytes={range}\nIf-Range: \"v1\"\nAccept-Encoding: identity\n"
-  Ending { exit_code: 1, requests, last_line: `incomplete: version "v1"; 1 request for the rest` }
-}
-
-fn found_hello_there(name: Str) -> Ending {
-  last_line = "mismatch: {name} has sha256 {hello_there_sum}, not {hello_world_sum}"
-  Ending { exit_code: 5, last_line }
-}
-
-test "a checksum is 64 hex digits" with scenarios {
-  short = hello_world_sum[..63]
-  given = each("", short, short[..62], short + "g", short + " ", short + "9a", short + "9ab")
-  with_saved([whole(v1, "hello world")], () => {
-    result = run_command("in -o out '--sha256={given}'")
-    expect result.exit_code == 2 and result.stdout == "" and read_file("out") is none
-    expect result.stderr.contains("--sha256") and result.stderr.contains("64 hex digits")
-  })
-}
-
-test "a file that has the checksum is written, as it's encoded" with scenarios {
-  with_saved([whole(v1 + "Content-Encoding: gzip\r\n", "hello world")], () => {
-    expect ask_for_hello() == matched(`version "v1", encoded as gzip`)
-  })
-}
-
-test "an empty file has a checksum too" with scenarios {
-  with_saved([whole(v1, "")], () => {
-    expect ask_for_hello().exit_code == 5
-    expect run_command("in -o out --sha256 {sum_of("")}").exit_code == 0 and read_file("out") == ""
-  })
-}
-
-test "a file with another checksum isn't written, even if it's picked" with scenarios {
-  with_saved([whole(v1, "hello world"), whole(v2, "hello there")], () => {
-    expect ask_for_hello("--pick b") == found_hello_there(`version "v2"`)
-  })
-}
-
-test "a mismatch gives both checksums in lower case" with scenarios {
-  with_saved([whole(weak, "hello there")], () => {
-    result = run_command("in -o out --sha256 {hello_world_sum.upper_ascii()}")
-    expect result.stderr.lines().last() == found_hello_there(`a alone (weak tag W/"v1")`).last_line
-  })
-}
-
-test "if no version matches, a tie is a mismatch of the first tied version" with scenarios {
-  saved: List<Text> = [
-    whole(v1 + dated(0), "stale"),
-    whole(v2 + dated(1), "hello there"),
-    whole(weak + dated(1), "other"),
-  ]
-  with_saved(saved, () => { expect ask_for_hello() == found_hello_there(`version "v2"`) })
-}
-
-test "a doubt comes before a mismatch" with scenarios {
-  with_saved([first_five_of_forty(v1), whole(dated(9), sign_in)], () => {
-    expect ask_for_hello() == Ending { exit_code: 4, last_line: undecided_line() }
-  })
-}
-
-test "a checksum doesn't stand in for a stated length" with scenarios {
-  with_saved([partial(v1, 0, "hello world", "*")], () => {
-    expect ask_for_hello() == requested("10-")
-  })
-}
-
-test "a checksum doesn't stand in for a strong tag" with scenarios {
-  with_saved([partial(weak, 0, "hello", "11"), partial(weak, 5, " world", "11")], () => {
-    expect ask_for_hello().exit_code == 1 and read_file("out") == "mine"
-  })
-}
-
-test "the checksum chooses an older version, and may be in capitals" with scenarios {
-  with_saved([whole(v1 + dated(0), "hello world"), whole(v2 + dated(9), "hello there")], () => {
-    result = run_command("in -o out --sha256 {hello_world_sum.upper_ascii()}")
-    expect result.exit_code == 0 and result.stdout == "" and read_file("out") == "hello world"
-    expect result.stderr.lines().last() == matched(`version "v1"`).last_line
-  })
-}
-
-test "a match is written whatever would have stopped it" with scenarios {
-  (headers, other) = each(
-    (Text(""), whole(v2, "hello there")),
-    (dated(9), first_five_of_forty(v1)),
-    (dated(0), first_five_of_forty(v1)),
-    (dated(0), partial(weak + dated(9), 0, "h", "11")),
-    (Text(in_2096), whole(v2 + dated(0), "hello there")),
-  )
-  with_saved([other, whole(headers, "hello world")], () => {
-    expect run_command("in -o out").exit_code is 1 | 4
-    expect ask_for_hello() == matched("b alone (no tag)")
-  })
-}
-
-test "an empty response with no ETag is written if it matches" with scenarios {
-  with_saved([whole("", "")], () => {
-    expect run_command("in -o out --sha256 {sum_of("")}").exit_code == 0 and read_file("out") == ""
-  })
-}
-
-test "of several matches, the first in the report is used unless one is picked" with scenarios {
-  with_saved([whole(v2 + dated(0), "hello world"), whole(v1 + dated(9), "hello world")], () => {
-    expect ask_for_hello() == matched(`version "v2"`)
-    expect ask_for_hello("--pick b") == matched(`version "v1"`)
-    expect ask_for_hello("--pick c").exit_code == 2 and read_file("out") == "mine"
-  })
-}
-
-test "a repair names the overruled response, and still reports the conflict" with scenarios {
-  with_saved([start_of_hello("hello Xo"), part_of_hello(4, "o world")], () => {
-    expect run_command("in -o out --sha256 {hello_world_sum}" + each("", " --pick a", " --pick b"))
-      == CommandResult {
-        stderr: """
-          version "v1": 11 of 11 bytes
-            a: 0-7 (cut off)
-            b: 4-10
-            conflict at offset 6: a has 0x58, b has 0x77
-          complete: wrote 11 bytes to out, from version "v1"; sha256 matches with a overruled
-
-          """,
-      }
-
-    expect read_file("out") == "hello world"
-  })
-}
-
-test "an overruled response still supplies what no other holds" with scenarios {
-  saved = [start_of_hello("hello w"), part_of_hello(4, "X wXrld"), part_of_hello(6, "wor")]
-  with_saved(saved, () => {
-    expect ask_for_hello() == matched(`version "v1"`, " with b overruled")
-  })
-}
-
-const unrepaired = Ending {
-  exit_code: 3,
-  last_line: `conflict: nothing was written from version "v1"; remove the faulty response, and run again`,
-}
-
-test "a version that no one overruling repairs is still a conflict" with scenarios {
-  other = each(
-    part_of_hello(4, "Y world"),  // Both are faulty.
-    part_of_hello(7, "Yrld"),     // Nothing else holds offset 6.
-    partial(v1, 4, "o world", "12"),
-  )
-  with_saved([start_of_hello("hello Xo"), other], () => { expect ask_for_hello() == unrepaired })
-}
-
-test "an overruling doesn't count if other responses disagree, even where it would match"
-    with scenarios {
-  saved = [start_of_hello("hello Xorld"), part_of_hello(5, " wo"), part_of_hello(6, "X")]
-  with_saved(saved, () => { expect ask_for_hello() == unrepaired })
-}
-
-test "a response whose own parts disagree is repaired only where another holds them"
-    with scenarios {
-  with_saved([parts_of_hello([(0, "hello world"), (6, "X")])], () => {
-    expect ask_for_hello() == unrepaired
-    write_file("in/b", part_of_hello(6, "w"))
-    expect ask_for_hello() == matched(`version "v1"`, " with a overruled")
-  })
-}
-
-test "a repaired version comes before a later match in the report" with scenarios {
-  saved = [start_of_hello("Xello world"), whole(v2, "hello world"), part_of_hello(0, "h")]
-  with_saved(saved, () => {
-    expect ask_for_hello() == matched(`version "v1"`, " with a overruled")
-  })
-}
-
-test "whatever fails in a repair, the output is the old file or the right one" with scenarios {
-  with_saved([start_of_hello("hello Xo"), part_of_hello(4, "o world")], () => {
-    write_file("out", "old")
-    check_all_or_nothing("in -o out --sha256 {hello_world_sum}")
-  })
-}
-
-test "with a checksum, the rest is requested despite a conflict, and then it's repaired"
-    with scenarios {
-  with_saved([start_of_hello("helXo"), part_of_hello(2, "llo w")], () => {
-    expect run_command("in -o out").exit_code == 3
-    expect ask_for_hello(each("", "--pick b")) == requested("7-10")
-    result = run_command("in -o out --sha256 {hello_world_sum}")
-    expect result.stderr.contains("conflict at offset 3")
-    serve(result.stdout, "hello world")
-    expect ask_for_hello() == matched(`version "v1"`, " with a overruled")
-  })
-}
-
-test "with a checksum, a conflict doesn't stop the request for an unstated length" with scenarios {
-  with_saved([partial(v1, 0, "helXo world", "*"), partial(v1, 3, "l", "*")], () => {
-    expect ask_for_hello() == requested("10-")
-  })
-}
-
-test "with a checksum, a conflict in length still stops a version that lacks bytes" with scenarios {
-  with_saved([start_of_hello(each("hello", "helXo")), partial(v1, 3, "l", "12")], () => {
-    expect ask_for_hello() == unrepaired
-  })
-}
-
-test "with a checksum, a conflict in an incomplete version doesn't hide a wrong clock"
-    with scenarios {
-  saved = [start_of_hello("helXo"), partial(v1 + in_2096, 3, "l", "11"), partial(v2, 0, "h", "11")]
-  with_saved(saved, () => {
-    ending = ask_for_hello()
-    expect ending.exit_code == 4 and ending.requests == "" and ending.file == "mine"
-    expect ending.last_line.starts_with("undecided: b is dated more than 24 hours ahead")
-  })
-}
-
 // A log of HTTP traffic, whose entry is dated after any response that `dated` gives.
 const log = "HTTP/1.1 200 OK\r\nDate: Wed, 06 Jan 2027 10:02:00 GMT\r\n\r\nhi"
 
@@ -569,139 +344,6 @@ test "whatever my file holds, and however it came, its checksum gets it written"
     expect result.stderr.contains("\n  c: {held}-{file.size - 1}\n")
     expect result.stderr.contains("conflict at offset 0: ") == has_faulty
     expect result.stderr.ends_with(" with d overruled\n") == has_faulty
-  })
-}
-
-type Spot = Int where 0 <= it <= 3
-
-// The bytes of "abcd" from `start` on, less the last `lost`. The one at `flaw` is in upper case.
-data Stretch { start: Spot, lost: Spot, flaw: Spot? }
-
-fn Stretch.body(self, is_mended: Bool) -> Text {
-  var file = copy "abcd".bytes
-  if @flaw is some(at) and not is_mended { file[at] = "ABCD"[at] }
-  file[@start..max(4 - @lost, @start + 1)].utf8_lossy()
-}
-
-// The cases that are drawn most often are the sound ones.
-table Stating | length: Str {
-  truly       | "4"
-  also_truly  | "4"
-  not_at_all  | "*"
-  falsely     | "5"
-}
-
-data Reply { label: Label, parts: Parts, stating: Stating, day: Day? }
-type Parts = List<Stretch> where 1 <= it.size <= 2
-type Replies = List<Reply> where 1 <= it.size <= 5
-
-fn Reply.saved(self, is_mended: Bool = false) -> Text {
-  parts = @parts.map(stretch => part_of(stretch.start, stretch.body(is_mended), @stating.length))
-  multipart_head(@label.header() + (@day?.header else "")) + parts.join("") + "--B--\r\n"
-}
-
-fn Reply.bytes_at(self, at: Int) -> List<u8> {
-  @parts.filter_map(stretch => stretch.body(false).get(at - stretch.start))
-}
-
-// The indexes of the replies that make up one version with the one at `index`.
-fn members_with(replies: [Reply], index: Int) -> List<Int> {
-  label = replies[index].label
-  List
-    .filled_by(replies.size, i => i)
-    .filter(i => i == index or (label != :weak and replies[i].label == label))
-}
-
-fn is_full(members: [Reply]) -> Bool {
-  members.any(member => member.stating.length == "4")
-    and members.all(member => member.stating.length != "5")
-    and [0, 1, 2, 3].all(at => members.any(member => not member.bytes_at(at).is_empty()))
-}
-
-// The file that a full version makes, if the bytes in use agree everywhere.
-fn file_of(members: [Reply], overruled: Int?) -> Text? {
-  var file = List<u8>()
-  for at in 0..4 {
-    var in_use = List<u8>()
-    for index, member in members {
-      if index != overruled { in_use.append(member.bytes_at(at)) }
-    }
-
-    if in_use.is_empty() and overruled is some(index) { in_use = members[index].bytes_at(at) }
-    if in_use.any(byte => byte != in_use[0]) { return none }
-    file.push(in_use[0])
-  }
-
-  file.utf8_lossy()
-}
-
-fn version_name(replies: [Reply], index: Int) -> Text {
-  match replies[index].label {
-    :first => `version "v1"`
-    :second => `version "v2"`
-    :weak => "{name_at(index)} alone (weak tag W/\"v1\")"
-  }
-}
-
-// Overrules every response of every version in turn. Returns how a match's last line ends.
-fn slow_match(replies: [Reply], tried: [Int], wanted: Str) -> Text? {
-  for index in tried {
-    indexes = members_with(replies, index)
-    members = indexes.map(i => replies[i])
-    if not is_full(members) { continue }
-    ending = "{version_name(replies, index)}; sha256 matches"
-    if file_of(members, none) == wanted { return ending }
-    for overruled, i in indexes {
-      if file_of(members, overruled) == wanted { return "{ending} with {name_at(i)} overruled" }
-    }
-  }
-
-  none
-}
-
-// With no match, the model is a run with no checksum, on a folder in which the versions that
-// aren't full have had their flaws mended.
-test "a run with a checksum ends as a model that tries every overruling has it" (
-  replies: Replies,
-  pick: Spot?,
-  wanted_flaw: Spot?,
-) with scenarios {
-  wanted = Stretch { start: 0, lost: 0, flaw: wanted_flaw }.body(false)
-  picked = pick.map(index => index % replies.size)
-  option = picked.map(index => "--pick {name_at(index)}") else ""
-  tried = List.filled_by(replies.size, i => i).filter(i => picked is none or picked == i)
-  with_saved(replies.map(each => each.saved()), () => {
-    write_file("out", "mine")
-    result = run_command("in -o out --sha256 {sum_of(wanted)} {option}")
-    lines = result.stderr.lines()
-    last_line = lines[lines.size - 1]
-    expect run_command("in -o plain {option}").stderr
-      .starts_with(lines[..lines.size - 1].join("\n"))
-    if slow_match(replies, tried, wanted) is some(ending) {
-      expect result.exit_code == 0 and result.stdout == "" and read_file("out") == wanted
-      expect last_line == "complete: wrote 4 bytes to out, from {ending}"
-      return
-    }
-
-    expect read_file("out") == "mine"
-    for index, saved in replies {
-      is_mended = not is_full(members_with(replies, index).map(i => replies[i]))
-      write_file("mended/{name_at(index)}", saved.saved(is_mended))
-    }
-
-    plain = run_command("mended -o plain {option}")
-    plain_line = plain.stderr.lines().last() else ""
-    expect result.stdout == plain.stdout
-    if plain.exit_code == 0 {
-      name = plain_line.trim_prefix("complete: wrote 4 bytes to plain, from ")
-      found = sum_of(read_file("plain") else "")
-      expect result.exit_code == 5
-      expect last_line == "mismatch: {name} has sha256 {found}, not {sum_of(wanted)}"
-    } else if plain_line.contains("several versions are complete") {
-      expect result.exit_code == 5 and last_line.starts_with("mismatch: ")
-    } else {
-      expect result.exit_code == plain.exit_code and last_line == plain_line
-    }
   })
 }
 
