@@ -3,7 +3,7 @@ test "the name ends at the first colon, and the value loses the blanks around it
   expect parse("-X_2: \t é  \u{a0}\t ").line() == "-X_2: é  \u{a0}"
 }
 
-test "anything else is refused" {
+test "a header is refused unless it has a name, a colon and a value on one line" {
   expect parse(each("", "Cookie", "Cookie;", "@file")) fails Problem.no_colon
   expect parse(each("", " A", "A ", "A\t", "A.B", "é", "@a", "A\nB") + ": x") fails Problem.bad_name
   expect parse(":authority: example.com") fails Problem.bad_name

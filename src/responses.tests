@@ -2,41 +2,40 @@ import io
 import system { FakeDisk }
 import ./bodies { block_size }
 import ./samples {
-  alphabet, chunked, dated, in_chunks, multipart_head, part_of, partial, v1, v2, whole,
-  without_last,
+  alphabet, chunked, in_chunks, multipart_head, part_of, partial, v1, whole, without_last,
 }
 
 with Fs, Disk, FileInfo, FileControl = FakeDisk.new()
 
-fn response_of(saved: Str, saving: chunks.Saving = :auto) -> Response {
+pub fn response_of(saved: Str, saving: chunks.Saving = :auto) -> Response {
   Fs.files["in/saved"] = saved.bytes
   load("in", "saved", saving, Moment.epoch()) catch BadBody(bad) { fail bad.flaw }
 }
 
 // Each piece, as its offset and its bytes.
-fn Response.texts(self) -> List<Text> {
-  @contents.pieces.map(piece => {
-    "{piece.span.start}:{@read("in", piece, piece.span).utf8_lossy()}"
+pub fn pieces_of(response: Response) -> List<Text> {
+  response.contents.pieces.map(piece => {
+    "{piece.span.start}:{response.read("in", piece, piece.span).utf8_lossy()}"
   })
 }
 
 test "one range" {
   response = response_of(partial(v1, 2, "cde"))
-  expect response.texts() == ["2:cde"]
+  expect pieces_of(response) == ["2:cde"]
   expect response.contents.length == 26 and response.contents.condition == :intact
 }
 
 test "a cut-off body keeps what arrived, and its stated length" {
   response = response_of(without_last(23, whole(v1, alphabet)))
-  expect response.texts() == ["0:abc"]
+  expect pieces_of(response) == ["0:abc"]
   expect response.contents.length == 26 and response.contents.condition == :cut_off
-  expect response_of(without_last(1, partial(v1, 2, "cde"))).texts() == ["2:cd"]
-  expect response_of(without_last(3, partial(v1, 2, "cde"))).texts().is_empty()
+  expect pieces_of(response_of(without_last(1, partial(v1, 2, "cde")))) == ["2:cd"]
+  expect pieces_of(response_of(without_last(3, partial(v1, 2, "cde")))).is_empty()
 }
 
 test "a body that just stops states no length" {
   response = response_of("HTTP/1.0 200 OK\r\n\r\nabc")
-  expect response.texts() == ["0:abc"]
+  expect pieces_of(response) == ["0:abc"]
   expect response.contents.length is none and response.contents.condition == :unsure
 }
 
@@ -44,79 +43,10 @@ test "a body that's too long isn't trusted" {
   expect response_of(each(whole(v1, "abc"), partial(v1, 2, "cde")) + "\n") fails Flaw.too_long
 }
 
-const only_length = Contents { pieces: [], length: 1000, condition: :damaged(:appended) }
-
-test "a retry that was appended to a cut-off response doesn't pass for its data" {
-  first = without_last(990, whole(v1, "a".repeat(1000)))
-  expect response_of(first + partial(v1, 10, "aaa", "1000")).contents == only_length
-  expect response_of(first + `{"version": "v1"}`).contents.condition == :cut_off
-}
-
-test "an appended retry is noticed however its ETag header is spaced" {
-  header = each("ETag:", "etag:\t", "ETAG:  ", "ETag:\r\n ") + "\"v1\"\r\n"
-  first = without_last(990, whole(header + each("", dated(5)), "a".repeat(1000)))
-  expect response_of(first + partial(header, 10, "aaa", "1000")).contents == only_length
-  expect response_of(first + "\nX-ETag: \"v1\"").contents.condition == :cut_off
-}
-
-// A response of each kind for a file of 260 bytes, which leaves room for another inside it.
-fn each_kind(headers: Str, file: Str) -> Text {
-  parts = part_of(0, file[..200], "260") + part_of(250, file[250..], "260") + "--B--"
-  each(
-    whole(headers, file),
-    "HTTP/2 200 \r\n{headers}\r\n{file}",
-    partial(headers, 10, file[10..], "260"),
-    "HTTP/1.1 200 OK\r\n{headers}{chunked}\r\n{in_chunks(file, 130)}",
-    multipart_head(headers) + parts,
-  )
-}
-
-test "whatever response is appended, wherever a body was cut off, only the file's bytes are kept" {
-  set_time_limit(120s)
-  file = alphabet.repeat(10)
-  (date, is_newer, next) = match each(0..6) {
-    0 => (dated(5), true, each_kind(v1 + dated(6), file))
-    1 => (dated(5), true, each_kind(v2 + dated(5), file.upper_ascii()))
-    2 => (dated(5), true, "HTTP/1.1 503 Busy\r\n{dated(6)}\r\ntry later")
-    3 => (dated(5), true, "curl: (18) transfer closed\n" + whole(dated(6), "Please sign in"))
-    4 => (dated(5), false, each_kind(v1 + dated(4), file))
-    else => ("", false, each_kind(v2, file.upper_ascii()))
-  }
-
-  first = each_kind(v1 + date, file)
-  first_body = (first.find_bytes("\r\n\r\n") else panic("it has a head")) + 4
-  next_body = (next.find_bytes("\r\n\r\n") else panic("it has a head")) + 4
-  for cut in first_body..=first.size {
-    for appended in [next[..next_body + 5], next[..]] {
-      response = response_of(first[..cut] + appended) catch Flaw(_) { continue }
-
-      // A file may hold a response that isn't newer than itself, so if all the sizes fit too,
-      // this is what a server could have sent.
-      if not is_newer and response.contents.condition is :intact { continue }
-      expect response.texts() == response.contents.pieces.map(piece => {
-        "{piece.span.start}:{file.slice(piece.span.start, piece.span.end) else ""}"
-      })
-    }
-  }
-}
-
-test "an archive of responses is kept, whole or cut off, though some have wrong dates" {
-  archive = whole(v2 + each(dated(4), "", "Date: Fri, 31 Dec 9999 23:59:59 GMT\r\n"), "old")
-    + "\r\n{dated(6)}\r\n"
-  saved = whole(v1 + dated(5), archive + "x")
-  expect response_of(saved).texts() == ["0:{archive}x"]
-  expect response_of(without_last(1, saved)).texts() == ["0:{archive}"]
-}
-
-test "a file that arrives whole may contain its own tag" {
-  file = whole(v1, "example")
-  expect response_of(whole(v1 + each(dated(5), ""), file)).texts() == ["0:{file}"]
-}
-
 test "a response that's replaced after it was parsed isn't read" {
   response = response_of(partial(v1, 2, "cde"))
   io.save("in/saved", partial("ETag: \"v2\"\r\n", 2, "CDE"))
-  expect response.texts() fails io.Error { reason: :changed, .. }
+  expect pieces_of(response) fails io.Error { reason: :changed, .. }
 }
 
 fn parts_response(body: Str) -> Response { response_of(multipart_head(v1) + body) }
@@ -124,12 +54,12 @@ fn parts_response(body: Str) -> Response { response_of(multipart_head(v1) + body
 test "several ranges, in any order, one of which contains the boundary" {
   body = part_of(20, "uv") + part_of(0, "a\r\n--B\r\nb") + "--B--\r\n"
   response = parts_response(each("", "\r\n", "a preamble\r\n") + body + each("", "an epilogue"))
-  expect response.texts() == ["20:uv", "0:a\r\n--B\r\nb"]
+  expect pieces_of(response) == ["20:uv", "0:a\r\n--B\r\nb"]
   expect response.contents.length == 26 and response.contents.condition == :intact
 }
 
 test "boundaries with bare line feeds and padding" {
-  expect parts_response("--B \nContent-Range: bytes 0-1/26\n\na\r\n--B--").texts() == ["0:a\r"]
+  expect pieces_of(parts_response("--B \nContent-Range: bytes 0-1/26\n\na\r\n--B--")) == ["0:a\r"]
 }
 
 test "a multipart body that's cut off anywhere keeps exactly the data that arrived" {
@@ -146,7 +76,7 @@ test "a multipart body that's cut off anywhere keeps exactly the data that arriv
     }
 
     response = parts_response(saved)
-    expect response.texts() == expected and response.contents.condition == :cut_off
+    expect pieces_of(response) == expected and response.contents.condition == :cut_off
   }
 }
 
@@ -154,27 +84,27 @@ test "a part of the wrong size is dropped, so that a boundary never passes for d
   data = each("", "f", "fghijklmn", "fghijklmnop")
   second = "--B\r\nContent-Range: bytes 5-14/26\r\n\r\n{data}\r\n"
   response = parts_response(part_of(0, "ab") + second + each("--B", "--B--\r\n", part_of(20, "u")))
-  expect response.texts() == ["0:ab"]
+  expect pieces_of(response) == ["0:ab"]
   expect response.contents.condition == :damaged(:wrong_part_size)
 }
 
 test "a short part can't make up its size with the next part" {
   swallowed = "ab\r\n" + without_last(2, part_of(20, "uv", "99"))
   response = parts_response(part_of(0, swallowed, "99") + "--B--")
-  expect response.texts().is_empty()
+  expect pieces_of(response).is_empty()
   expect response.contents.condition == :damaged(:wrong_part_size)
 }
 
 test "a short part isn't taken as cut off if the whole body arrived" {
   body = "--B\r\nContent-Range: bytes 0-9/26\r\n\r\nabc"
   response = response_of(multipart_head("Content-Length: {body.size}\r\n") + body)
-  expect response.texts().is_empty()
+  expect pieces_of(response).is_empty()
   expect response.contents.condition == :damaged(:wrong_part_size)
 }
 
 test "the parts before a damaged header are kept" {
   response = parts_response(part_of(0, "ab") + "--B\r\nContent-Range: bytes 9-1/26\r\n\r\nx")
-  expect response.texts() == ["0:ab"] and response.contents.condition == :damaged(:bad_range)
+  expect pieces_of(response) == ["0:ab"] and response.contents.condition == :damaged(:bad_range)
 }
 
 test "parts that disagree about the length are all distrusted" {
@@ -187,7 +117,7 @@ const chunked_range = "HTTP/1.1 206 OK\r\n" + chunked + "Content-Range: bytes 2-
 
 test "the last chunk states the length of a whole file" {
   response = response_of(chunked_whole + "2;x=y\r\nab\r\nA \r\ncdefghijkl\r\n0\r\nX: y\r\n\r\n")
-  expect response.texts() == ["0:abcdefghijkl"] and response.contents.length == 12
+  expect pieces_of(response) == ["0:abcdefghijkl"] and response.contents.length == 12
   expect response_of(chunked_whole + "0\r\n\r\n").contents.length == 0
 }
 
@@ -198,28 +128,28 @@ test "chunks that are cut off anywhere keep exactly the data that arrived" {
     data = saved.bytes.filter(byte => byte is 'V'..='Z').utf8_lossy()
     expected: List<Text> = if data.is_empty() { [] } else { ["0:{data}"] }
     response = response_of(chunked_whole + saved, :raw)
-    expect response.texts() == expected and response.contents.length is none
+    expect pieces_of(response) == expected and response.contents.length is none
     if size >= 7 {
-      expect response_of(chunked_whole + saved).texts() == expected
+      expect pieces_of(response_of(chunked_whole + saved)) == expected
     }
   }
 }
 
 test "chunks may split a multipart body anywhere" {
   body = in_chunks(part_of(0, "ab") + part_of(5, "fgh") + "--B--", each(1, 7, 200))
-  expect response_of(multipart_head(chunked) + body).texts() == ["0:ab", "5:fgh"]
+  expect pieces_of(response_of(multipart_head(chunked) + body)) == ["0:ab", "5:fgh"]
 }
 
 test "a body whose chunk sizes were removed is taken as it is" {
-  expect response_of(chunked_range + "cdefg").texts() == ["2:cdefg"]
+  expect pieces_of(response_of(chunked_range + "cdefg")) == ["2:cdefg"]
   expect response_of(chunked_whole + "hello").contents.length is none
 }
 
 test "a body that might be read either way isn't guessed at" {
   saved = chunked_range + "12\r\nx"
   expect response_of(saved) fails Flaw.unsure_chunks
-  expect response_of(saved, :raw).texts() == ["2:x"]
-  expect response_of(saved, :decoded).texts() == ["2:12\r\nx"]
+  expect pieces_of(response_of(saved, :raw)) == ["2:x"]
+  expect pieces_of(response_of(saved, :decoded)) == ["2:12\r\nx"]
   expect response_of(
     chunked_whole + each("0\r\n1\r\n\r\n", "1\r\n2\r\n3\r\n4\r\n5\r\n")
   ) fails Flaw.unsure_chunks
@@ -236,9 +166,9 @@ test "damaged chunks aren't trusted" {
 
 test "a chunk size that's followed by a tab or a bare line feed isn't taken for data" {
   head = chunked_range.replace("2-6", "0-25")
-  expect response_of(head + "2\t;x=y\r\nab\r\n2\r\nc").texts() == ["0:abc"]
+  expect pieces_of(response_of(head + "2\t;x=y\r\nab\r\n2\r\nc")) == ["0:abc"]
   expect response_of(head + "2\nab\n2\nc") fails Flaw.unsure_chunks
-  expect response_of(head + "2\nab\n2\nc", :raw).texts() == ["0:abc"]
+  expect pieces_of(response_of(head + "2\nab\n2\nc", :raw)) == ["0:abc"]
 }
 
 // The ways to write a chunk size that curl accepts, and so saves.
@@ -266,7 +196,7 @@ test "however chunk sizes are spelled, and wherever they're cut off, only data i
   for size in 0..=body.size {
     data = body.bytes[..size].filter(byte => byte is 'G'..='X').utf8_lossy()
     expected: List<Text> = if data.is_empty() { [] } else { ["0:{data}"] }
-    expect response_of(head + body[..size], :raw).texts() == expected
+    expect pieces_of(response_of(head + body[..size], :raw)) == expected
 
     // Left to tell for itself, it may ask the user, but not about a whole chunk with CR LF.
     guessed = response_of(head + body[..size]) catch Flaw(flaw) {
@@ -275,7 +205,7 @@ test "however chunk sizes are spelled, and wherever they're cut off, only data i
       continue
     }
 
-    expect guessed.texts() == expected
+    expect pieces_of(guessed) == expected
   }
 }
 
@@ -295,7 +225,7 @@ test "whatever else its head says, a multipart body gives its parts or nothing" 
   kind = each("multipart/byteranges", "Multipart/X-ByteRanges")
   head = "HTTP/1.1 {status}\r\n{range}{framing}Content-Type: {kind}; boundary=B\r\n\r\n"
   for end in 0..=body.size {
-    kept = response_of(head + body[..end]).texts() catch Flaw(_) { continue }
+    kept = pieces_of(response_of(head + body[..end])) catch Flaw(_) { continue }
     expect kept.all(text => text is "0:W" | "0:WX")
   }
 }
@@ -365,7 +295,7 @@ test "however many lines give no bytes, they aren't read one at a time" {
   expect sizes_read(saved, each(:auto, :raw)).size < 100
 }
 
-test "nor is a list that's skipped for its bare line feeds" {
+test "a list that's skipped for its bare line feeds isn't read a line at a time" {
   expect sizes_read(chunked_whole + each("1\n", "2\n12\n").repeat(2000), :auto).size < 100
 }
 

@@ -40,9 +40,8 @@ fn Attempt.saved_with(self, headers: Str, contents: Str) -> (Text, Set<Int>) {
   (text, held)
 }
 
-test "a picked version is requested as a model has it, and the answers finish it" (
-  attempts: Attempts,
-) with scenarios {
+test "a picked version is requested as a model has it, and then finished" (attempts: Attempts)
+    with scenarios {
   picked = attempts[0]
   var held = picked.saved().1
   for attempt in attempts {
