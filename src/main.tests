@@ -1,9 +1,11 @@
 // Plain runs of the real main, on a simulated machine. The folder scenes has the other runs, in a
 // file for each subject.
 import server/scenarios { CommandResult, read_file, run_command, write_file }
-import ./samples { alphabet, partial, v1, weak, whole }
+import ./samples {
+  alphabet, chunked, in_chunks, multipart_head, part_of, partial, v1, weak, whole, without_last,
+}
 import ./scenes/downloads { pieces_of_alphabet }
-import ./scenes/helpers { with_saved }
+import ./scenes/helpers { Ending, ending_of, with_saved }
 
 test "pieces of every kind make the file" with scenarios {
   with_saved(pieces_of_alphabet(), () => {
@@ -19,6 +21,32 @@ test "pieces of every kind make the file" with scenarios {
     }
 
     expect read_file("out") == alphabet
+  })
+}
+
+fn cut_off_parts() -> Text {
+  multipart_head(v1) + part_of(0, "abcd") + without_last(9, part_of(10, "klmnopqrst"))
+}
+
+test "cut-off parts, redirected chunks and an HTTP/2 range make the file" with scenarios {
+  saved: List<Text> = [
+    cut_off_parts(),
+    "HTTP/1.1 302 Found\r\nETag: \"moved\"\r\nLocation: /f\r\n\r\n"
+      + "HTTP/1.1 206 Partial Content\r\n{v1}{chunked}Content-Range: bytes 3-9/26\r\n\r\n"
+      + in_chunks("defghij", 4),
+    "HTTP/2 206 \r\netag: \"v1\"\r\ncontent-range: bytes 13-25/26\r\n\r\nnopqrstuvwxyz",
+  ]
+  with_saved(saved, () => {
+    last_line = `complete: wrote 26 bytes to out, from version "v1"`
+    expect ending_of() == Ending { exit_code: 0, last_line, file: alphabet }
+  })
+}
+
+test "what cut-off parts lack is asked for in one request" with scenarios {
+  with_saved([cut_off_parts()], () => {
+    result = run_command("in -o out")
+    expect result.exit_code == 1 and result.stderr.contains("a: 0-3, 10-12 (cut off)")
+    expect result.stdout == "Range: bytes=4-9,13-25\nIf-Range: \"v1\"\nAccept-Encoding: identity\n"
   })
 }
 

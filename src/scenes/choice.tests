@@ -1,7 +1,7 @@
 // Which responses are combined, and which version is used.
-import server/scenarios { read_file, run_command }
+import server/scenarios { CommandResult, read_file, run_command }
 import ../samples { alphabet, partial, v1, v2, weak, whole }
-import ./helpers { with_saved }
+import ./helpers { sum_of, undecided_line, with_saved }
 
 test "halves that don't share a strong tag make no file" with scenarios {
   (first, second) = each((v1, v2), (v1, weak), (weak, weak), ("", ""))
@@ -38,6 +38,25 @@ test "a tie between complete versions is left to the user" with scenarios {
   with_saved([whole(v1, "one"), whole(v2, "two"), "junk"], () => {
     expect run_command("in -o out").exit_code == 4
     expect run_command("in -o out --pick c").exit_code == 2 and read_file("out") is none
+    expect undecided_line()
+      == "undecided: several versions are complete, and no date tells them apart; use --pick"
     expect run_command("in -o out --pick b").exit_code == 0 and read_file("out") == "two"
+  })
+}
+
+test "a --pick that names no usable response is refused after the report" with scenarios {
+  name = each("b", "c")
+  with_saved([whole(v1, "one"), whole(v2, "two") + "!"], () => {
+    expect run_command("in -o out --pick {name}" + each("", " --sha256 {sum_of("one")}"))
+      == CommandResult {
+        exit_code: 2,
+        stderr: """
+          version "v1": 3 of 3 bytes
+            a: 0-2
+          skipped b: its body is longer than its headers say
+          assemble: --pick: the folder has no usable response named {name}
+
+          """,
+      }
   })
 }
