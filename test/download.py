@@ -4,14 +4,11 @@ import http.server
 import os
 import pathlib
 import random
-import shutil
 import subprocess
-import sys
-import threading
 
-if not shutil.which("curl"):
-    pathlib.Path(os.environ["SKIP_FILE"]).write_text("curl isn't installed")
-    sys.exit(0)
+from common import assemble, run_in_shell, skip_without_curl, start_server
+
+skip_without_curl()
 
 SIZE = 300_000
 rng = random.Random(1)
@@ -71,10 +68,7 @@ class Handler(http.server.BaseHTTPRequestHandler):
         self.wfile.write(body[: rng.randrange(60_000)] if may_cut else body)
 
 
-server = http.server.HTTPServer(("127.0.0.1", int(os.environ["PORT"])), Handler)
-threading.Thread(target=server.serve_forever, daemon=True).start()
-os.environ["no_proxy"] = "127.0.0.1"
-url = f"http://127.0.0.1:{server.server_port}/moved"
+url = start_server(Handler) + "/moved"
 os.mkdir("the parts")
 
 for attempt in range(60):
@@ -85,16 +79,14 @@ for attempt in range(60):
             by_hand = ["curl", "-isL", "-r", f"{start}-{start + 999}", "-o", f"the parts/{start}"]
             by_hand += ["-H", mine[0], "-H", mine[1]]
             subprocess.run(by_hand + [url], timeout=30)
-    command = [os.environ["PROGRAM"], "the parts", "-o", "file", "--url", url, "--curl"]
-    command += [word for header in mine for word in ("--header", header)]
-    result = subprocess.run(command, capture_output=True, timeout=30)
+    options = [word for header in mine for word in ("--header", header)]
+    result = assemble("the parts", "-o", "file", "--url", url, "--curl", *options)
     assert b"touch" not in result.stderr and not os.path.exists("ran")
     if result.returncode != 1:
         break
     assert not os.path.exists("file")
-    subprocess.run(["sh"], input=result.stdout, capture_output=True, timeout=30)
+    run_in_shell(result.stdout)
 
-server.shutdown()
 print(result.stderr.decode())
 assert result.returncode == 0
 assert pathlib.Path("file").read_bytes() == versions[1][1]

@@ -5,14 +5,11 @@ import os
 import pathlib
 import random
 import shutil
-import subprocess
-import sys
-import threading
 from concurrent.futures import ThreadPoolExecutor
 
-if not shutil.which("curl"):
-    pathlib.Path(os.environ["SKIP_FILE"]).write_text("curl isn't installed")
-    sys.exit(0)
+from common import assemble, run_in_shell, skip_without_curl, start_server
+
+skip_without_curl()
 
 DATA = b"abcdefghijklmnopqrstuvwxyz"
 fetched = []
@@ -30,9 +27,7 @@ class Handler(http.server.BaseHTTPRequestHandler):
         self.wfile.write(response(first, last))
 
 
-server = http.server.ThreadingHTTPServer(("127.0.0.1", int(os.environ["PORT"])), Handler)
-threading.Thread(target=server.serve_forever, daemon=True).start()
-os.environ["no_proxy"] = "127.0.0.1"
+url = start_server(Handler) + "/f"
 
 
 # Starts a folder that lacks the ranges from 0, 10 and 20, and returns a command for each.
@@ -41,21 +36,15 @@ def start(folder):
     os.mkdir(folder)
     for first in (5, 15):
         pathlib.Path(folder, str(first)).write_bytes(response(first, first + 4))
-    options = ["--url", f"http://127.0.0.1:{server.server_port}/f", "--curl", "--max-ranges", "1"]
-    command = [os.environ["PROGRAM"], "-o", "file", *options, "--", folder]
-    result = subprocess.run(command, capture_output=True, timeout=30)
+    result = assemble("-o", "file", "--url", url, "--curl", "--max-ranges", "1", "--", folder)
     assert result.returncode == 1, result.stderr
     return result.stdout
 
 
-def run(commands, shell="sh"):
-    subprocess.run([shell], input=commands, capture_output=True, timeout=30)
-
-
 # Two loops print the same commands, and the second comes to run them after the first.
 commands = start("twice")
-run(commands)
-run(commands)
+run_in_shell(commands)
+run_in_shell(commands)
 assert fetched == [0, 10, 20], fetched
 assert pathlib.Path("twice/follow-up-001.http").read_bytes() == response(0, 4)
 
@@ -90,9 +79,8 @@ for number in range(60):
             expected[name] = response(first, last)
             free.append(first)
     expected |= contents(folder)
+    loops = rng.choices(shells, k=rng.randint(1, 4))
     with ThreadPoolExecutor(4) as pool:
-        list(pool.map(lambda shell: run(commands, shell), rng.choices(shells, k=rng.randint(1, 4))))
+        list(pool.map(lambda shell: run_in_shell(commands, shell), loops))
     assert contents(folder) == expected, f"{folder} holds {contents(folder)}"
     assert sorted(fetched) == free, f"{folder} fetched {fetched}"
-
-server.shutdown()
