@@ -3,8 +3,8 @@
 // file is older than the response that it came in, and hardly contains its own tag.
 import time
 import ./bodies { Body }
-import ./fields
-import ./heads { Head }
+import ./response_fields
+import ./response_heads { Head }
 
 // How far into an appended head its tag or its date is sure to be found.
 const head_reach = 1 << 16
@@ -18,11 +18,11 @@ pub fn is_in_body(saved: Body, head: Head, saved_at: Moment, is_intact: Bool) ->
   saved.any_block(head.body_start, saved.size(), head_reach, block => {
     any_header(block, (name, value) => {
       if name.equals_no_case_ascii("date") {
-        is_dated_since(head, fields.decode(value), saved_at)
+        is_dated_since(head, response_fields.decode(value), saved_at)
       } else {
         name.equals_no_case_ascii("etag")
           and not is_intact
-          and is_retry_tag(head, fields.decode(value))
+          and is_retry_tag(head, response_fields.decode(value))
       }
     })
   })

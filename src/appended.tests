@@ -2,7 +2,7 @@
 import io
 import system { FakeDisk }
 import ./bodies { Layout, block_size }
-import ./heads
+import ./response_heads
 import ./flaws { Flaw }
 import ./responses { Contents, pieces_of, response_of }
 import ./samples {
@@ -21,7 +21,7 @@ fn is_noticed(body: Str, saved_on_day: Int) -> Bool {
   file = io.open("saved")
   layout = Layout.between(0, text.size)
   saved = Body { file, layout }
-  is_in_body(saved, heads.read(saved, Moment.epoch()), day(saved_on_day), true)
+  is_in_body(saved, response_heads.read(saved, Moment.epoch()), day(saved_on_day), true)
 }
 
 test "a head is an appended one if it's dated between the response and the day after the save" {

@@ -2,7 +2,7 @@
 // was sent, and others remove the chunk sizes but keep the header.
 import ./bodies { Body, Layout, Line }
 import ./flaws { Flaw }
-import ./heads
+import ./response_heads
 import ./spans { Offset }
 
 // How chunked bodies were saved. `auto` tells from each body, and refuses one that could be either.
@@ -59,7 +59,7 @@ fn scan_chunks(saved: Body, start: Offset) -> Scan {
 }
 
 fn scan_trailers(saved: Body, at: Offset) -> ScanEnd {
-  trailers_end = heads.find_fields_end(saved, at) catch Flaw(_) { return :broken }
+  trailers_end = response_heads.find_fields_end(saved, at) catch Flaw(_) { return :broken }
   end = trailers_end else return :cut_off
   if end == saved.size() { :last_chunk } else { :broken }
 }

@@ -47,12 +47,12 @@ pub fn check(folder: Path, take plan: Plan, max_runs: Int?) -> Checked {
 
 // Whether a conflict stops the run. With a checksum, one in bytes may still be repaired once the
 // rest of the version has arrived.
-pub fn Checked.is_blocked(self, has_checksum: Bool) -> Bool {
+pub fn Checked.is_blocked(self, is_checksum_given: Bool) -> Bool {
   claim if @can_be_saved() { not result }
-  claim if not has_checksum and not @conflicts.is_empty() { result }
+  claim if not is_checksum_given and not @conflicts.is_empty() { result }
 
   @plan.version.length() is :disputed(_, _)
-    or (not @conflicts.is_empty() and (not has_checksum or @plan.has_every_byte()))
+    or (not @conflicts.is_empty() and (not is_checksum_given or @plan.has_every_byte()))
 }
 
 pub spec fn Checked.can_be_saved(self) -> Bool {

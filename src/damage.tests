@@ -92,7 +92,7 @@ fn finished(saved: Str, file: Str) -> Text? {
     }
 
     checked = found.versions[index]
-    if checked.is_blocked(has_checksum: false) { return none }
+    if checked.is_blocked(is_checksum_given: false) { return none }
     if checked.is_complete() {
       output.save("in", checked, "out", none)
       return io.read_text("out")

@@ -6,8 +6,8 @@ import system
 import ./checksums { Checksum }
 import ./chunks
 import ./conflicts { Checked }
-import ./headers { Header }
-import ./heads
+import ./request_headers { Header }
+import ./response_heads
 import ./output
 import ./report
 import ./request_text { Address, Destination }
@@ -64,14 +64,16 @@ claim before output.save(_, checked, _, wanted) {
 claim before output.save(_, checked, _, wanted) {
   wanted is not none
     or (any cli.read<Options>(_, _, _, _, _) returned options { options.picks(checked) })
-    or every heads.read(_, _) returned head { survey.is_allowed_by(checked.plan.version, head) }
+    or every response_heads.read(_, _) returned head {
+      survey.is_allowed_by(checked.plan.version, head)
+    }
 }
 
 // Unless the user picks it, a version from more than a day ahead never hides another, by being
 // requested, or written with no checksum.
 claim before finish(options, _, checked) {
   options.picks(checked)
-    or checked.is_blocked(options.has_checksum())
+    or checked.is_blocked(options.is_checksum_given())
     or any Clock.now() returned now {
       any survey.read(_, _, _, _) returned found { found.can_believe(checked.plan.version, now) }
     }
@@ -139,7 +141,7 @@ Options is cli.Cli {
   chunked as "--chunked HOW"
 }
 
-fn Options.has_checksum(self) -> Bool { @sha256 is not none }
+fn Options.is_checksum_given(self) -> Bool { @sha256 is not none }
 
 spec fn Options.picks(self, checked: Checked) -> Bool {
   any response in checked.plan.version.responses { @pick == response.name }
@@ -169,7 +171,7 @@ fn style_of(options: Options) -> Style {
 
   var extra = List<Header>()
   for index, given in options.header {
-    header = headers.parse(given.text()) catch problem {
+    header = request_headers.parse(given.text()) catch problem {
       fail Refusal { message: "--header number {index + 1} {problem.message}" }
     }
 
@@ -216,10 +218,11 @@ fn run(options: Options) -> Outcome {
       or options.pick is none and any survey.read(_, _, _, _) returned found {
         match found.choose() {
           :start_over => result is :incomplete
-          :tie(_) => result == if options.has_checksum() { Outcome.mismatch } else { :undecided }
+          :tie(_) => result
+            == if options.is_checksum_given() { Outcome.mismatch } else { :undecided }
           :version(index) => result is :undecided
             and any Clock.now() returned now {
-              found.doubt_about(index, now, options.has_checksum()) is not none
+              found.doubt_about(index, now, options.is_checksum_given()) is not none
             }
         }
       }
@@ -273,7 +276,7 @@ fn run(options: Options) -> Outcome {
   match found.choose() {
     :version(index) => {
       checked = found.versions[index]
-      if found.doubt_about(index, now, options.has_checksum()) is some(doubt) {
+      if found.doubt_about(index, now, options.is_checksum_given()) is some(doubt) {
         reason = report.doubt(checked.plan.version, doubt)
         tell("undecided: {reason}; use --pick or remove the wrong one")
         return :undecided
@@ -311,17 +314,17 @@ fn finish(options: Options, style: Style, checked: Checked) -> Outcome {
   claim if succeeds and result is :written { output.save returned _ }
   claim if succeeds {
     result
-      == if checked.is_blocked(options.has_checksum()) {
+      == if checked.is_blocked(options.is_checksum_given()) {
         Outcome.conflict
       } else if checked.is_complete() {
-        if options.has_checksum() { :mismatch } else { :written }
+        if options.is_checksum_given() { :mismatch } else { :written }
       } else {
         :incomplete
       }
   }
 
   name = report.name_of(checked.plan.version)
-  if checked.is_blocked(options.has_checksum()) {
+  if checked.is_blocked(options.is_checksum_given()) {
     tell("conflict: nothing was written from {name}; remove the faulty response, and run again")
     return :conflict
   }

@@ -1,9 +1,9 @@
 // Reads a multipart/byteranges body, which holds several ranges between boundaries.
 import system
 import ./bodies { Body }
-import ./fields
+import ./response_fields
 import ./flaws { Flaw }
-import ./heads
+import ./response_heads
 import ./responses { Condition, Contents, Piece }
 import ./spans { Offset, Span }
 
@@ -32,9 +32,9 @@ fn read_parts(body: Body, boundary: Str, is_whole: Bool, edit contents: Contents
     padding = body.line(at) else return early_end
     has_text = body.any_block(at, padding.end, 0, block => not block.trim().is_empty())
     if has_text { fail Flaw.bad_boundary }
-    (headers, body_at) = heads.read_fields(body, padding.next) else return early_end
+    (headers, body_at) = response_heads.read_fields(body, padding.next) else return early_end
     value = headers.single("content-range") else fail Flaw.bad_range
-    range = fields.parse_content_range(value) else fail Flaw.bad_range
+    range = response_fields.parse_content_range(value) else fail Flaw.bad_range
     if range.length is some(length) {
       if contents.length is some(earlier) and earlier != length { fail Flaw.contradictory_parts }
       contents.length = length

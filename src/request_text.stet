@@ -2,7 +2,7 @@
 // the user, only the headers can be written.
 import shlex
 import url
-import ./headers { Header }
+import ./request_headers { Header }
 import ./requests { Request }
 
 pub type Address { whole: Text, host: Text, target: Text }

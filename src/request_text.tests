@@ -64,7 +64,7 @@ fn Value.text(self) -> Text {
 fn accepted(given: [(Name, Value)]) -> List<Header> {
   var extra = List<Header>()
   for (name, value) in given {
-    extra.push(headers.parse("{name.spelling}:{value.text()}") catch _ { continue })
+    extra.push(request_headers.parse("{name.spelling}:{value.text()}") catch _ { continue })
   }
 
   extra

@@ -1,5 +1,5 @@
 // Decides which follow-up requests would fetch the rest of a version.
-import ./headers { Header }
+import ./request_headers { Header }
 import ./plans { Plan }
 import ./spans { Offset, Span }
 import ./versions { Version }

@@ -3,9 +3,9 @@ import io
 import ./appended
 import ./bodies { Body, Layout }
 import ./chunks
-import ./fields { Tag }
+import ./response_fields { Tag }
 import ./flaws { Flaw }
-import ./heads { Head }
+import ./response_heads { Head }
 import ./multipart
 import ./spans { Offset, Span }
 
@@ -42,7 +42,7 @@ pub spec fn Response.follows(self, head: Head) -> Bool {
 
 pub fn load(folder: Path, name: Str, saving: chunks.Saving, now: Moment) -> Response {
   // Once a head has been read, what it says is only lost if the file can't be read.
-  claim every heads.read(_, _) returned head {
+  claim every response_heads.read(_, _) returned head {
     (succeeds and result.follows(head))
       or (fails BadBody(bad) and bad.response.follows(head))
       or fails io.Error(_)
@@ -52,7 +52,7 @@ pub fn load(folder: Path, name: Str, saving: chunks.Saving, now: Moment) -> Resp
   stat = file.stat()
   everything = Layout.between(0, stat.size)
   saved = Body { file, layout: everything }
-  head = heads.read(saved, now)
+  head = response_heads.read(saved, now)
   (layout, contents) = read_body(saved, head, saving) catch Flaw(flaw) {
     fail BadBody { flaw, response: head_only(name, stat, head, flaw) }
   }

@@ -80,14 +80,14 @@ fn match_of(folder: Path, checked: Checked, wanted: Checksum) -> Match? {
   claim if succeeds and result is none { was_ruled_out(checked, wanted) }
 
   if not checked.plan.has_every_byte() { return none }
-  if has_checksum(folder, checked, wanted) {
+  if file_matches(folder, checked, wanted) {
     return Match { checked, overruled: none, restored: none }
   }
 
   for suspect in checked.suspects() {
     // Two other responses may have been compared only with this one, so they're compared again.
     repaired = conflicts.check(folder, checked.plan.overruling(suspect), 1)
-    if has_checksum(folder, repaired, wanted) {
+    if file_matches(folder, repaired, wanted) {
       overruled = checked.plan.version.responses[suspect].name
       return Match { checked: repaired, overruled, restored: none }
     }
@@ -96,6 +96,6 @@ fn match_of(folder: Path, checked: Checked, wanted: Checksum) -> Match? {
   none
 }
 
-fn has_checksum(folder: Path, checked: Checked, wanted: Checksum) -> Bool {
+fn file_matches(folder: Path, checked: Checked, wanted: Checksum) -> Bool {
   checked.is_complete() and output.checksum_of(folder, checked.plan) == wanted
 }

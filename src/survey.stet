@@ -3,9 +3,9 @@ import io
 import ./chunks
 import ./choice { Choice, Standing }
 import ./conflicts { Checked }
-import ./fields { Tag }
+import ./response_fields { Tag }
 import ./flaws { Flaw, WrongStatus }
-import ./heads { Head }
+import ./response_heads { Head }
 import ./plans { Plan }
 import ./responses { BadBody, Response }
 import ./spans { Offset }
@@ -40,7 +40,7 @@ pub fn read(folder: Path, saving: chunks.Saving, max_runs: Int?, now: Moment) ->
 
   // Nor is any head, even if its response is skipped.
   claim if succeeds {
-    every heads.read(_, _) returned head {
+    every response_heads.read(_, _) returned head {
       (any checked in result.versions {
         any response in checked.plan.version.responses { response.follows(head) }
       }) or has_head(result.skipped, head)
@@ -53,7 +53,7 @@ pub fn read(folder: Path, saving: chunks.Saving, max_runs: Int?, now: Moment) ->
       any kept in loaded { identical(kept, response) }
     }
 
-    invariant every heads.read(_, _) returned head {
+    invariant every response_heads.read(_, _) returned head {
       (any kept in loaded { kept.follows(head) }) or has_head(skipped, head)
     }
 
@@ -176,13 +176,13 @@ fn standing_of(checked: Checked) -> Standing {
 
 // Returns the first doubt that applies to the version at `index`. A conflict that stops the run
 // comes before them all.
-pub fn Survey.doubt_about(self, index: Size, now: Moment, has_checksum: Bool) -> Doubt? {
+pub fn Survey.doubt_about(self, index: Size, now: Moment, is_checksum_given: Bool) -> Doubt? {
   require index < @versions.size
   claim (result is none)
-    == (@versions[index].is_blocked(has_checksum) or @is_beyond_doubt(@versions[index], now))
+    == (@versions[index].is_blocked(is_checksum_given) or @is_beyond_doubt(@versions[index], now))
 
   checked = @versions[index]
-  if checked.is_blocked(has_checksum) { return none }
+  if checked.is_blocked(is_checksum_given) { return none }
 
   version = checked.plan.version
   if @objection_to(version) is some(objector) { return :stray_page(objector) }

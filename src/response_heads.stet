@@ -1,7 +1,7 @@
 // Reads a saved response's status line and headers, and decides what they say about its body.
 import time
 import ./bodies { Body, block_size }
-import ./fields { ContentRange, Fields, Tag }
+import ./response_fields { ContentRange, Fields, Tag }
 import ./flaws { Flaw, WrongStatus }
 import ./spans { Offset }
 
@@ -37,7 +37,7 @@ pub fn read_fields(body: Body, start: Offset) -> (Fields, Offset)? {
   var lines = List<Text>()
   for line in body.read(start, end - start).split('\n') {
     bytes = line.strip_suffix("\r") else line
-    if not bytes.is_empty() { lines.push(fields.decode(bytes)) }
+    if not bytes.is_empty() { lines.push(response_fields.decode(bytes)) }
   }
 
   (Fields.parse(lines), end)
@@ -51,7 +51,7 @@ fn Place.after(self, byte: u8) -> Place {
     (:first_line | :next_line | :blank_line, '\n') => :end
     (:first_line | :next_line, '\r') => :blank_line
     (:next_line, ' ' | '\t') | (:name, ':') => :value
-    (:first_line | :next_line | :name, _) if fields.token_chars.has(byte) => :name
+    (:first_line | :next_line | :name, _) if response_fields.token_chars.has(byte) => :name
     (:value, '\n') => :next_line
     (:value, _) => :value
     else => :malformed
@@ -151,7 +151,7 @@ fn interpret(status: Int, headers: Fields, body_start: Offset, now: Moment) -> H
   }
 
   Head {
-    tag: headers.single("etag").map(value => fields.parse_tag(value)) else :absent,
+    tag: headers.single("etag").map(value => response_fields.parse_tag(value)) else :absent,
     encoding: encoding_of(headers),
     date,
     framing,
@@ -166,7 +166,7 @@ fn tag_of_empty_file(headers: Fields) -> Tag? {
     return none
   }
 
-  tag = fields.parse_tag(try value)
+  tag = response_fields.parse_tag(try value)
   if range == "bytes */0" and tag is :strong(_) { tag } else { none }
 }
 
@@ -175,17 +175,18 @@ fn framing_of(headers: Fields) -> Framing {
   if codings == ["chunked"] { return :chunked }
   if not codings.is_empty() { fail Flaw.unknown_transfer }
   length = headers.single("content-length") else return :connection_close
-  :length(fields.parse_offset(length) else fail Flaw.bad_length)
+  :length(response_fields.parse_offset(length) else fail Flaw.bad_length)
 }
 
 fn content_of(status: Int, headers: Fields) -> Content {
   // If such a body were taken for anything but parts, its boundaries would pass for data.
-  has_parts = headers.values("content-type").any(value => fields.parse_boundary(value) is not none)
+  has_parts =
+    headers.values("content-type").any(value => response_fields.parse_boundary(value) is not none)
   if status == 200 and has_parts { fail Flaw.parts_in_whole }
 
   if headers.single("content-range") is some(value) {
     if has_parts { fail Flaw.parts_in_range }
-    range = fields.parse_content_range(value) else fail Flaw.bad_range
+    range = response_fields.parse_content_range(value) else fail Flaw.bad_range
     if status == 200 and range.length != range.span.size() { fail Flaw.range_in_whole }
     return :range(range)
   }
@@ -193,11 +194,11 @@ fn content_of(status: Int, headers: Fields) -> Content {
   if status == 200 { return :whole }
 
   content_type = headers.single("content-type") else fail Flaw.bad_range
-  :parts(fields.parse_boundary(content_type) else fail Flaw.bad_range)
+  :parts(response_fields.parse_boundary(content_type) else fail Flaw.bad_range)
 }
 
 fn encoding_of(headers: Fields) -> Text {
   codings = headers.codings("content-encoding")
-  if not codings.all(coding => fields.is_token(coding)) { fail Flaw.bad_encoding }
+  if not codings.all(coding => response_fields.is_token(coding)) { fail Flaw.bad_encoding }
   if codings.is_empty() { "identity" } else { codings.join(", ") }
 }
