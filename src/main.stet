@@ -371,7 +371,7 @@ fn ask(options: Options, style: Style, follow_ups: [Request], subject: Str) -> O
 
   io.with_stdout(add => add(system.raw_name_bytes(text)))
   for header in style.extra {
-    if follow_ups.any(request => not request.can_carry(header)) {
+    if follow_ups.any(request => not request_headers.can_carry(request, header)) {
       tell("left out --header {header.name} where it would change which bytes are asked for")
     }
   }

@@ -19,7 +19,7 @@ pub fn Address.parse(text: Str) -> Address? {
 }
 
 fn lines(request: Request, host: Str?, extra: [Header]) -> List<Text> {
-  request.headers(host, extra).map(header => header.line())
+  request_headers.sent_with(request, host, extra).map(header => header.line())
 }
 
 // A block of lines for each request, with a blank line between them.

@@ -1,5 +1,4 @@
 // Decides which follow-up requests would fetch the rest of a version.
-import ./request_headers { Header }
 import ./plans { Plan }
 import ./spans { Offset, Span }
 import ./versions { Version }
@@ -99,77 +98,4 @@ fn batch(ranges: [Range], max_ranges: RangeLimit) -> List<List<Range>> {
   }
 
   batches
-}
-
-pub fn Range.text(self) -> Text {
-  match self {
-    :bytes(span) => span.text()
-    :onward(start) => "{start}-"
-  }
-}
-
-fn range_value(ranges: [Range]) -> Text { "bytes={ranges.map(range => range.text()).join(",")}" }
-
-// Ranges count bytes of the encoded form, so the rest has to come in the same encoding.
-fn Request.encoding(self) -> Str {
-  match self {
-    :whole => "identity"
-    :rest(_, encoding, _) => encoding
-  }
-}
-
-pub fn Request.own_headers(self) -> List<Header> {
-  match self {
-    :whole => [Header { name: "Accept-Encoding", value: @encoding() }]
-    :rest(tag, _, ranges) => [
-      Header { name: "Range", value: range_value(ranges) },
-      Header { name: "If-Range", value: tag },
-      Header { name: "Accept-Encoding", value: @encoding() },
-    ]
-  }
-}
-
-// Returns false for a header of the user's that would change which bytes are asked for, or in which
-// encoding. Without a range, a server ignores an If-Range.
-pub fn Request.can_carry(self, header: Header) -> Bool {
-  if header.is_named("If-None-Match") or header.is_named("If-Modified-Since") { return false }
-  if header.is_named("Accept-Encoding") { return header.value == @encoding() }
-  :rest(tag, _, ranges) = self else return not header.is_named("Range")
-  if header.is_named("Range") { return header.value == range_value(ranges) }
-  not header.is_named("If-Range") or header.value == tag
-}
-
-// All that's sent, in order. As with curl's -H, a header in `extra` replaces one of the same name.
-pub fn Request.headers(self, host: Str?, extra: [Header]) -> List<Header> {
-  // Whatever the user gives, a request still has each of its own headers' values, and no other
-  // under that name. One for the whole file has no range.
-  claim every needed in @own_headers() {
-    (any sent in result { sent.is_named(needed.name) }) and every sent in result {
-      if sent.is_named(needed.name) { sent.value == needed.value }
-    }
-  }
-
-  claim if self is :whole {
-    every sent in result { not sent.is_named("Range") }
-  }
-
-  // None lets the server answer that I have the file already.
-  claim every sent in result {
-    not sent.is_named("If-None-Match") and not sent.is_named("If-Modified-Since")
-  }
-
-  // Any other header of the user's is sent.
-  claim every header in extra {
-    result.has(header)
-      or header.is_named("Range")
-      or header.is_named("If-None-Match")
-      or header.is_named("If-Modified-Since")
-      or header.is_named("Accept-Encoding") and header.value != @encoding()
-      or self is not :whole and header.is_named("If-Range")
-  }
-
-  var own = @own_headers()
-  if host is some(value) { own.insert(0, Header { name: "Host", value }) }
-  carried = extra.filter(header => @can_carry(header))
-  own.filter(header => not carried.any(other => other.is_named(header.name))) + carried
 }

@@ -1,11 +1,12 @@
 import system { FakeDisk }
+import ./request_headers { own_headers }
 import ./samples { alphabet, partial, plan_of, v1, weak }
 
 with Fs, Disk, FileInfo, FileControl = FakeDisk.new()
 
 fn headers_for(saved: [Text], max_ranges: RangeLimit = 9) -> List<Text> {
   for_plan(plan_of(saved), max_ranges)
-    .map(request => request.own_headers().map(header => header.line()).join("; "))
+    .map(request => own_headers(request).map(header => header.line()).join("; "))
 }
 
 const conditions = `If-Range: "v1"; Accept-Encoding: identity`
