@@ -4,7 +4,7 @@ import system { FakeDisk }
 import ./bodies { Layout, block_size }
 import ./response_heads
 import ./flaws { Flaw }
-import ./responses { Contents, pieces_of, response_of }
+import ./responses { Contents, Response, pieces_of, response_of }
 import ./samples {
   alphabet, chunked, date_header, dated, in_chunks, multipart_head, part_of, partial, v1, v2, whole,
   without_last,
@@ -36,18 +36,21 @@ test "an appended head is noticed where it straddles two blocks" {
   expect is_noticed(before + whole(date_header(day(1)), ""), saved_on_day: 1)
 }
 
-const only_length = Contents { pieces: [], length: 1000, condition: :damaged(:appended) }
+// It's taken for an appended response, so that only its length counts.
+fn has_only_length(response: Response) -> Bool {
+  response.contents is Contents { pieces: [], length: some(1000), condition: :appended(_) }
+}
 
 test "a retry that was appended to a cut-off response doesn't pass for its data" {
   first = without_last(990, whole(v1, "a".repeat(1000)))
-  expect response_of(first + partial(v1, 10, "aaa", "1000")).contents == only_length
+  expect has_only_length(response_of(first + partial(v1, 10, "aaa", "1000")))
   expect response_of(first + `{"version": "v1"}`).contents.condition == :cut_off
 }
 
 test "an appended retry is noticed however its ETag header is spaced" {
   header = each("ETag:", "etag:\t", "ETAG:  ", "ETag:\r\n ") + "\"v1\"\r\n"
   first = without_last(990, whole(header + each("", dated(5)), "a".repeat(1000)))
-  expect response_of(first + partial(header, 10, "aaa", "1000")).contents == only_length
+  expect has_only_length(response_of(first + partial(header, 10, "aaa", "1000")))
   expect response_of(first + "\nX-ETag: \"v1\"").contents.condition == :cut_off
 }
 

@@ -16,7 +16,6 @@ pub table Flaw          | message: Str {
   unknown_transfer      | "it has a Transfer-Encoding other than chunked"
   no_boundary           | "it's multipart, but names no boundary"
   too_long              | "its body is longer than its headers say"
-  appended              | "another response was appended to it; save each in a file of its own"
   bad_boundary          | "a boundary is missing or malformed"
   wrong_part_size       | "a part isn't the size of its Content-Range"
   contradictory_parts   | "its parts state different lengths for the file"

@@ -70,7 +70,9 @@ fn response_line(response: Response) -> Text {
     :intact => ""
     :cut_off => " (cut off)"
     :unsure => " (may be cut off)"
-    :damaged(flaw) => " (the rest is dropped: {flaw.message})"
+    :damaged(flaw) | :unusable(flaw) => " (the rest is dropped: {flaw.message})"
+    :appended(_) => " (the rest is dropped: another response was appended to it;"
+      + " save each in a file of its own)"
   }
 
   "{response.name}: {held}{note}"
@@ -131,7 +133,6 @@ fn conflict_line(plan: Plan, conflict: Conflict) -> Text {
 fn skipped_line(skipped: Skipped) -> Text {
   reason: Text = match skipped.reason {
     :flaw(flaw) => flaw.message
-    :bad_body(bad) => bad.flaw.message
     :status(status) => "its status is {status}, not 200 or 206"
     :not_a_file => "it isn't a regular file"
   }

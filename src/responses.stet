@@ -12,9 +12,14 @@ import ./spans { Offset, Span }
 // The bytes `span` of the download, which are in a response's body from `body_at` on.
 pub data Piece { span: Span, body_at: Offset }
 
-// `unsure` is for a body that has no stated size, so that nothing shows whether it was cut off.
-// A `damaged` body still has the pieces that came before the damage.
-pub type Condition = intact | cut_off | unsure | damaged(Flaw)
+// What became of a response's body.
+pub type Condition =
+  | intact
+  | cut_off
+  | unsure                        // It has no stated size, so nothing shows whether it was cut off.
+  | damaged(Flaw)                 // It still gives the pieces that came before the damage.
+  | appended(as_saved: Contents)  // It seems to end in another response, so its bytes are dropped.
+  | unusable(Flaw)                // It gives no bytes, and the response is skipped.
 
 // `length` is the length that the response states for the whole download.
 pub data Contents { pieces: List<Piece>, length: Offset?, condition: Condition }
@@ -25,13 +30,9 @@ pub data Response {
   encoding: Text?,  // A 416 doesn't say how the file is encoded.
   date: Moment?,
   contents: Contents,
-  dropped: Contents?,      // What its body holds as it stands, if another seems to be appended.
   layout: Frozen<Layout>,  // It grows with the number of chunks, so copies share it.
   stat: io.Stat,           // As it was when the response was parsed.
 }
-
-// The head is sound, but the body can't be used. `response` has what the head says, and no bytes.
-pub data BadBody { flaw: Flaw, response: Response }
 
 // It has the head's tag and date, and any length that the head states.
 pub spec fn Response.follows(self, head: Head) -> Bool {
@@ -40,12 +41,12 @@ pub spec fn Response.follows(self, head: Head) -> Bool {
     and (head.stated_length() is none or @contents.length == head.stated_length())
 }
 
+// Fails unless the head is sound. Whatever is wrong with the body, there's still a response, since
+// its head may contradict a stray page, or show a newer version.
 pub fn load(folder: Path, name: Str, saving: chunks.Saving, now: Moment) -> Response {
   // Once a head has been read, what it says is only lost if the file can't be read.
   claim every response_heads.read(_, _) returned head {
-    (succeeds and result.follows(head))
-      or (fails BadBody(bad) and bad.response.follows(head))
-      or fails io.Error(_)
+    (succeeds and result.follows(head)) or fails io.Error(_)
   }
 
   file = io.open("{folder}/{name}")
@@ -53,43 +54,32 @@ pub fn load(folder: Path, name: Str, saving: chunks.Saving, now: Moment) -> Resp
   everything = Layout.between(0, stat.size)
   saved = Body { file, layout: everything }
   head = response_heads.read(saved, now)
-  (layout, contents) = read_body(saved, head, saving) catch Flaw(flaw) {
-    fail BadBody { flaw, response: head_only(name, stat, head, flaw) }
-  }
-
-  if head.content is not :empty_file
-      and appended.is_in_body(saved, head, stat.modified.moment(), contents.condition is :intact) {
-    // There's no telling where its own bytes end. Only a checksum can vouch for them.
-    return Response {
-      ..head_only(name, stat, head, :appended),
-      dropped: contents,
-      layout: Frozen.of(layout),
-    }
+  (layout, contents) = read_body(saved, head, saving, stat.modified.moment()) catch Flaw(flaw) {
+    (Layout.empty(), head_only(head, :unusable(flaw)))
   }
 
   Head { tag, encoding, date, .. } = head
-  Response { name, tag, encoding, date, contents, dropped: none, layout: Frozen.of(layout), stat }
+  Response { name, tag, encoding, date, contents, layout: Frozen.of(layout), stat }
 }
 
-// A response whose body gives no bytes may still contradict a stray page, or show a newer version.
-fn head_only(name: Str, stat: io.Stat, head: Head, flaw: Flaw) -> Response {
-  contents = Contents { pieces: [], length: head.stated_length(), condition: :damaged(flaw) }
-  Head { tag, encoding, date, .. } = head
-  Response {
-    name,
-    tag,
-    encoding,
-    date,
-    contents,
-    dropped: none,
-    layout: Frozen.of(Layout.empty()),
-    stat,
-  }
+fn head_only(head: Head, take condition: Condition) -> Contents {
+  Contents { pieces: [], length: head.stated_length(), condition }
 }
 
-fn read_body(saved: Body, head: Head, saving: chunks.Saving) -> (Layout, Contents) {
+fn read_body(
+  saved: Body,
+  head: Head,
+  saving: chunks.Saving,
+  saved_at: Moment,
+) -> (Layout, Contents) {
   (layout, is_whole) = locate_body(saved, head, saving)
   contents = read_contents(Body { file: saved.file, layout }, head, is_whole)
+  if head.content is not :empty_file
+      and appended.is_in_body(saved, head, saved_at, contents.condition is :intact) {
+    // There's no telling where its own bytes end. Only a checksum can vouch for them.
+    return (layout, head_only(head, :appended(contents)))
+  }
+
   (layout, contents)
 }
 

@@ -7,9 +7,12 @@ import ./samples {
 
 with Fs, Disk, FileInfo, FileControl = FakeDisk.new()
 
+// Fails with the flaw if the response would be skipped, whether for its head or for its body.
 pub fn response_of(saved: Str, saving: chunks.Saving = :auto) -> Response {
   Fs.files["in/saved"] = saved.bytes
-  load("in", "saved", saving, Moment.epoch()) catch BadBody(bad) { fail bad.flaw }
+  response = load("in", "saved", saving, Moment.epoch())
+  if response.contents.condition is :unusable(flaw) { fail flaw }
+  response
 }
 
 // Each piece, as its offset and its bytes.

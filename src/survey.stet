@@ -7,16 +7,19 @@ import ./response_fields { Tag }
 import ./flaws { Flaw, WrongStatus }
 import ./response_heads { Head }
 import ./plans { Plan }
-import ./responses { BadBody, Response }
+import ./responses { Response }
 import ./spans { Offset }
 import ./versions { Version }
 
 // How far past the time of the run a version's date is still believed.
 const max_clock_lead = 24h
 
-pub type SkipReason = flaw(Flaw) | bad_body(BadBody) | status(Int) | not_a_file
+pub type SkipReason = flaw(Flaw) | status(Int) | not_a_file
 pub data Skipped { name: Text, reason: SkipReason }
-pub data Survey { versions: List<Checked>, skipped: List<Skipped> }
+
+// `skipped_heads` has each response that was skipped only for its body, as a version of its own
+// with no bytes. Such a version is never chosen, but it may still cast doubt on another.
+pub data Survey { versions: List<Checked>, skipped: List<Skipped>, skipped_heads: List<Version> }
 
 // Why a version that was chosen isn't used unless the user picks it.
 pub type Doubt =
@@ -31,30 +34,32 @@ pub fn read(folder: Path, saving: chunks.Saving, max_runs: Int?, now: Moment) ->
     every checked in result.versions { checked.is_true_to(folder, max_runs is none) }
   }
 
-  // No response that was parsed is left out.
+  // A response that was parsed is in a version, unless its body is unusable.
   claim if succeeds {
     every responses.load(_, _, _, _) returned response {
-      any checked in result.versions { checked.plan.version.includes(response) }
+      response.contents.condition is :unusable(_)
+        or any checked in result.versions { checked.plan.version.includes(response) }
     }
   }
 
-  // Nor is any head, even if its response is skipped.
+  // No head that was read is left out, even if its response is skipped.
   claim if succeeds {
     every response_heads.read(_, _) returned head {
-      (any checked in result.versions {
-        any response in checked.plan.version.responses { response.follows(head) }
-      }) or has_head(result.skipped, head)
+      (any checked in result.versions { has_head(checked.plan.version, head) })
+        or any version in result.skipped_heads { has_head(version, head) }
     }
   }
 
-  var loaded = List<Response>(), skipped = List<Skipped>()
+  var usable = List<Response>(), skipped = List<Skipped>(), skipped_heads = List<Version>()
   for name in io.list_names(folder) {
     invariant every responses.load(_, _, _, _) returned response {
-      any kept in loaded { identical(kept, response) }
+      response.contents.condition is :unusable(_)
+        or any kept in usable { identical(kept, response) }
     }
 
     invariant every response_heads.read(_, _) returned head {
-      (any kept in loaded { kept.follows(head) }) or has_head(skipped, head)
+      (any kept in usable { kept.follows(head) })
+        or any version in skipped_heads { has_head(version, head) }
     }
 
     if io.stat("{folder}/{name}")?.kind != :file {
@@ -65,7 +70,6 @@ pub fn read(folder: Path, saving: chunks.Saving, max_runs: Int?, now: Moment) ->
     response = responses.load(folder, name, saving, now) catch e {
       reason: SkipReason = match e {
         Flaw(flaw) => :flaw(flaw)
-        BadBody(bad) => :bad_body(bad)
         WrongStatus(wrong) => :status(wrong.status)
         io.Error(error) => fail error
       }
@@ -74,14 +78,19 @@ pub fn read(folder: Path, saving: chunks.Saving, max_runs: Int?, now: Moment) ->
       continue
     }
 
-    loaded.push(response)
+    if response.contents.condition is :unusable(flaw) {
+      skipped.push(Skipped { name, reason: :flaw(flaw) })
+      skipped_heads.push(Version.alone(response))
+    } else {
+      usable.push(response)
+    }
   }
 
-  Survey { versions: check_each(folder, versions.group(loaded), max_runs), skipped }
+  Survey { versions: check_each(folder, versions.group(usable), max_runs), skipped, skipped_heads }
 }
 
-spec fn has_head(skipped: [Skipped], head: Head) -> Bool {
-  any file in skipped { file.reason is :bad_body(bad) and bad.response.follows(head) }
+spec fn has_head(version: Version, head: Head) -> Bool {
+  any response in version.responses { response.follows(head) }
 }
 
 fn check_each(folder: Path, grouped: [Version], max_runs: Int?) -> List<Checked> {
@@ -94,19 +103,27 @@ fn check_each(folder: Path, grouped: [Version], max_runs: Int?) -> List<Checked>
   grouped.map(version => conflicts.check(folder, Plan(version), max_runs))
 }
 
-// Every response that was found fits this version's length, whichever version it's in, and so does
-// each that was skipped for its body.
+// All that may cast doubt on a version, in the order of the report.
+pub fn Survey.witnesses(self) -> List<read Version> {
+  var witnesses = List<read Version>()
+  for checked in @versions { witnesses.push(checked.plan.version) }
+  for version in @skipped_heads { witnesses.push(version) }
+  witnesses
+}
+
+// Every response fits this version's length, whichever version it's in, and even if it was skipped
+// for its body.
 pub spec fn Survey.agrees_on_size(self, version: Version) -> Bool {
   every length: Offset {
     if version.has_length(length) {
-      (every checked in @versions {
-        every response in checked.plan.version.responses { versions.fits(response, length) }
-      })
-        and every file in @skipped {
-          if file.reason is :bad_body(bad) { versions.fits(bad.response, length) }
-        }
+      (every checked in @versions { allows_length(checked.plan.version, length) })
+        and every other in @skipped_heads { allows_length(other, length) }
     }
   }
+}
+
+spec fn allows_length(other: Version, length: Int) -> Bool {
+  every response in other.responses { versions.fits(response, length) }
 }
 
 // No version that's complete, or that could be resumed, is known to be newer than this one.
@@ -120,14 +137,12 @@ pub spec fn Survey.has_none_newer(self, version: Version) -> Bool {
 
 // No response that was found, or skipped for its body, shows that this version was replaced.
 pub spec fn Survey.is_up_to_date(self, version: Version) -> Bool {
-  (every checked in @versions {
-    every other in checked.plan.version.responses { keeps_up_with(version, other.tag, other.date) }
-  })
-    and every file in @skipped {
-      if file.reason is :bad_body(bad) {
-        keeps_up_with(version, bad.response.tag, bad.response.date)
-      }
-    }
+  (every checked in @versions { allows_date(checked.plan.version, version) })
+    and every other in @skipped_heads { allows_date(other, version) }
+}
+
+spec fn allows_date(other: Version, version: Version) -> Bool {
+  every response in other.responses { keeps_up_with(version, response.tag, response.date) }
 }
 
 // A response with this tag and date has the version's tag, or is no later than one of its own.
@@ -204,21 +219,14 @@ spec fn Survey.is_beyond_doubt(self, checked: Checked, now: Moment) -> Bool {
     and if checked.is_complete() { @is_up_to_date(version) }
 }
 
-// Returns the latest response of the first version that may have replaced this one, or else the
-// first such response that was skipped for its body.
+// Returns the latest response of the first witness that may have replaced this version.
 fn Survey.later_than(self, version: Version) -> read Response? {
   claim (result is none) == @is_up_to_date(version)
 
   tag = version.first().tag
   date = version.date()
-  for checked in @versions {
-    other = checked.plan.version
+  for other in @witnesses() {
     if may_replace(other.first().tag, other.date(), tag, date) { return other.latest() }
-  }
-
-  for file in @skipped {
-    :bad_body(bad) = file.reason else continue
-    if may_replace(bad.response.tag, bad.response.date, tag, date) { return bad.response }
   }
 
   none
@@ -238,14 +246,8 @@ fn Survey.objection_to(self, version: Version) -> read Response? {
 
   if version.is_resumable() { return none }
   :stated(length) = version.length() else return none
-  for checked in @versions {
-    other = checked.plan.version
+  for other in @witnesses() {
     if other.find_contradicting(length) is some(index) { return other.responses[index] }
-  }
-
-  for file in @skipped {
-    :bad_body(bad) = file.reason else continue
-    if versions.contradicts(bad.response, length) { return bad.response }
   }
 
   none

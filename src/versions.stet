@@ -18,6 +18,11 @@ pub type Version { pub readonly responses: List<Response>, stated_encoding: Text
   }
   claim any response in @responses { response.encoding == @stated_encoding }
 
+pub fn Version.alone(take response: Response) -> Version {
+  stated_encoding = copy response.encoding
+  Version { responses: [response], stated_encoding }
+}
+
 // All of a version's responses have this one's tag.
 pub fn Version.first(self) -> read Response { @responses[0] }
 
@@ -76,7 +81,7 @@ pub fn group(responses: [Response]) -> List<Version> {
     if versions.find_where(version => version.accepts(response)) is some(index) {
       versions[index].add(response)
     } else {
-      versions.push(Version { responses: [response], stated_encoding: response.encoding })
+      versions.push(Version.alone(response))
     }
   }
 
@@ -135,14 +140,17 @@ pub fn Version.limit(edit self, index: Size, kept: [Span]) {
 }
 
 pub fn Version.has_dropped_bytes(self) -> Bool {
-  @responses.any(response => response.dropped is not none)
+  @responses.any(response => response.contents.condition is :appended(_))
 }
 
 // It's `original`, except that each response has whatever was dropped from it as appended.
 pub spec fn Version.restores(self, original: Version) -> Bool {
   @responses.size == original.responses.size and every i, response in @responses {
     was = original.responses[i]
-    identical(response, Response { ..was, contents: was.dropped else was.contents })
+    match was.contents.condition {
+      :appended(as_saved) => identical(response, Response { ..was, contents: as_saved })
+      else => identical(response, was)
+    }
   }
 }
 
@@ -150,7 +158,11 @@ pub spec fn Version.restores(self, original: Version) -> Bool {
 pub fn Version.restored(self) -> Version {
   claim result.restores(self)
 
-  responses = @responses.map(was => Response { ..was, contents: was.dropped else was.contents })
+  responses = @responses.map(was => {
+    :appended(as_saved) = was.contents.condition else return was
+    Response { ..was, contents: as_saved }
+  })
+
   Version { responses, stated_encoding: @stated_encoding }
 }
 
@@ -243,7 +255,7 @@ pub fn Version.find_contradicting(self, length: Offset) -> Size? {
   @responses.find_where(response => contradicts(response, length))
 }
 
-pub fn contradicts(response: Response, length: Offset) -> Bool {
+fn contradicts(response: Response, length: Offset) -> Bool {
   (response.contents.length is some(other) and other != length)
     or response.contents.pieces.any(piece => piece.span.end > length)
 }

@@ -1,5 +1,5 @@
 import system { FakeDisk }
-import ./samples { load_all, partial, unsatisfiable, v1, v2, weak }
+import ./samples { dated, load_all, partial, unsatisfiable, v1, v2, weak, whole }
 
 with Fs, Disk, FileInfo, FileControl = FakeDisk.new()
 
@@ -52,4 +52,13 @@ test "one response can state the length for all" {
 test "another length, or a byte past the end, disputes the length" {
   other = each(partial(v1, 0, "a", "27"), partial(v1, 26, "!", "*"))
   expect length_of([partial(v1, 0, "a"), other]) == :disputed(0, 1)
+}
+
+test "a restored version has the bytes that were dropped as appended, and none left to restore" {
+  log = whole(dated(9), "hi")
+  version = group(load_all([whole(v1 + dated(0), log)]))[0]
+  expect version.has_dropped_bytes() and version.first().contents.pieces.is_empty()
+  restored = version.restored()
+  expect restored.first().contents.pieces.map(piece => piece.span.size()) == [log.size]
+  expect not restored.has_dropped_bytes()
 }

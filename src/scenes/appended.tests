@@ -59,7 +59,9 @@ test "a checksum doesn't let an appended response pass for data" with scenarios 
     result = run_command("in -o out --sha256 {sum_of(file)}")
     expect result.exit_code == 1 and read_file("out") is none
     expect result.stdout == "Range: bytes=0-199\nIf-Range: \"v1\"\nAccept-Encoding: identity\n"
-    expect result.stderr.contains("another response was appended to it")
+    expect result.stderr.lines()[1]
+      == "  a: no bytes (the rest is dropped: another response was appended to it;"
+        + " save each in a file of its own)"
   })
 }
 
