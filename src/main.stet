@@ -8,6 +8,7 @@ import ./chunks
 import ./conflicts { Checked }
 import ./request_headers { Header }
 import ./response_heads
+import ./doubts
 import ./output
 import ./report
 import ./request_text { Address, Destination }
@@ -49,7 +50,9 @@ claim before output.save(_, checked, _, wanted) {
   wanted is not none
     or checked.plan.version.first().tag is :strong(_)
     or (any cli.read<Options>(_, _, _, _, _) returned options { options.picks(checked) })
-    or any survey.read(_, _, _, _) returned found { found.agrees_on_size(checked.plan.version) }
+    or any survey.read(_, _, _, _) returned found {
+      doubts.agrees_on_size(found, checked.plan.version)
+    }
 }
 
 // Nor does a version, while a response that doesn't share its tag has a later date, or has a date
@@ -57,7 +60,9 @@ claim before output.save(_, checked, _, wanted) {
 claim before output.save(_, checked, _, wanted) {
   wanted is not none
     or (any cli.read<Options>(_, _, _, _, _) returned options { options.picks(checked) })
-    or any survey.read(_, _, _, _) returned found { found.is_up_to_date(checked.plan.version) }
+    or any survey.read(_, _, _, _) returned found {
+      doubts.is_up_to_date(found, checked.plan.version)
+    }
 }
 
 // Both of those hold for every sound head that was read, whatever was made of its body.
@@ -65,7 +70,7 @@ claim before output.save(_, checked, _, wanted) {
   wanted is not none
     or (any cli.read<Options>(_, _, _, _, _) returned options { options.picks(checked) })
     or every response_heads.read(_, _) returned head {
-      survey.is_allowed_by(checked.plan.version, head)
+      doubts.is_allowed_by(checked.plan.version, head)
     }
 }
 
@@ -75,7 +80,9 @@ claim before finish(options, _, checked) {
   options.picks(checked)
     or checked.is_blocked(options.is_checksum_given())
     or any Clock.now() returned now {
-      any survey.read(_, _, _, _) returned found { found.can_believe(checked.plan.version, now) }
+      any survey.read(_, _, _, _) returned found {
+        doubts.can_believe(found, checked.plan.version, now)
+      }
     }
 }
 
@@ -83,7 +90,9 @@ claim before output.save(_, checked, _, wanted) {
   wanted is not none
     or (any cli.read<Options>(_, _, _, _, _) returned options { options.picks(checked) })
     or any Clock.now() returned now {
-      any survey.read(_, _, _, _) returned found { found.can_believe(checked.plan.version, now) }
+      any survey.read(_, _, _, _) returned found {
+        doubts.can_believe(found, checked.plan.version, now)
+      }
     }
 }
 
@@ -222,7 +231,7 @@ fn run(options: Options) -> Outcome {
             == if options.is_checksum_given() { Outcome.mismatch } else { :undecided }
           :version(index) => result is :undecided
             and any Clock.now() returned now {
-              found.doubt_about(index, now, options.is_checksum_given()) is not none
+              doubts.about(found, index, now, options.is_checksum_given()) is not none
             }
         }
       }
@@ -276,7 +285,7 @@ fn run(options: Options) -> Outcome {
   match found.choose() {
     :version(index) => {
       checked = found.versions[index]
-      if found.doubt_about(index, now, options.is_checksum_given()) is some(doubt) {
+      if doubts.about(found, index, now, options.is_checksum_given()) is some(doubt) {
         reason = report.doubt(checked.plan.version, doubt)
         tell("undecided: {reason}; use --pick or remove the wrong one")
         return :undecided

@@ -1,10 +1,11 @@
 // Describes what was found in the folder, for a person to read.
 import time
 import ./conflicts { Checked, Conflict }
+import ./doubts { Doubt }
 import ./plans { Plan }
 import ./responses { Response }
 import ./spans { Span }
-import ./survey { Doubt, Skipped, Survey }
+import ./survey { Skipped, Survey }
 import ./versions { Version }
 
 // `restored` is described in place of the version that it was restored from.
