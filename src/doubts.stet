@@ -42,6 +42,12 @@ pub fn about(found: Survey, index: Size, now: Moment, is_checksum_given: Bool) -
 
 // All that may cast doubt on a version, in the order of the report.
 fn witnesses(found: Survey) -> List<read Version> {
+  claim result.size == found.versions.size + found.skipped_heads.size
+  claim every i, checked in found.versions { identical(result[i], checked.plan.version) }
+  claim every i, version in found.skipped_heads {
+    identical(result[found.versions.size + i], version)
+  }
+
   var all = List<read Version>()
   for checked in found.versions { all.push(checked.plan.version) }
   for version in found.skipped_heads { all.push(version) }

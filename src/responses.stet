@@ -72,6 +72,8 @@ fn read_body(
   saving: chunks.Saving,
   saved_at: Moment,
 ) -> (Layout, Contents) {
+  claim if succeeds and head.stated_length() is some(length) { result.1.length == length }
+
   (layout, is_whole) = locate_body(saved, head, saving)
   contents = read_contents(Body { file: saved.file, layout }, head, is_whole)
   if head.content is not :empty_file

@@ -4,8 +4,8 @@ import ./chunks
 import ./choice { Choice, Standing }
 import ./conflicts { Checked }
 import ./flaws { Flaw, WrongStatus }
-import ./response_heads { Head }
 import ./plans { Plan }
+import ./response_heads { Head }
 import ./responses { Response }
 import ./versions { Version }
 
