@@ -262,15 +262,18 @@ fn run(options: Options) -> Outcome {
 
   max_runs: Int? = if options.all_conflicts { none } else { 10 }
   now = Clock.now()
-  found = survey.read(folder, options.chunked, max_runs, now)
+  var found = survey.read(folder, options.chunked, max_runs, now)
 
-  // The report waits for the search, which may find that some bytes weren't appended after all.
-  matching = search_for_checksum(options, found, max_runs) catch e {
-    for line in report.lines(found, none) { tell(line) }
-    fail e
+  // The report waits for the search, which may restore a version, but it's printed even if that
+  // fails.
+  var failure: io.Error? = none
+  matching = search_for_checksum(options, edit found, max_runs) catch e {
+    failure = e
+    none
   }
 
-  for line in report.lines(found, matching?.restored) { tell(line) }
+  for line in report.lines(found) { tell(line) }
+  if failure is some(error) { fail error }
   if matching is some(matched) {
     repair = if matched.overruled is some(name) { " with {name} overruled" } else { "" }
     return write(options, matched.checked, "; sha256 matches{repair}")
@@ -303,16 +306,16 @@ fn run(options: Options) -> Outcome {
 }
 
 // Tries the version that was picked, or else all of them.
-fn search_for_checksum(options: Options, found: Survey, max_runs: Int?) -> Match? {
+fn search_for_checksum(options: Options, edit found: Survey, max_runs: Int?) -> Match? {
   wanted = try options.sha256
-  tried = if options.pick is some(name) {
+  (first, end) = if options.pick is some(name) {
     index = try found.find_version(name)
-    found.versions[index..index + 1]
+    (index, index + 1)
   } else {
-    found.versions[..]
+    (0, found.versions.size)
   }
 
-  search.find_match(options.folder.path(), tried, wanted, max_runs)
+  search.find_match(options.folder.path(), edit found.versions[first..end], wanted, max_runs)
 }
 
 // Acts on a version that no checksum has matched.

@@ -8,18 +8,9 @@ import ./spans { Span }
 import ./survey { Skipped, Survey }
 import ./versions { Version }
 
-// `restored` is described in place of the version that it was restored from.
-pub fn lines(found: Survey, restored: Checked?) -> List<Text> {
-  described = found.versions.flat_map(checked => {
-    name = checked.plan.version.first().name
-    if restored is some(other) and other.plan.version.first().name == name {
-      version_lines(other)
-    } else {
-      version_lines(checked)
-    }
-  })
-
-  described + found.skipped.map(skipped => skipped_line(skipped))
+pub fn lines(found: Survey) -> List<Text> {
+  found.versions.flat_map(checked => version_lines(checked))
+    + found.skipped.map(skipped => skipped_line(skipped))
 }
 
 pub fn name_of(version: Version) -> Text {

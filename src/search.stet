@@ -4,26 +4,23 @@ import ./conflicts { Checked }
 import ./output
 import ./plans { Plan }
 
-// After a repair, `checked` is the version without the bytes that were overruled, and `overruled`
-// is the name of the response that had them. If it took bytes that had been dropped as appended,
-// `restored` is the version with those bytes, before any repair.
-pub type Match {
-  pub readonly checked: Checked,
-  pub readonly overruled: Text?,
-  pub readonly restored: Checked?,
-}
+// A repair only has to know whether any conflict is left. It never reports them, so it keeps as few
+// of their runs as it can.
+const runs_kept_in_repair = 1
+
+// A file that has the checksum. After a repair, `overruled` names the faulty response, and
+// `checked` is the version without the bytes that were overruled.
+pub type Match { pub readonly checked: Checked, pub readonly overruled: Text? }
   claim @checked.can_be_saved()
 
-// It's one of the versions that were tried, or that version restored.
+// It's made of this version, as it is or once it's restored.
 pub spec fn Match.comes_from(self, original: Checked) -> Bool {
-  match @restored {
-    none => @is_made_of(original)
-    some(restored) =>
-      restored.plan.version.restores(original.plan.version) and @is_made_of(restored)
+  @is_made_of(original) or any restored: Checked {
+    restored.plan.version.restores(original.plan.version) and @is_made_of(restored)
   }
 }
 
-// It's that version, as it was or with the named response overruled.
+// It's this version, as it is or with the named response overruled.
 spec fn Match.is_made_of(self, original: Checked) -> Bool {
   match @overruled {
     none => identical(@checked, original)
@@ -41,55 +38,68 @@ spec fn was_ruled_out(checked: Checked, wanted: Checksum) -> Bool {
   }
 }
 
-// Returns the first of the versions whose file has the checksum. If none does, it's the first that
-// does once it's restored, whose conflicts then keep `max_runs` runs each.
-pub fn find_match(folder: Path, tried: [Checked], wanted: Checksum, max_runs: Int?) -> Match? {
+// Returns the first of the versions whose file has the checksum. If none does, each gets a second
+// try with the bytes that were dropped as appended. The one that then matches is left restored in
+// `tried`, so that the report lists the bytes that are written.
+pub fn find_match(folder: Path, edit tried: [Checked], wanted: Checksum, max_runs: Int?) -> Match? {
   claim if succeeds and result is some(found) {
-    (any original in tried { found.comes_from(original) })
-      and (found.overruled is none and found.restored is none
-        or found.checked.is_true_to(folder, false))
+    any original in old tried { found.comes_from(original) }
   }
 
-  // A complete version is only passed over because its file has another checksum.
-  claim if succeeds and (result is none or result?.restored is not none) {
-    every checked in tried { was_ruled_out(checked, wanted) }
+  // If it's been restored or repaired, its pieces have been compared again.
+  claim if succeeds and result is some(found) {
+    (any original in old tried { identical(found.checked, original) })
+      or found.checked.is_true_to(folder, false)
   }
+
+  // There's only a second try, or no match, if each complete version has another checksum.
+  claim if succeeds {
+    (result is some(found) and any original in old tried { found.is_made_of(original) })
+      or every checked in old tried { was_ruled_out(checked, wanted) }
+  }
+
+  // Without a match, no version is restored.
+  claim if fails or result is none { identical(tried, old tried) }
 
   for checked in tried {
     if match_of(folder, checked, wanted) is some(found) { return found }
   }
 
-  for checked in tried {
-    if not checked.plan.version.has_dropped_bytes() { continue }
-    plan = Plan(checked.plan.version.restored())
-    if not plan.has_every_byte() { continue }
-    restored = conflicts.check(folder, plan, max_runs)
-    if match_of(folder, restored, wanted) is some(found) { return Match { ..found, restored } }
+  for index in 0..tried.size {
+    restored = restore(folder, tried[index], max_runs) else continue
+    found = match_of(folder, restored, wanted) else continue
+    tried[index] = restored
+    return found
   }
 
   none
 }
 
+// Returns the version with the bytes that were dropped as appended, if it has any, and they fill
+// it.
+fn restore(folder: Path, checked: Checked, max_runs: Int?) -> Checked? {
+  if not checked.plan.version.has_dropped_bytes() { return none }
+  plan = Plan(checked.plan.version.restored())
+  if not plan.has_every_byte() { return none }
+  conflicts.check(folder, plan, max_runs)
+}
+
+// Tries the version as it is, and then with each response that may be faulty overruled.
 fn match_of(folder: Path, checked: Checked, wanted: Checksum) -> Match? {
   claim if succeeds and result is some(found) {
-    found.restored is none
-      and found.is_made_of(checked)
+    found.is_made_of(checked)
       and (found.overruled is none or found.checked.is_true_to(folder, false))
   }
 
   claim if succeeds and result is none { was_ruled_out(checked, wanted) }
 
   if not checked.plan.has_every_byte() { return none }
-  if file_matches(folder, checked, wanted) {
-    return Match { checked, overruled: none, restored: none }
-  }
-
+  if file_matches(folder, checked, wanted) { return Match { checked, overruled: none } }
   for suspect in checked.suspects() {
     // Two other responses may have been compared only with this one, so they're compared again.
-    repaired = conflicts.check(folder, checked.plan.overruling(suspect), 1)
+    repaired = conflicts.check(folder, checked.plan.overruling(suspect), runs_kept_in_repair)
     if file_matches(folder, repaired, wanted) {
-      overruled = checked.plan.version.responses[suspect].name
-      return Match { checked: repaired, overruled, restored: none }
+      return Match { checked: repaired, overruled: checked.plan.version.responses[suspect].name }
     }
   }
 
