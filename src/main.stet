@@ -4,15 +4,14 @@ import io
 import printf
 import system
 import ./checksums { Checksum }
-import ./chunks
+import ./command_line { Options, Refusal }
 import ./conflicts { Checked }
-import ./request_headers { Header }
 import ./response_heads
 import ./doubts
 import ./output
+import ./printing { Printer }
 import ./report
-import ./request_text { Address, Destination }
-import ./requests { RangeLimit, Request }
+import ./requests { Request }
 import ./search { Match }
 import ./survey { Survey }
 
@@ -115,45 +114,14 @@ claim before output.save(_, _, _, wanted) {
 
 // It's never written among the responses. `is_within` can't tell where a link to nothing leads.
 claim before output.save(folder, _, out, _) {
-  io.is_within(out, folder) returned false and is_dangling_link(out) returned false
+  io.is_within(out, folder) returned false and command_line.is_dangling_link(out) returned false
 }
 
 // Nothing is written or requested unless each of the user's headers was accepted.
-claim before output.save(_, _, _, _) { style_of returned _ }
+claim before output.save(_, _, _, _) { Printer.new returned _ }
 
-claim before ask(_, style, _, _) {
-  any style_of(_) returned accepted { style == accepted }
-}
-
-// Rebuilds a file from a folder of saved HTTP responses, or prints requests for what's missing.
-data Options {
-  folder: cli.File,
-  out: cli.File,  // where to write the finished file
-  url: Text?,  // the file's URL, to print whole requests and not just their headers
-  curl: Bool,  // print the requests as curl commands that save into FOLDER
-  header: List<cli.AnyText>,  // add a header, given as 'Name: value', to each request
-  pick: Text?,  // use the version of the response with this name in FOLDER
-  sha256: Checksum?,  // write only a file with this SHA-256
-  max_ranges: RangeLimit = 50,  // the most ranges to ask for in one request
-  chunked: chunks.Saving = :auto,  // whether chunked bodies were saved raw or decoded
-  all_conflicts: Bool,  // list every run of differing bytes, not just the first ten
-}
-
-Options is cli.Cli {
-  folder as "FOLDER",
-  out as "-o --out FILE",
-  url as "--url URL",
-  header as "--header HEADER",
-  pick as "--pick NAME",
-  sha256 as "--sha256 HEX",
-  max_ranges as "--max-ranges N",
-  chunked as "--chunked HOW"
-}
-
-fn Options.is_checksum_given(self) -> Bool { @sha256 is not none }
-
-spec fn Options.picks(self, checked: Checked) -> Bool {
-  any response in checked.plan.version.responses { @pick == response.name }
+claim before ask(_, printer, _, _) {
+  any Printer.new(_) returned accepted { printer == accepted }
 }
 
 table Outcome | exit_code: u8 {
@@ -165,44 +133,6 @@ table Outcome | exit_code: u8 {
   mismatch    | 5
 }
 
-// The command line can't be carried out.
-data Refusal { message: Text }
-
-// How requests are printed. `extra` holds the user's headers.
-data Style { layout: Layout, extra: List<Header> }
-type Layout = headers | http(Address) | curl(Address)
-
-fn style_of(options: Options) -> Style {
-  claim if succeeds {
-    result.extra.size == options.header.size
-      and every index, header in result.extra { header.is_read_from(options.header[index].text()) }
-  }
-
-  var extra = List<Header>()
-  for index, given in options.header {
-    header = request_headers.parse(given.text()) catch problem {
-      fail Refusal { message: "--header number {index + 1} {problem.message}" }
-    }
-
-    extra.push(header)
-  }
-
-  Style { layout: layout_of(options), extra }
-}
-
-fn layout_of(options: Options) -> Layout {
-  if options.url is some(url) {
-    address = Address.parse(url) else fail Refusal { message: "--url isn't an http or https URL" }
-    return if options.curl { :curl(address) } else { :http(address) }
-  }
-
-  if options.curl { fail Refusal { message: "--curl needs --url" } }
-  :headers
-}
-
-// `exists` looks at a link itself, and `stat` at what it leads to.
-fn is_dangling_link(path: Path) -> Bool { io.exists(path) and io.stat(path) is none }
-
 fn run(options: Options) -> Outcome {
   // A refusal leaves an existing file untouched.
   claim if succeeds and result is not :written { output.save never called }
@@ -210,9 +140,9 @@ fn run(options: Options) -> Outcome {
 
   // A sound command line is never refused, and nor is the name of a response that was found.
   claim if fails Refusal(_) {
-    style_of failed _
+    Printer.new failed _
       or io.is_within returned true
-      or is_dangling_link returned true
+      or command_line.is_dangling_link returned true
       or options.pick is some(name)
         and any survey.read(_, _, _, _) returned found { not found.has_response(name) }
   }
@@ -250,24 +180,15 @@ fn run(options: Options) -> Outcome {
     }
   }
 
-  style = style_of(options)
-  folder = options.folder.path()
-  if io.is_within(options.out.path(), folder) {
-    fail Refusal { message: "--out can't be inside the folder of responses" }
-  }
-
-  if is_dangling_link(options.out.path()) {
-    fail Refusal { message: "--out is a link to a name that doesn't exist" }
-  }
-
-  max_runs: Int? = if options.all_conflicts { none } else { 10 }
+  printer = Printer(options)
+  options.check_output()
   now = Clock.now()
-  var found = survey.read(folder, options.chunked, max_runs, now)
+  var found = survey.read(options.folder.path(), options.chunked, options.max_runs(), now)
 
   // The report waits for the search, which may restore a version, but it's printed even if that
   // fails.
   var failure: io.Error? = none
-  matching = search_for_checksum(options, edit found, max_runs) catch e {
+  matching = search_for_checksum(options, edit found) catch e {
     failure = e
     none
   }
@@ -282,7 +203,7 @@ fn run(options: Options) -> Outcome {
   if options.pick is some(name) {
     index = found.find_version(name)
       else fail Refusal { message: "--pick: the folder has no usable response named {name}" }
-    return finish(options, style, found.versions[index])
+    return finish(options, printer, found.versions[index])
   }
 
   match found.choose() {
@@ -294,11 +215,14 @@ fn run(options: Options) -> Outcome {
         return :undecided
       }
 
-      finish(options, style, checked)
+      finish(options, printer, checked)
     }
-    :start_over => ask(options, style, [:whole], "no response can be resumed")
+    :start_over => ask(options, printer, [:whole], "no response can be resumed")
     :tie(first) => {
-      if options.sha256 is some(wanted) { return mismatch(folder, found.versions[first], wanted) }
+      if options.sha256 is some(wanted) {
+        return mismatch(options.folder.path(), found.versions[first], wanted)
+      }
+
       tell("undecided: several versions are complete, and no date tells them apart; use --pick")
       :undecided
     }
@@ -306,7 +230,7 @@ fn run(options: Options) -> Outcome {
 }
 
 // Tries the version that was picked, or else all of them.
-fn search_for_checksum(options: Options, edit found: Survey, max_runs: Int?) -> Match? {
+fn search_for_checksum(options: Options, edit found: Survey) -> Match? {
   wanted = try options.sha256
   (first, end) = if options.pick is some(name) {
     index = try found.find_version(name)
@@ -315,11 +239,16 @@ fn search_for_checksum(options: Options, edit found: Survey, max_runs: Int?) -> 
     (0, found.versions.size)
   }
 
-  search.find_match(options.folder.path(), edit found.versions[first..end], wanted, max_runs)
+  search.find_match(
+    options.folder.path(),
+    edit found.versions[first..end],
+    wanted,
+    options.max_runs(),
+  )
 }
 
 // Acts on a version that no checksum has matched.
-fn finish(options: Options, style: Style, checked: Checked) -> Outcome {
+fn finish(options: Options, printer: Printer, checked: Checked) -> Outcome {
   claim before output.save(_, saved, _, _) { identical(saved, checked) }
   claim before ask(_, _, follow_ups, _) { requests.would_finish(follow_ups, checked.plan.version) }
   claim if succeeds and result is not :written { output.save never called }
@@ -342,7 +271,7 @@ fn finish(options: Options, style: Style, checked: Checked) -> Outcome {
   }
 
   if not checked.is_complete() {
-    return ask(options, style, requests.for_plan(checked.plan, options.max_ranges), name)
+    return ask(options, printer, requests.for_plan(checked.plan, options.max_ranges), name)
   }
 
   if options.sha256 is some(wanted) { return mismatch(options.folder.path(), checked, wanted) }
@@ -368,24 +297,12 @@ fn mismatch(folder: Path, checked: Checked, wanted: Checksum) -> Outcome {
   :mismatch
 }
 
-fn ask(options: Options, style: Style, follow_ups: [Request], subject: Str) -> Outcome {
+fn ask(options: Options, printer: Printer, follow_ups: [Request], subject: Str) -> Outcome {
   claim if succeeds { result is :incomplete }
 
-  text = match style.layout {
-    :headers => request_text.blocks(follow_ups, style.extra)
-    :http(address) => request_text.http(follow_ups, style.extra, address)
-    :curl(address) => request_text.curl(follow_ups, style.extra, address, Destination {
-      folder: options.folder.text(),
-      taken_names: Set.of(io.list_names(options.folder.path())),
-      keeps_chunks: options.chunked != :decoded,
-    })
-  }
-
-  io.with_stdout(add => add(system.raw_name_bytes(text)))
-  for header in style.extra {
-    if follow_ups.any(request => not request_headers.can_carry(request, header)) {
-      tell("left out --header {header.name} where it would change which bytes are asked for")
-    }
+  printer.print(options, follow_ups)
+  for name in printer.left_out(follow_ups) {
+    tell("left out --header {name} where it would change which bytes are asked for")
   }
 
   goal = if follow_ups == [Request.whole] { "the whole file" } else { "the rest" }
