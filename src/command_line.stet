@@ -3,7 +3,6 @@ import cli
 import io
 import ./checksums { Checksum }
 import ./chunks
-import ./conflicts { Checked }
 import ./requests { RangeLimit }
 
 // Rebuilds a file from a folder of saved HTTP responses, or prints requests for what's missing.
@@ -32,10 +31,6 @@ pub Options is cli.Cli {
 }
 
 pub fn Options.is_checksum_given(self) -> Bool { @sha256 is not none }
-
-pub spec fn Options.picks(self, checked: Checked) -> Bool {
-  any response in checked.plan.version.responses { @pick == response.name }
-}
 
 // How many runs of differing bytes to list for each conflict, or none for all.
 pub fn Options.max_runs(self) -> Int? {

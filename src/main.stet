@@ -1,4 +1,7 @@
 // assemble FOLDER -o FILE
+//
+// A run surveys the folder, settles on a version, and then writes it or requests the rest. What's
+// proved of a whole run is at the end of this file.
 import cli
 import io
 import printf
@@ -6,123 +9,16 @@ import system
 import ./checksums { Checksum }
 import ./command_line { Options, Refusal }
 import ./conflicts { Checked }
-import ./response_heads
 import ./doubts
 import ./output
 import ./printing { Printer }
 import ./report
 import ./requests { Request }
+import ./response_heads
 import ./search { Match }
 import ./survey { Survey }
 
-// The only file that's ever written is a version with no conflict and every byte of its length.
-claim never uses files except [files.read, output.save]
-
-// No two pieces that are in use have different bytes for any offset.
-claim before output.save(folder, checked, _, _) {
-  every saved: List<List<u8>> {
-    if checked.plan.version.is_saved_as(folder, saved) {
-      every at: Int { not checked.plan.version.disagrees_at(saved, at) }
-    }
-  }
-}
-
-// What's written is a version that was found, and the one that was picked if any was. Only with a
-// checksum may one of its responses be overruled, or bytes that seemed appended be used.
-claim before output.save(_, checked, _, wanted) {
-  any survey.read(_, _, _, _) returned found {
-    any original in found.versions {
-      (any cli.read<Options>(_, _, _, _, _) returned options {
-        options.pick is none or options.picks(original)
-      })
-        and (identical(checked, original)
-          or wanted is not none and any search.find_match(_, _, _, _) returned some(matched) {
-            identical(checked, matched.checked) and matched.comes_from(original)
-          })
-    }
-  }
-}
-
-// Unless the user picks it or gives its checksum, a response without a strong tag never becomes the
-// file while another response contradicts its size.
-claim before output.save(_, checked, _, wanted) {
-  wanted is not none
-    or checked.plan.version.first().tag is :strong(_)
-    or (any cli.read<Options>(_, _, _, _, _) returned options { options.picks(checked) })
-    or any survey.read(_, _, _, _) returned found {
-      doubts.agrees_on_size(found, checked.plan.version)
-    }
-}
-
-// Nor does a version, while a response that doesn't share its tag has a later date, or has a date
-// where it has none.
-claim before output.save(_, checked, _, wanted) {
-  wanted is not none
-    or (any cli.read<Options>(_, _, _, _, _) returned options { options.picks(checked) })
-    or any survey.read(_, _, _, _) returned found {
-      doubts.is_up_to_date(found, checked.plan.version)
-    }
-}
-
-// Both of those hold for every sound head that was read, whatever was made of its body.
-claim before output.save(_, checked, _, wanted) {
-  wanted is not none
-    or (any cli.read<Options>(_, _, _, _, _) returned options { options.picks(checked) })
-    or every response_heads.read(_, _) returned head {
-      doubts.is_allowed_by(checked.plan.version, head)
-    }
-}
-
-// Unless the user picks it, a version from more than a day ahead never hides another, by being
-// requested, or written with no checksum.
-claim before finish(options, _, checked) {
-  options.picks(checked)
-    or checked.is_blocked(options.is_checksum_given())
-    or any Clock.now() returned now {
-      any survey.read(_, _, _, _) returned found {
-        doubts.can_believe(found, checked.plan.version, now)
-      }
-    }
-}
-
-claim before output.save(_, checked, _, wanted) {
-  wanted is not none
-    or (any cli.read<Options>(_, _, _, _, _) returned options { options.picks(checked) })
-    or any Clock.now() returned now {
-      any survey.read(_, _, _, _) returned found {
-        doubts.can_believe(found, checked.plan.version, now)
-      }
-    }
-}
-
-claim never uses output.save except [write]
-claim never uses requests.for_plan except [finish]
-
-// Unless the user picks it or gives its checksum, the file is only left empty on the word of a
-// response with an ETag.
-claim before output.save(_, checked, _, wanted) {
-  wanted is not none
-    or not checked.plan.version.has_length(0)
-    or (every response in checked.plan.version.responses { response.tag is not :absent })
-    or any cli.read<Options>(_, _, _, _, _) returned options { options.picks(checked) }
-}
-
-// Whatever is saved is held to the checksum that the user gave, and to no other.
-claim before output.save(_, _, _, wanted) {
-  any cli.read<Options>(_, _, _, _, _) returned options { options.sha256 == wanted }
-}
-
-// It's never written among the responses. `is_within` can't tell where a link to nothing leads.
-claim before output.save(folder, _, out, _) {
-  io.is_within(out, folder) returned false and command_line.is_dangling_link(out) returned false
-}
-
-// Nothing is written or requested unless each of the user's headers was accepted.
-claim before output.save(_, _, _, _) { Printer.new returned _ }
-
-claim before ask(_, printer, _, _) {
-  any Printer.new(_) returned accepted { printer == accepted }
-}
+part main_terms
 
 table Outcome | exit_code: u8 {
   written     | 0
@@ -133,52 +29,40 @@ table Outcome | exit_code: u8 {
   mismatch    | 5
 }
 
+fn main() -> u8 {
+  options = cli.read<Options>("assemble") catch e { return report_usage(e) }
+  outcome = run(options) catch e {
+    message = match e {
+      Refusal(refusal) => refusal.message
+      io.Error(error) => "{error}"
+    }
+
+    return io.report(Outcome.failed.exit_code, "assemble: {system.unquoted_line(message)}")
+  }
+
+  outcome.exit_code
+}
+
 fn run(options: Options) -> Outcome {
   // A refusal leaves an existing file untouched.
   claim if succeeds and result is not :written { output.save never called }
   claim if fails Refusal(_) { output.save never called }
 
   // A sound command line is never refused, and nor is the name of a response that was found.
-  claim if fails Refusal(_) {
-    Printer.new failed _
-      or io.is_within returned true
-      or command_line.is_dangling_link returned true
-      or options.pick is some(name)
-        and any survey.read(_, _, _, _) returned found { not found.has_response(name) }
-  }
+  claim if fails Refusal(_) { has_cause_to_refuse(options) }
 
   // It's never called complete without being written.
   claim if succeeds and result is :written { output.save returned _ }
 
-  // It stops short of `finish` only for a match, or if no version is picked, for these reasons.
+  // It stops short of `finish` only for a match, or if no version is picked and none can be chosen.
   claim if succeeds {
     (any finish(_, _, _) returned outcome { outcome == result })
       or search.find_match returned some(_) and result is :written
-      or options.pick is none and any survey.read(_, _, _, _) returned found {
-        match found.choose() {
-          :start_over => result is :incomplete
-          :tie(_) => result
-            == if options.is_checksum_given() { Outcome.mismatch } else { :undecided }
-          :version(index) => result is :undecided
-            and any Clock.now() returned now {
-              doubts.about(found, index, now, options.is_checksum_given()) is not none
-            }
-        }
-      }
+      or options.pick is none and has_cause_to_stop(options, result)
   }
 
   // It works on the version that the user picked, or else on the one that the rule chooses.
-  claim before finish(_, _, checked) {
-    any survey.read(_, _, _, _) returned found {
-      if options.pick is some(name) {
-        any response in checked.plan.version.responses { response.name == name }
-      } else {
-        found.choose() is :version(index)
-          and identical(checked, found.versions[index])
-          and found.has_none_newer(checked.plan.version)
-      }
-    }
-  }
+  claim before finish(_, _, checked) { is_picked_or_chosen(options, checked) }
 
   printer = Printer(options)
   options.check_output()
@@ -249,8 +133,11 @@ fn search_for_checksum(options: Options, edit found: Survey) -> Match? {
 
 // Acts on a version that no checksum has matched.
 fn finish(options: Options, printer: Printer, checked: Checked) -> Outcome {
+  // It writes this version or none, and any requests are for just what this version lacks.
   claim before output.save(_, saved, _, _) { identical(saved, checked) }
   claim before ask(_, _, follow_ups, _) { requests.would_finish(follow_ups, checked.plan.version) }
+
+  // The outcome is true to what was done, and follows from the version and the checksum alone.
   claim if succeeds and result is not :written { output.save never called }
   claim if succeeds and result is :written { output.save returned _ }
   claim if succeeds {
@@ -329,16 +216,56 @@ fn starts_header(word: Str) -> Bool {
   word == "--header" or word.starts_with("--header") and word.has(':')
 }
 
-fn main() -> u8 {
-  options = cli.read<Options>("assemble") catch e { return report_usage(e) }
-  outcome = run(options) catch e {
-    message = match e {
-      Refusal(refusal) => refusal.message
-      io.Error(error) => "{error}"
-    }
+// The claims below hold for every run. They have to be in this file, but main_terms.stet spells out
+// their terms.
 
-    return io.report(Outcome.failed.exit_code, "assemble: {system.unquoted_line(message)}")
-  }
+// No file is written but the one that `write` saves, which has every byte of its stated length.
+claim never uses files except [files.read, output.save]
+claim never uses output.save except [write]
 
-  outcome.exit_code
+// The file is never among the responses. `is_within` can't tell where a link to nothing leads.
+claim before output.save(folder, _, out, _) {
+  io.is_within(out, folder) returned false and command_line.is_dangling_link(out) returned false
+}
+
+// The file is a version that was found, and the one that was picked if any was. Only with a
+// checksum may one of its responses be overruled, or bytes that seemed appended be used.
+claim before output.save(_, checked, _, wanted) { comes_from_folder(checked, wanted) }
+
+// No two pieces that make up the file have different bytes for any offset.
+claim before output.save(folder, checked, _, _) { pieces_agree(folder, checked) }
+
+// The file is held to the checksum that the user gave, and to no other.
+claim before output.save(_, _, _, wanted) { is_users_checksum(wanted) }
+
+// Unless the user vouches for a version, it isn't written while any of the four doubts applies.
+claim before output.save(_, checked, _, wanted) {
+  is_vouched_for(checked, wanted)
+    or (is_no_stray_page(checked)
+      and is_latest(checked)
+      and has_believable_date(checked)
+      and not is_empty_without_tag(checked))
+}
+
+// Every sound head counts for the doubts about a stray page and a later date, whatever its body
+// holds.
+claim before output.save(_, checked, _, wanted) {
+  is_vouched_for(checked, wanted) or is_allowed_by_every_head(checked)
+}
+
+// Only `finish` requests the rest of a version, and not of one from a wrong clock unless it's
+// picked.
+claim never uses requests.for_plan except [finish]
+
+claim before finish(options, _, checked) {
+  picks(options, checked)
+    or checked.is_blocked(options.is_checksum_given())
+    or has_believable_date(checked)
+}
+
+// Nothing is written or requested unless each of the user's headers was accepted.
+claim before output.save(_, _, _, _) { Printer.new returned _ }
+
+claim before ask(_, printer, _, _) {
+  any Printer.new(_) returned accepted { printer == accepted }
 }
