@@ -16,7 +16,7 @@ import ./report
 import ./requests { Request }
 import ./response_heads
 import ./search { Match }
-import ./survey { Survey }
+import ./survey { Pick, Survey }
 
 part main_terms
 
@@ -68,28 +68,52 @@ fn run(options: Options) -> Outcome {
   options.check_output()
   now = Clock.now()
   var found = survey.read(options.folder.path(), options.chunked, options.max_runs(), now)
+  pick = found.find_pick(options.pick)
+  if search_and_report(options, edit found, pick) is some(matched) {
+    repair = if matched.overruled is some(name) { " with {name} overruled" } else { "" }
+    return write(options, matched.checked, "; sha256 matches{repair}")
+  }
 
-  // The report waits for the search, which may restore a version, but it's printed even if that
-  // fails.
+  match pick {
+    :absent => choose_and_finish(options, printer, found, now)
+    :version(index) => finish(options, printer, found.versions[index])
+    :unknown(name) => {
+      fail Refusal { message: "--pick: the folder has no usable response named {name}" }
+    }
+  }
+}
+
+// The report waits for the search, which may restore a version, but it's printed even if that
+// fails.
+fn search_and_report(options: Options, edit found: Survey, pick: Pick) -> Match? {
+  claim if succeeds and result is none { identical(found, old found) }
+
   var failure: io.Error? = none
-  matching = search_for_checksum(options, edit found) catch e {
+  matching = search_for_checksum(options, edit found, pick) catch e {
     failure = e
     none
   }
 
   for line in report.lines(found) { tell(line) }
   if failure is some(error) { fail error }
-  if matching is some(matched) {
-    repair = if matched.overruled is some(name) { " with {name} overruled" } else { "" }
-    return write(options, matched.checked, "; sha256 matches{repair}")
+  matching
+}
+
+// Tries the version that was picked, or else all of them.
+fn search_for_checksum(options: Options, edit found: Survey, pick: Pick) -> Match? {
+  wanted = try options.sha256
+  (first, end) = match pick {
+    :absent => (0, found.versions.size)
+    :version(index) => (index, index + 1)
+    :unknown(_) => return none
   }
 
-  if options.pick is some(name) {
-    index = found.find_version(name)
-      else fail Refusal { message: "--pick: the folder has no usable response named {name}" }
-    return finish(options, printer, found.versions[index])
-  }
+  folder = options.folder.path()
+  search.find_match(folder, edit found.versions[first..end], wanted, options.max_runs())
+}
 
+// Acts on the version that the rule chooses, unless there's none, or it's in doubt.
+fn choose_and_finish(options: Options, printer: Printer, found: Survey, now: Moment) -> Outcome {
   match found.choose() {
     :version(index) => {
       checked = found.versions[index]
@@ -111,24 +135,6 @@ fn run(options: Options) -> Outcome {
       :undecided
     }
   }
-}
-
-// Tries the version that was picked, or else all of them.
-fn search_for_checksum(options: Options, edit found: Survey) -> Match? {
-  wanted = try options.sha256
-  (first, end) = if options.pick is some(name) {
-    index = try found.find_version(name)
-    (index, index + 1)
-  } else {
-    (0, found.versions.size)
-  }
-
-  search.find_match(
-    options.folder.path(),
-    edit found.versions[first..end],
-    wanted,
-    options.max_runs(),
-  )
 }
 
 // Acts on a version that no checksum has matched.

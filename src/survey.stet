@@ -128,9 +128,14 @@ pub spec fn Survey.has_response(self, name: Str) -> Bool {
   }
 }
 
-// Returns the index of the version that has the response with this name.
-pub fn Survey.find_version(self, name: Str) -> Int? {
-  @versions.find_where(checked => {
+// What --pick names: the index of the version that has a response with that name, if one does.
+pub type Pick = absent | version(Size) | unknown(name: Text)
+
+pub fn Survey.find_pick(self, pick: Str?) -> Pick {
+  name = pick else return :absent
+  index = @versions.find_where(checked => {
     checked.plan.version.responses.any(response => response.name == name)
   })
+
+  :version(index else return :unknown(name))
 }
