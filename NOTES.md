@@ -72,4 +72,4 @@ The [limits in README.md](README.md#limits) give the cases that the program gets
 - A refused `--header` is named by its position, since even its name may be part of a secret. So is
   an unknown option that comes after a `--header`, or is one that was run together with its header.
 - To decide whether a header is left out, values are compared exactly, and names in any case. The
-  report names those that are just before its last line.
+  report names the headers that were left out just before its last line.

@@ -44,7 +44,8 @@ saves it. The folder may also start out empty. Repeat this command while it says
 
 This page calls that *the loop*. Each round prints curl commands that save their responses into the
 folder under new names. If a name has been taken by the time its command runs, as by a second loop,
-that command fetches and changes nothing. One that can't connect leaves an empty file.
+that command fetches and changes nothing. One that can't connect leaves an empty file, which is
+skipped.
 
 A response may hold the whole file (status 200), or one range or several in `multipart/byteranges`
 (206), and it may be cut off anywhere. A 416 with a strong tag and `Content-Range: bytes */0` says that
@@ -303,4 +304,9 @@ during the run. None covers a run that crashes, or the text that's printed.
 - Tests show that an abandoned save leaves the output as it was, and that a crash leaves it as it was
   or whole. A crash may leave a hidden temporary file beside it, which the next save removes.
 
+## Changing the program
+
 [NOTES.md](NOTES.md) has the rules that must always hold, and the finer ones that this page leaves out.
+Start reading at `src/main.stet`. A module's own tests are beside it, `src/scenes` has whole runs in a
+file for each subject, and the scripts in `test` run the built program. A change has to pass
+`stet prove --thorough`, and then `stet test --thorough --scripts`.
